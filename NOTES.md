@@ -1,0 +1,35 @@
+# Notes
+
+## Open questions
+- **Who is the "everyone" that sees the results?** We took it to be everyone who is signed in, whether or not they took part. A visitor sees nothing.
+- **When has someone abandoned a version?** We count them if they pressed Start and hadn't answered when the survey closed. Until then they can come back.
+- **What if a researcher leaves with a survey open?** Its participants would never see the results, so an admin may close it too.
+- **Do the answer choices freeze with the wordings?** We freeze them, and the title and introduction, since changing any of those would also change what people were asked.
+
+## Rules that always hold
+1. A participant keeps the same wording on every visit.
+2. Until a survey closes, only its researcher sees both wordings. A participant sees their own, and anyone else sees neither, even an admin.
+3. The numbers given the two wordings never differ by more than one, even when people start together. When the groups are level, chance decides.
+4. Once anyone has started a survey, its wordings, choices, title and introduction never change, and it can't be deleted.
+5. People start only for themselves, only while the survey is open, and never in a survey of their own.
+6. People answer only for themselves, after starting, while the survey is open, and with one of its choices.
+7. An answer is final.
+8. Only researchers write surveys, and only its own researcher edits, opens or deletes one. They or an admin may close it.
+9. A closed survey stays closed, and its results never change.
+10. Nobody sees how the answers are going before closing, not even the researcher.
+11. Nobody is shown who got which wording, or who gave which answer, except their own.
+
+## Who may do what
+| Who | May |
+|-|-|
+| A visitor | Join, sign in, or reset a password |
+| A participant, which is anyone who joins | See the title, introduction and number of starters of each open survey, start it and answer it. See the results of every closed survey |
+| A researcher | All of that, and write surveys. In their own, see how many in each group have started and answered. See the list of people with their addresses, and invite or disable participants |
+| An admin | All of that, give out roles, and close any open survey |
+
+## Other rules that people will notice
+- A survey begins as a draft, which only its researcher can see. After it opens they can still edit or delete it, until someone starts.
+- A survey has two to eight choices, all different. They're hidden until Start, as the wording is, and both groups get them in the same order.
+- A participant isn't told whether theirs is wording A or B until the survey closes.
+- Someone who stops being a researcher can't write new surveys, but still runs those that they have.
+- Answers aren't anonymous to whoever runs the server, and in a very small group the results can give an answer away.
