@@ -1,0 +1,47 @@
+// What a researcher writes. A form shows the message that follows each `where`.
+import unicode
+import ./sides { Pair }
+
+pub const min_choices = 2
+pub const max_choices = 8
+
+pub type Title = Text where is_filled(it, 80), "Enter a title of up to 80 characters."
+pub type Introduction = Text where it.char_count() <= 500, "Keep this to 500 characters."
+pub type Wording = Text where is_filled(it, 600), "Enter a wording of up to 600 characters."
+pub type Label = Text where is_filled(it, 120), "Enter a choice of up to 120 characters."
+
+pub data Choice { key id: Int, label: Label }
+
+pub type Choices = List<Choice>
+  where min_choices <= it.size <= max_choices, "Offer from 2 to 8 choices."
+
+pub data Question {
+  title: Title,
+  introduction: Introduction = "",
+  wordings: Pair<Wording>,
+  choices: Choices,
+}
+
+fn is_filled(text: Str, limit: Int) -> Bool {
+  not unicode.trim(text).is_empty() and text.char_count() <= limit
+}
+
+// Returns what would make the survey pointless, though each field is fine by itself.
+pub fn Question.problem(self) -> Text? {
+  if @wordings.a.words().list() == @wordings.b.words().list() {
+    return "The two wordings are the same. Change one, so that there's something to compare."
+  }
+
+  var labels = Set<Text>(), ids = Set<Int>()
+  for choice in @choices {
+    label = unicode.lower(unicode.trim(choice.label))
+    if labels.has(label) or ids.has(choice.id) {
+      return "“{choice.label}” is offered twice. Make each choice different."
+    }
+
+    labels.add(label)
+    ids.add(choice.id)
+  }
+
+  none
+}

@@ -1,0 +1,16 @@
+// A survey has two sides, each with its own wording and its own group of people.
+
+pub table Side | letter: Str {
+  a            | "A"
+  b            | "B"
+}
+
+// One of something for each side.
+pub data Pair<T> { a: T, b: T }
+
+pub fn Pair.at<T: Copy>(self, side: Side) -> T {
+  match side {
+    :a => @a
+    :b => @b
+  }
+}
