@@ -2,10 +2,55 @@
 // test the user themselves.
 import calls
 import server/backend { User }
+import server/private_rows
+import ../share/question { Question, Wording }
+import ../share/sides { Pair, Side }
 import ./roles { Role }
+import ./state { State, Survey }
 
 pub fn check_is_researcher(user: User) {
   if user.role < Role.researcher.rank() {
     fail calls.forbidden("Only researchers can write surveys. An admin can make you one.")
+  }
+}
+
+// To anyone but its researcher, a draft looks like a survey that doesn't exist.
+pub fn survey(db: State, user: User, id: Str) -> Survey {
+  if db.surveys.get(id) is some(saved) and (saved.stage is not :draft or owns(user, saved)) {
+    return saved
+  }
+
+  fail calls.not_found("There's no such survey. It may have been deleted.")
+}
+
+pub fn owns(user: User, saved: Survey) -> Bool { saved.researcher_id == user.id }
+
+pub fn own_survey(db: State, user: User, id: Str) -> Survey {
+  saved = survey(db, user, id)
+  if not owns(user, saved) {
+    fail calls.forbidden("Only this survey's researcher can do that.")
+  }
+
+  saved
+}
+
+// This is the only way to read a wording. It returns none if the user may not see that one.
+pub fn wording(db: State, user: User, id: Str, side: Side) -> Wording? {
+  saved = try db.surveys.get(id)
+  if not owns(user, saved) { return none }
+  sealed = saved.question.wordings.at(side)
+  sealed.read(private_rows.read_as(sealed.owner))
+}
+
+pub fn whole_question(db: State, user: User, id: Str) -> Question {
+  saved = survey(db, user, id).question
+  (some(a), some(b)) = (wording(db, user, id, :a), wording(db, user, id, :b))
+    else fail calls.forbidden("You can see both wordings once the survey has closed.")
+
+  Question {
+    title: saved.title,
+    introduction: saved.introduction,
+    wordings: Pair { a, b },
+    choices: saved.choices,
   }
 }

@@ -1,11 +1,14 @@
 // What a researcher does with their own surveys.
-import calls
+import calls { Edit, Seen }
 import server/backend { Tx, User }
 import server/private_rows { Private }
 import ../share/question { Question }
 import ../share/sides { Pair }
 import ./access
 import ./state { SavedQuestion, State, Survey }
+
+// A survey as its researcher saw it when they chose to open or delete it.
+pub data OwnSurvey { key id: Text, question: Question }
 
 // Saves a draft, and returns its id.
 export mutation create(user: User, edit db: State, edit tx: Tx, question: Question) -> Text {
@@ -14,6 +17,32 @@ export mutation create(user: User, edit db: State, edit tx: Tx, question: Questi
   id = tx.new_id()
   db.surveys.insert(id, survey)
   id
+}
+
+export query question_of(user: User, db: State, id: Text) -> Question {
+  _ = access.own_survey(db, user, id)
+  access.whole_question(db, user, id)
+}
+
+export mutation rewrite(user: User, edit db: State, id: Text, change: Edit<Question>) -> Question {
+  survey = access.own_survey(db, user, id)
+  question = change.over(access.whole_question(db, user, id))
+  db.surveys.put(id, Survey { ..survey, question: to_save(user, question) })
+  question
+}
+
+export mutation open(user: User, edit db: State, seen: Seen<OwnSurvey>) {
+  id = seen.value.id
+  survey = access.own_survey(db, user, id)
+  seen.check_unchanged(OwnSurvey { id, question: access.whole_question(db, user, id) })
+  db.surveys.put(id, Survey { ..survey, stage: :open })
+}
+
+export mutation delete(user: User, edit db: State, seen: Seen<OwnSurvey>) {
+  id = seen.value.id
+  _ = access.own_survey(db, user, id)
+  seen.check_unchanged(OwnSurvey { id, question: access.whole_question(db, user, id) })
+  db.surveys.remove(id)
 }
 
 fn to_save(user: User, question: Question) -> SavedQuestion {

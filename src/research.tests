@@ -1,6 +1,6 @@
 import server/scenarios { TestClient, anonymous }
-import ../share/question { Choice }
-import ./account { joined }
+import ../share/question { Choice, Wording }
+import ./account { joined, signed_in }
 import ./main { play }
 import ./people { invited }
 
@@ -29,6 +29,22 @@ pub fn spending() -> Question {
 
 pub fn researcher(name: Str) -> TestClient { invited(name, :researcher).0 }
 
+pub fn seen(id: Str) -> Seen<OwnSurvey> { Seen.of(OwnSurvey { id, question: spending() }) }
+
+// Writes a survey and opens it, and returns its id.
+pub fn opened(owner: TestClient, question: Question = spending()) -> Text {
+  id = owner.send(Server.research.create(question))
+  owner.send(Server.research.open(Seen.of(OwnSurvey { id, question })))
+  id
+}
+
+// A change to the second wording of `spending`.
+pub fn rewording(wording: Wording) -> Edit<Question> {
+  var changed = spending()
+  changed.wordings.b = wording
+  Edit.of(spending(), changed)
+}
+
 test "only a researcher can write a survey" {
   play(() => {
     creating = Server.research.create(spending())
@@ -51,5 +67,38 @@ test "the wordings have to differ, and so do the choices" {
       expect rita.send(Server.research.create(question)) fails e
         and e.message.contains("is offered twice")
     }
+  })
+}
+
+test "nobody else can read or change a survey, or tell that a draft exists" {
+  play(() => {
+    rita = researcher("rita")
+    (draft_id, open_id) = (rita.send(Server.research.create(spending())), opened(rita))
+    for other in [joined("ann"), researcher("sam"), signed_in("admin")] {
+      expect_refusals(other, draft_id, :not_found)
+      expect_refusals(other, open_id, :forbidden)
+    }
+  })
+}
+
+fn expect_refusals(other: TestClient, id: Str, kind: calls.CallErrorKind) {
+  expect other.send(Server.research.question_of(id)) fails e and e.kind == kind
+  expect other.send(Server.research.rewrite(id, rewording("Aid?"))) fails e and e.kind == kind
+  expect other.send(Server.research.open(seen(id))) fails e and e.kind == kind
+  expect other.send(Server.research.delete(seen(id))) fails e and e.kind == kind
+}
+
+test "a screen that's out of date can't rewrite, open or delete a survey" {
+  play(() => {
+    rita = researcher("rita")
+    id = rita.send(Server.research.create(spending()))
+    question = rita.send(Server.research.rewrite(id, rewording("Aid?")))
+    expect rita.send(Server.research.rewrite(id, rewording("Charity?"))) fails _
+    expect rita.send(Server.research.open(seen(id))) fails e and e.code == "changed_elsewhere"
+    expect rita.send(Server.research.delete(seen(id))) fails e and e.code == "changed_elsewhere"
+    expect rita.send(Server.research.question_of(id)).wordings.b == "Aid?"
+
+    rita.send(Server.research.delete(Seen.of(OwnSurvey { id, question })))
+    expect rita.send(Server.research.question_of(id)) fails e and e.kind is :not_found
   })
 }

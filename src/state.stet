@@ -72,5 +72,8 @@ pub State is saved_state.Stored {
       id => id == tx.user_id and tx.role >= Role.researcher.rank(),
     )
     tx.guard_rule("only a researcher writes a survey, in their own name", is_by_researcher)
+
+    only_own_surveys = surveys.all_old_rows(before.surveys, it => it.researcher_id == tx.user_id)
+    tx.guard_rule("only its researcher changes a survey", only_own_surveys)
   }
 }

@@ -41,3 +41,11 @@ test "only a researcher writes a survey, in their own name" {
   expect not is_allowed("ann", :participant, db => db.surveys.put("new", survey_by("ann")))
   expect not is_allowed("sam", :admin, db => db.surveys.put("new", survey_by("rita")))
 }
+
+test "only its researcher changes a survey" {
+  opened = survey_by("rita", stage: :open)
+  expect is_allowed("rita", :participant, db => db.surveys.put("draft", opened))
+  expect not is_allowed("sam", :admin, db => db.surveys.put("draft", opened))
+  expect not is_allowed("sam", :admin, db => db.surveys.put("draft", survey_by("sam")))
+  expect not is_allowed("sam", :admin, db => db.surveys.remove("draft"))
+}
