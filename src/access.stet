@@ -34,10 +34,22 @@ pub fn own_survey(db: State, user: User, id: Str) -> Survey {
   saved
 }
 
+pub fn survey_to_take(db: State, user: User, id: Str) -> Survey {
+  saved = survey(db, user, id)
+  if owns(user, saved) {
+    fail calls.forbidden("You've seen both wordings, so you can't take part in your own survey.")
+  }
+
+  saved
+}
+
+// This is none until they've started.
+pub fn own_side(db: State, user: User, id: Str) -> Side? { db.assignments.get((id, user.id)) }
+
 // This is the only way to read a wording. It returns none if the user may not see that one.
 pub fn wording(db: State, user: User, id: Str, side: Side) -> Wording? {
   saved = try db.surveys.get(id)
-  if not owns(user, saved) { return none }
+  if not (owns(user, saved) or own_side(db, user, id) == side) { return none }
   sealed = saved.question.wordings.at(side)
   sealed.read(private_rows.read_as(sealed.owner))
 }

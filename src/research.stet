@@ -25,7 +25,7 @@ export query question_of(user: User, db: State, id: Text) -> Question {
 }
 
 export mutation rewrite(user: User, edit db: State, id: Text, change: Edit<Question>) -> Question {
-  survey = access.own_survey(db, user, id)
+  survey = unfrozen_survey(db, user, id)
   question = change.over(access.whole_question(db, user, id))
   db.surveys.put(id, Survey { ..survey, question: to_save(user, question) })
   question
@@ -40,9 +40,20 @@ export mutation open(user: User, edit db: State, seen: Seen<OwnSurvey>) {
 
 export mutation delete(user: User, edit db: State, seen: Seen<OwnSurvey>) {
   id = seen.value.id
-  _ = access.own_survey(db, user, id)
+  _ = unfrozen_survey(db, user, id)
   seen.check_unchanged(OwnSurvey { id, question: access.whole_question(db, user, id) })
   db.surveys.remove(id)
+}
+
+fn unfrozen_survey(db: State, user: User, id: Str) -> Survey {
+  survey = access.own_survey(db, user, id)
+  if db.has_participants(id) {
+    fail calls.invalid(
+      "Someone has started this survey, so it's frozen. It can't be changed or deleted."
+    )
+  }
+
+  survey
 }
 
 fn to_save(user: User, question: Question) -> SavedQuestion {

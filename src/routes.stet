@@ -7,6 +7,8 @@ import ./people
 import ./reset
 import ./state { database }
 import ./research
+import ./taking_part
+import ./viewing
 
 // To keep one user from filling the server, add `calls_per_tenant` (`stet doc OVERLOAD`).
 pub fn config() -> http.Config {
@@ -19,6 +21,8 @@ pub fn config() -> http.Config {
 pub fn add(edit router: backend.Router) {
   account.add_routes(edit router)
   research.add_routes(edit router)
+  taking_part.add_routes(edit router)
+  viewing.add_routes(edit router)
   people.add_routes(edit router)
   reset.add_routes(edit router)
   backend.add_sign_out(edit router, database)

@@ -5,8 +5,9 @@ import server/private_rows { Private }
 import server/saved_state
 import server/store
 import ../share/question { Choices, Introduction, Title, Wording }
-import ../share/sides { Pair }
+import ../share/sides { Pair, Side }
 import ./roles { Role }
+import ./rules
 
 // A form shows the message that follows each `where`.
 pub type UserName = Text
@@ -29,13 +30,40 @@ pub data Survey {
   stage: Stage = :draft,
 }
 
+// A survey's id, and then a participant's.
+pub type Entry = (Text, Text)
+
+// Each group has an index, by survey id, so that it can be counted without a walk.
+pub data Groups { a: store.Index<Text>, b: store.Index<Text> }
+
+pub Groups is store.Indexes<Entry, Side> {
+  fn add_keys(edit self, entry: Entry, side: Side) {
+    match side {
+      :a => @a.add(entry.0)
+      :b => @b.add(entry.0)
+    }
+  }
+}
+
 pub type State {
   // By user id. Show these to others, and not email addresses.
   pub names: store.Table<Text, UserName> = store.Table(),
   pub surveys: store.Table<Text, Survey> = store.Table(),  // by id
+  pub assignments: store.Table<Entry, Side, store.InMemory, Groups> = store.Table(),
 }
 
 pub State is store.Tables
+
+pub fn State.group_sizes(self, survey_id: Str) -> Pair<Int> {
+  Pair {
+    a: @assignments.count_by(it => it.a, survey_id),
+    b: @assignments.count_by(it => it.b, survey_id),
+  }
+}
+
+pub fn State.has_participants(self, survey_id: Str) -> Bool {
+  @assignments.count_under(survey_id) > 0
+}
 
 pub const database = saved_state.Database<State>.new()
 
@@ -57,8 +85,8 @@ pub State is saved_state.Stored {
   // This runs after every change, whichever mutation, job or sign-up made it. If a rule is broken,
   // nothing is saved.
   fn rules(before: State, after: State, edit tx: saved_state.Tx) {
-    // A new table won't compile until it's listed here. Give it a rule, or write `name: _`.
-    State { names, surveys } = after
+    // A new table won't compile until it's listed here, which is a reminder to give it rules.
+    State { names, surveys: _, assignments: _ } = after
 
     only_own_name = names.all_changes(before.names, (member_id, _, _) => member_id == tx.user_id)
     tx.guard_rule(
@@ -66,14 +94,36 @@ pub State is saved_state.Stored {
       only_own_name or tx.role >= Role.researcher.rank(),
     )
 
-    is_by_researcher = surveys.all_new_values(
-      before.surveys,
-      survey => survey.researcher_id,
-      id => id == tx.user_id and tx.role >= Role.researcher.rank(),
+    kept_author = tx.keeps_rule(
+      "only a researcher writes a survey, in their own name",
+      rules.researchers_write(before, after, tx),
     )
-    tx.guard_rule("only a researcher writes a survey, in their own name", is_by_researcher)
+    proved require kept_author
 
-    only_own_surveys = surveys.all_old_rows(before.surveys, it => it.researcher_id == tx.user_id)
-    tx.guard_rule("only its researcher changes a survey", only_own_surveys)
+    kept_owner =
+      tx.keeps_rule("only its researcher changes a survey", rules.owners_change(before, after, tx))
+    proved require kept_owner
+
+    kept_frozen = tx.keeps_rule(
+      "a survey freezes at its first assignment",
+      rules.questions_freeze(before, after),
+    )
+    proved require kept_frozen
+
+    kept_wording =
+      tx.keeps_rule("a participant keeps their wording", rules.assignments_last(before, after))
+    proved require kept_wording
+
+    kept_starts = tx.keeps_rule(
+      "people start for themselves, in someone else's open survey",
+      rules.starts_are_proper(before, after, tx),
+    )
+    proved require kept_starts
+
+    kept_level = tx.keeps_rule(
+      "the two groups never differ by more than one",
+      rules.groups_stay_level(before, after),
+    )
+    proved require kept_level
   }
 }

@@ -13,11 +13,13 @@ fn survey_by(researcher_id: Str, stage: Stage = :draft) -> Survey {
   Survey { researcher_id, created_at: Moment.epoch(), question, stage }
 }
 
-// Rita has a survey at each stage.
+// Rita has a survey at each stage, and Ann has been given wording A of the one that's started.
 fn sample_state() -> State {
   var sample = State {}
   sample.surveys.put("draft", survey_by("rita"))
   sample.surveys.put("open", survey_by("rita", stage: :open))
+  sample.surveys.put("started", survey_by("rita", stage: :open))
+  sample.assignments.put(("started", "ann"), :a)
   sample
 }
 
@@ -48,4 +50,36 @@ test "only its researcher changes a survey" {
   expect not is_allowed("sam", :admin, db => db.surveys.put("draft", opened))
   expect not is_allowed("sam", :admin, db => db.surveys.put("draft", survey_by("sam")))
   expect not is_allowed("sam", :admin, db => db.surveys.remove("draft"))
+}
+
+test "a survey freezes at its first assignment" {
+  var changed = survey_by("rita", stage: :open)
+  match each(0..4) {
+    0 => changed.question.wordings.a = Private("rita", "Permit?")
+    1 => changed.question.wordings.b = Private("rita", "Ban?")
+    2 => changed.question.choices[0].label = "Always"
+    else => changed.question.title = "Censorship"
+  }
+
+  expect is_allowed("rita", :researcher, db => db.surveys.put("open", changed))
+  expect not is_allowed("rita", :researcher, db => db.surveys.put("started", changed))
+  expect not is_allowed("rita", :researcher, db => db.surveys.remove("started"))
+}
+
+test "a participant keeps their wording" {
+  expect not is_allowed("ann", :participant, db => db.assignments.put(("started", "ann"), :b))
+  expect not is_allowed("ann", :participant, db => db.assignments.remove(("started", "ann")))
+}
+
+test "people start for themselves, in someone else's open survey" {
+  expect is_allowed("bo", :participant, db => db.assignments.put(("open", "bo"), :a))
+  expect not is_allowed("sam", :admin, db => db.assignments.put(("open", "bo"), :a))
+  expect not is_allowed("rita", :researcher, db => db.assignments.put(("open", "rita"), :a))
+  id = each("draft", "missing")
+  expect not is_allowed("bo", :participant, db => db.assignments.put((id, "bo"), :a))
+}
+
+test "the two groups never differ by more than one" {
+  expect is_allowed("bo", :participant, db => db.assignments.put(("started", "bo"), :b))
+  expect not is_allowed("bo", :participant, db => db.assignments.put(("started", "bo"), :a))
 }

@@ -1,0 +1,51 @@
+// The rules that every change has to follow. Each says whether one is kept by going from `before`
+// to `after`, and `State.rules` puts them to work.
+import server/saved_state { Tx }
+import ./roles { Role }
+import ./state { State }
+
+// ## Surveys
+
+pub fn researchers_write(before: State, after: State, tx: Tx) -> Bool {
+  after.surveys.all_new_values(
+    before.surveys,
+    survey => survey.researcher_id,
+    id => id == tx.user_id and tx.role >= Role.researcher.rank(),
+  )
+}
+
+pub fn owners_change(before: State, after: State, tx: Tx) -> Bool {
+  after.surveys.all_old_rows(before.surveys, survey => survey.researcher_id == tx.user_id)
+}
+
+pub fn questions_freeze(before: State, after: State) -> Bool {
+  after.surveys.all_changes(before.surveys, (id, was, now) => {
+    previous = was else return true
+    not after.has_participants(id) or now?.question == previous.question
+  })
+}
+
+// ## Assignments
+
+pub fn assignments_last(before: State, after: State) -> Bool {
+  after.assignments.all_old_rows(before.assignments, _ => false)
+}
+
+pub fn starts_are_proper(before: State, after: State, tx: Tx) -> Bool {
+  after.assignments.all_changes(before.assignments, ((id, person_id), _, _) => {
+    survey = after.surveys.get(id) else return false
+    person_id == tx.user_id and person_id != survey.researcher_id and survey.stage is :open
+  })
+}
+
+// Two empty groups are level, so groups that stay level always are.
+pub fn groups_stay_level(before: State, after: State) -> Bool {
+  after.assignments.all_changes(before.assignments, ((id, _), _, _) => {
+    is_level(after, id) or not is_level(before, id)
+  })
+}
+
+fn is_level(db: State, survey_id: Str) -> Bool {
+  sizes = db.group_sizes(survey_id)
+  -1 <= sizes.a - sizes.b <= 1
+}

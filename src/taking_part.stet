@@ -1,0 +1,27 @@
+// What a participant does.
+import calls
+import server/backend { After, Tx, User }
+import ../share/sides { Side }
+import ./access
+import ./assigning
+import ./state { State }
+
+// A transaction can't draw a random number, so the coin is tossed first, in case there's a tie. The
+// groups are counted inside the transaction, which keeps them level when people start together.
+export mutation start(_user: User, id: Text) -> After<Start, ()> {
+  After(Start { survey_id: id, coin: if Random.below(2) == 0 { :a } else { :b } })
+}
+
+data Start { survey_id: Text, coin: Side }
+
+Start is backend.Change {
+  fn save(self, user: User, edit db: State, edit _tx: Tx) {
+    _ = access.survey_to_take(db, user, @survey_id)
+
+    // They may have pressed Start on another device, and they keep the wording that they got there.
+    if db.assignments.has((@survey_id, user.id)) { return }
+
+    side = assigning.next_side(db.group_sizes(@survey_id), @coin)
+    db.assignments.insert((@survey_id, user.id), side)
+  }
+}

@@ -1,0 +1,115 @@
+import tasks
+import server/scenarios { TestClient, anonymous }
+import ./account { joined, signed_in }
+import ./main { play }
+import ./research { opened, researcher, rewording, seen, spending }
+import ./viewing { ballot_shown, content_shown, progress_shown }
+
+with scenarios
+
+fn sizes_in_order(owner: TestClient, id: Str) -> List<Int> {
+  started = progress_shown(owner, id).started
+  [started.a, started.b].sorted()
+}
+
+test "the second person gets the wording that the first didn't, and both keep theirs" {
+  play(() => {
+    (id, ann, bo) = (opened(researcher("rita")), joined("ann"), joined("bo"))
+    expect content_shown(ann, id) is :invitation
+    ann.send(Server.taking_part.start(id))
+    anns = ballot_shown(ann, id).wording
+
+    scenarios.kill()
+    scenarios.start([])
+    anns_phone = signed_in("ann")
+    anns_phone.send(Server.taking_part.start(id))
+    bo.send(Server.taking_part.start(id))
+    expect ballot_shown(anns_phone, id).wording == anns
+    expect [anns, ballot_shown(bo, id).wording].sorted()
+      == [spending().wordings.b, spending().wordings.a]
+  })
+}
+
+test "seven people who each press Start twice, all at once, are split three and four" {
+  set_time_limit(2m)
+  play(() => {
+    rita = researcher("rita")
+    id = opened(rita)
+    crowd = List.filled_by(7, i => joined("person{i}"))
+    simulate(only: [], () => {
+      replies = tasks.map_index(14, i => crowd[i % 7].post_call(Server.taking_part.start(id)))
+      expect replies.all(reply => reply.status() == 200)
+    })
+
+    expect sizes_in_order(rita, id) == [3, 4]
+    given_a = crowd.count(person => ballot_shown(person, id).wording == spending().wordings.a)
+    expect given_a == progress_shown(rita, id).started.a
+  })
+}
+
+test "chance breaks each tie afresh" {
+  play(() => {
+    (rita, ann, bo, cy) = (researcher("rita"), joined("ann"), joined("bo"), joined("cy"))
+    var outcomes = Set<(Text, Text)>()
+    for _ in 0..60 {
+      id = opened(rita)
+      for person in [ann, bo, cy] { person.send(Server.taking_part.start(id)) }
+      outcomes.add((ballot_shown(ann, id).wording, ballot_shown(cy, id).wording))
+    }
+
+    // Ann and Cy both meet a tie, so every pairing of their wordings should turn up.
+    expect outcomes.size == 4
+  })
+}
+
+test "a start counts once, even if the server crashes or its disk fails" {
+  play(() => {
+    (rita, ann) = (researcher("rita"), joined("ann"))
+    id = opened(rita)
+    _ = simulate(() => ann.post_call(Server.taking_part.start(id)))
+    ann.send(Server.taking_part.start(id))
+    expect sizes_in_order(rita, id) == [0, 1]
+  })
+}
+
+test "nobody starts a draft or their own survey, and visitors can't start at all" {
+  play(() => {
+    rita = researcher("rita")
+    (draft_id, id) = (rita.send(Server.research.create(spending())), opened(rita))
+    expect joined("ann").send(Server.taking_part.start(draft_id)) fails e and e.kind is :not_found
+    expect rita.send(Server.taking_part.start(id)) fails e and e.message.contains("both wordings")
+    expect anonymous().send(Server.taking_part.start(id)) fails e and e.kind is :signed_out
+  })
+}
+
+test "the first start freezes a survey" {
+  play(() => {
+    rita = researcher("rita")
+    id = opened(rita)
+    expect not progress_shown(rita, id).is_frozen
+    joined("ann").send(Server.taking_part.start(id))
+    expect progress_shown(rita, id).is_frozen
+    expect rita.send(Server.research.rewrite(id, rewording("Aid?"))) fails e
+      and e.message.contains("frozen")
+    expect rita.send(Server.research.delete(seen(id))) fails e and e.message.contains("frozen")
+  })
+}
+
+test "an edit that races the first start is either in time, or refused" {
+  play(() => {
+    (rita, ann) = (researcher("rita"), joined("ann"))
+    id = opened(rita)
+    simulate(only: [], () => {
+      (edit_reply, first_seen) = tasks.all(
+        () => rita.post_call(Server.research.rewrite(id, rewording("Aid?"))),
+        () => {
+          ann.send(Server.taking_part.start(id))
+          ballot_shown(ann, id)
+        },
+      )
+      is_reworded = progress_shown(rita, id).question.wordings.b == "Aid?"
+      expect if is_reworded { edit_reply.status() == 200 } else { edit_reply.contains("frozen") }
+      expect ballot_shown(ann, id) == first_seen
+    })
+  })
+}

@@ -1,0 +1,43 @@
+// A survey has one address for everyone. What's there depends on who is asking, and on its stage.
+import server/backend { User }
+import ../share/question { Choice, Question }
+import ../share/sides { Pair }
+import ./access
+import ./account
+import ./state { State, Survey }
+
+pub data SurveyPage { title: Text, introduction: Text, researcher: Text, content: Content }
+
+pub type Content = invitation | ballot(Ballot) | progress(Progress)
+
+// What a participant is asked. It doesn't say which side they're on.
+pub data Ballot { wording: Text, choices: List<Choice> }
+
+// What a survey's own researcher sees until it closes.
+pub data Progress { question: Question, is_draft: Bool, is_frozen: Bool, started: Pair<Int> }
+
+export query survey_page(user: User, db: State, id: Text) -> SurveyPage {
+  survey = access.survey(db, user, id)
+  SurveyPage {
+    title: survey.question.title,
+    introduction: survey.question.introduction,
+    researcher: account.name_of(db, survey.researcher_id),
+    content: content_for(user, db, id, survey),
+  }
+}
+
+fn content_for(user: User, db: State, id: Str, survey: Survey) -> Content {
+  if access.owns(user, survey) { return :progress(progress_of(user, db, id, survey)) }
+  side = access.own_side(db, user, id) else return :invitation
+  wording = access.wording(db, user, id, side) else panic("people may read their own wording")
+  :ballot(Ballot { wording, choices: survey.question.choices })
+}
+
+fn progress_of(user: User, db: State, id: Str, survey: Survey) -> Progress {
+  Progress {
+    question: access.whole_question(db, user, id),
+    is_draft: survey.stage is :draft,
+    is_frozen: db.has_participants(id),
+    started: db.group_sizes(id),
+  }
+}
