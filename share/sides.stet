@@ -14,3 +14,7 @@ pub fn Pair.at<T: Copy>(self, side: Side) -> T {
     :b => @b
   }
 }
+
+pub fn pair_by<T: Owned>(value_for: fn(Side) -> T) -> Pair<T> {
+  Pair { a: value_for(:a), b: value_for(:b) }
+}

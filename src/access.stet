@@ -6,7 +6,7 @@ import server/private_rows
 import ../share/question { Question, Wording }
 import ../share/sides { Pair, Side }
 import ./roles { Role }
-import ./state { State, Survey }
+import ./state { Answer, State, Survey }
 
 pub fn check_is_researcher(user: User) {
   if user.role < Role.researcher.rank() {
@@ -45,6 +45,13 @@ pub fn survey_to_take(db: State, user: User, id: Str) -> Survey {
 
 // This is none until they've started.
 pub fn own_side(db: State, user: User, id: Str) -> Side? { db.assignments.get((id, user.id)) }
+
+pub fn own_answer(db: State, user: User, id: Str) -> Answer? {
+  claim if result is not none { db.answers.row((id, user.id))?.owner == user.id }
+
+  sealed = try db.answers.get((id, user.id))
+  sealed.read(private_rows.read_as(user.id))
+}
 
 // This is the only way to read a wording. It returns none if the user may not see that one.
 pub fn wording(db: State, user: User, id: Str, side: Side) -> Wording? {

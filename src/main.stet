@@ -17,8 +17,8 @@ import ./people
 import ./routes
 import ./state { database }
 
-// No other code can look inside a saved wording, however many queries are added.
-claim never uses private_rows.read_as except [access.wording]
+// No other code can look inside a saved wording or answer, however many queries are added.
+claim never uses private_rows.read_as except [access.wording, access.own_answer]
 
 fn main() {
   system.private_file_modes()  // so that this machine's other users can't read what it saves

@@ -49,3 +49,18 @@ fn is_level(db: State, survey_id: Str) -> Bool {
   sizes = db.group_sizes(survey_id)
   -1 <= sizes.a - sizes.b <= 1
 }
+
+// ## Answers
+
+pub fn answers_are_proper(before: State, after: State, tx: Tx) -> Bool {
+  after.answers.all_changes(before.answers, ((id, person_id), _, answer) => {
+    person_id == tx.user_id
+      and answer?.owner == person_id
+      and after.assignments.has((id, person_id))
+      and after.surveys.get(id)?.stage is some(:open)
+  })
+}
+
+pub fn answers_last(before: State, after: State) -> Bool {
+  after.answers.all_old_rows(before.answers, _ => false)
+}

@@ -45,11 +45,14 @@ pub Groups is store.Indexes<Entry, Side> {
   }
 }
 
+pub data Answer { choice_id: Int }
+
 pub type State {
   // By user id. Show these to others, and not email addresses.
   pub names: store.Table<Text, UserName> = store.Table(),
   pub surveys: store.Table<Text, Survey> = store.Table(),  // by id
   pub assignments: store.Table<Entry, Side, store.InMemory, Groups> = store.Table(),
+  pub answers: store.Table<Entry, Private<Answer>> = store.Table(),
 }
 
 pub State is store.Tables
@@ -86,7 +89,7 @@ pub State is saved_state.Stored {
   // nothing is saved.
   fn rules(before: State, after: State, edit tx: saved_state.Tx) {
     // A new table won't compile until it's listed here, which is a reminder to give it rules.
-    State { names, surveys: _, assignments: _ } = after
+    State { names, surveys: _, assignments: _, answers: _ } = after
 
     only_own_name = names.all_changes(before.names, (member_id, _, _) => member_id == tx.user_id)
     tx.guard_rule(
@@ -125,5 +128,14 @@ pub State is saved_state.Stored {
       rules.groups_stay_level(before, after),
     )
     proved require kept_level
+
+    kept_answering = tx.keeps_rule(
+      "people answer for themselves, after starting and before closing",
+      rules.answers_are_proper(before, after, tx),
+    )
+    proved require kept_answering
+
+    kept_answers = tx.keeps_rule("an answer is final", rules.answers_last(before, after))
+    proved require kept_answers
   }
 }

@@ -1,10 +1,11 @@
 // What a participant does.
 import calls
 import server/backend { After, Tx, User }
+import server/private_rows { Private }
 import ../share/sides { Side }
 import ./access
 import ./assigning
-import ./state { State }
+import ./state { Answer, State }
 
 // A transaction can't draw a random number, so the coin is tossed first, in case there's a tie. The
 // groups are counted inside the transaction, which keeps them level when people start together.
@@ -24,4 +25,20 @@ Start is backend.Change {
     side = assigning.next_side(db.group_sizes(@survey_id), @coin)
     db.assignments.insert((@survey_id, user.id), side)
   }
+}
+
+// The question froze when they started, so the choice still means what it did on their screen.
+export mutation answer(user: User, edit db: State, id: Text, choice_id: Int) {
+  survey = access.survey_to_take(db, user, id)
+  if access.own_side(db, user, id) is none { fail calls.invalid("Press Start before you answer.") }
+  if not survey.question.choices.any(choice => choice.id == choice_id) {
+    fail calls.invalid("That isn't one of this survey's choices.")
+  }
+
+  if access.own_answer(db, user, id) is some(earlier) {
+    if earlier.choice_id == choice_id { return }
+    fail calls.invalid("You've already given a different answer, and it can't be changed.")
+  }
+
+  db.answers.insert((id, user.id), Private(user.id, Answer { choice_id }))
 }

@@ -2,7 +2,7 @@ import tasks
 import server/scenarios { TestClient, anonymous }
 import ./account { joined, signed_in }
 import ./main { play }
-import ./research { opened, researcher, rewording, seen, spending }
+import ./research { opened, researcher, rewording, seen, spending, too_little, too_much }
 import ./viewing { ballot_shown, content_shown, progress_shown }
 
 with scenarios
@@ -110,6 +110,37 @@ test "an edit that races the first start is either in time, or refused" {
       is_reworded = progress_shown(rita, id).question.wordings.b == "Aid?"
       expect if is_reworded { edit_reply.status() == 200 } else { edit_reply.contains("frozen") }
       expect ballot_shown(ann, id) == first_seen
+    })
+  })
+}
+
+test "an answer needs a start and a real choice, and is final" {
+  play(() => {
+    (id, ann) = (opened(researcher("rita")), joined("ann"))
+    answering = Server.taking_part.answer(id, too_much)
+    expect ann.send(answering) fails e and e.message == "Press Start before you answer."
+    ann.send(Server.taking_part.start(id))
+    expect ann.send(Server.taking_part.answer(id, 1)) fails e and e.message.contains("isn't one of")
+    expect ballot_shown(ann, id).chosen_id is none
+
+    ann.send(answering)
+    ann.send(answering)
+    expect ann.send(Server.taking_part.answer(id, too_little)) fails e
+      and e.message.contains("can't be changed")
+    expect ballot_shown(ann, id).chosen_id == too_much
+  })
+}
+
+test "of two different answers sent at once, the one that's accepted is the one that's kept" {
+  play(() => {
+    (id, ann) = (opened(researcher("rita")), joined("ann"))
+    ann.send(Server.taking_part.start(id))
+    simulate(only: [], () => {
+      choices = [too_little, too_much]
+      replies = tasks.map(choices, choice => ann.post_call(Server.taking_part.answer(id, choice)))
+      kept = ballot_shown(ann, id).chosen_id
+      expect kept is not none
+      for i, reply in replies { expect (reply.status() == 200) == (kept == choices[i]) }
     })
   })
 }

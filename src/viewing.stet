@@ -10,11 +10,17 @@ pub data SurveyPage { title: Text, introduction: Text, researcher: Text, content
 
 pub type Content = invitation | ballot(Ballot) | progress(Progress)
 
-// What a participant is asked. It doesn't say which side they're on.
-pub data Ballot { wording: Text, choices: List<Choice> }
+// What a participant is asked. It doesn't say which side they're on. `chosen_id` is their answer.
+pub data Ballot { wording: Text, choices: List<Choice>, chosen_id: Int? }
 
 // What a survey's own researcher sees until it closes.
-pub data Progress { question: Question, is_draft: Bool, is_frozen: Bool, started: Pair<Int> }
+pub data Progress {
+  question: Question,
+  is_draft: Bool,
+  is_frozen: Bool,
+  started: Pair<Int>,
+  answered: Pair<Int>,
+}
 
 export query survey_page(user: User, db: State, id: Text) -> SurveyPage {
   survey = access.survey(db, user, id)
@@ -30,7 +36,8 @@ fn content_for(user: User, db: State, id: Str, survey: Survey) -> Content {
   if access.owns(user, survey) { return :progress(progress_of(user, db, id, survey)) }
   side = access.own_side(db, user, id) else return :invitation
   wording = access.wording(db, user, id, side) else panic("people may read their own wording")
-  :ballot(Ballot { wording, choices: survey.question.choices })
+  chosen_id = access.own_answer(db, user, id)?.choice_id
+  :ballot(Ballot { wording, choices: survey.question.choices, chosen_id })
 }
 
 fn progress_of(user: User, db: State, id: Str, survey: Survey) -> Progress {
@@ -39,5 +46,11 @@ fn progress_of(user: User, db: State, id: Str, survey: Survey) -> Progress {
     is_draft: survey.stage is :draft,
     is_frozen: db.has_participants(id),
     started: db.group_sizes(id),
+    answered: answered_counts(db, id),
   }
+}
+
+fn answered_counts(db: State, id: Str) -> Pair<Int> {
+  given = db.answers.all().under(id).keys().filter_map(entry => db.assignments.get(entry))
+  sides.pair_by(side => given.count(it => it == side))
 }
