@@ -34,10 +34,28 @@ pub fn own_survey(db: State, user: User, id: Str) -> Survey {
   saved
 }
 
+// An admin may, so that a survey isn't left open for good when its researcher has gone.
+pub fn may_close(user: User, saved: Survey) -> Bool {
+  owns(user, saved) or user.role >= Role.admin.rank()
+}
+
+pub fn survey_to_close(db: State, user: User, id: Str) -> Survey {
+  saved = survey(db, user, id)
+  if not may_close(user, saved) {
+    fail calls.forbidden("Only this survey's researcher or an admin can close it.")
+  }
+
+  saved
+}
+
 pub fn survey_to_take(db: State, user: User, id: Str) -> Survey {
   saved = survey(db, user, id)
   if owns(user, saved) {
     fail calls.forbidden("You've seen both wordings, so you can't take part in your own survey.")
+  }
+
+  if saved.stage is not :open {
+    fail calls.invalid("This survey has closed, so it's too late to take part.")
   }
 
   saved
@@ -55,10 +73,25 @@ pub fn own_answer(db: State, user: User, id: Str) -> Answer? {
 
 // This is the only way to read a wording. It returns none if the user may not see that one.
 pub fn wording(db: State, user: User, id: Str, side: Side) -> Wording? {
+  claim (result is not none)
+    == (db.surveys.row(id) is some(row)
+      and (row.stage is :closed(_)
+        or row.researcher_id == user.id
+        or db.assignments.row((id, user.id)) == side))
+
   saved = try db.surveys.get(id)
-  if not (owns(user, saved) or own_side(db, user, id) == side) { return none }
+  may_see = saved.stage is :closed(_) or owns(user, saved) or own_side(db, user, id) == side
+  if not may_see { return none }
   sealed = saved.question.wordings.at(side)
   sealed.read(private_rows.read_as(sealed.owner))
+}
+
+// Whatever someone's role, they can't compare the wordings of a survey that they could still
+// answer.
+pub proof fn nobody_compares_and_answers(db: State, user: User, id: Str) {
+  claim if wording(db, user, id, :a) is not none and wording(db, user, id, :b) is not none {
+    survey_to_take(db, user, id) fails _
+  }
 }
 
 pub fn whole_question(db: State, user: User, id: Str) -> Question {

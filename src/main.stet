@@ -13,12 +13,17 @@ import server/http
 import server/private_rows
 import server/saved_state
 import ./access
+import ./closing
 import ./people
 import ./routes
 import ./state { database }
 
 // No other code can look inside a saved wording or answer, however many queries are added.
-claim never uses private_rows.read_as except [access.wording, access.own_answer]
+claim never uses private_rows.read_as except [
+  access.wording,
+  access.own_answer,
+  closing.count_and_close,
+]
 
 fn main() {
   system.private_file_modes()  // so that this machine's other users can't read what it saves

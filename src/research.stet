@@ -5,6 +5,7 @@ import server/private_rows { Private }
 import ../share/question { Question }
 import ../share/sides { Pair }
 import ./access
+import ./closing
 import ./state { SavedQuestion, State, Survey }
 
 // A survey as its researcher saw it when they chose to open or delete it.
@@ -26,6 +27,7 @@ export query question_of(user: User, db: State, id: Text) -> Question {
 
 export mutation rewrite(user: User, edit db: State, id: Text, change: Edit<Question>) -> Question {
   survey = unfrozen_survey(db, user, id)
+  check_not_closed(survey)
   question = change.over(access.whole_question(db, user, id))
   db.surveys.put(id, Survey { ..survey, question: to_save(user, question) })
   question
@@ -34,8 +36,20 @@ export mutation rewrite(user: User, edit db: State, id: Text, change: Edit<Quest
 export mutation open(user: User, edit db: State, seen: Seen<OwnSurvey>) {
   id = seen.value.id
   survey = access.own_survey(db, user, id)
+  check_not_closed(survey)
   seen.check_unchanged(OwnSurvey { id, question: access.whole_question(db, user, id) })
   db.surveys.put(id, Survey { ..survey, stage: :open })
+}
+
+// This takes no `Seen`, since the counts on a researcher's screen change for as long as people
+// come.
+export mutation close(user: User, edit db: State, edit tx: Tx, id: Text) {
+  survey = access.survey_to_close(db, user, id)
+  match survey.stage {
+    :draft => fail calls.invalid("This survey is still a draft, so there's nothing to close.")
+    :open => closing.count_and_close(edit db, id, survey, tx.now)
+    :closed(_) => {}
+  }
 }
 
 export mutation delete(user: User, edit db: State, seen: Seen<OwnSurvey>) {
@@ -54,6 +68,12 @@ fn unfrozen_survey(db: State, user: User, id: Str) -> Survey {
   }
 
   survey
+}
+
+fn check_not_closed(survey: Survey) {
+  if survey.stage is :closed(_) {
+    fail calls.invalid("This survey has closed, and that's final.")
+  }
 }
 
 fn to_save(user: User, question: Question) -> SavedQuestion {

@@ -2,7 +2,7 @@
 // to `after`, and `State.rules` puts them to work.
 import server/saved_state { Tx }
 import ./roles { Role }
-import ./state { State }
+import ./state { State, Survey }
 
 // ## Surveys
 
@@ -15,13 +15,38 @@ pub fn researchers_write(before: State, after: State, tx: Tx) -> Bool {
 }
 
 pub fn owners_change(before: State, after: State, tx: Tx) -> Bool {
-  after.surveys.all_old_rows(before.surveys, survey => survey.researcher_id == tx.user_id)
+  after.surveys.all_changes(before.surveys, (_, was, now) => {
+    previous = was else return true
+    previous.researcher_id == tx.user_id
+      or (tx.role >= Role.admin.rank() and is_only_closed(previous, now))
+  })
+}
+
+fn is_only_closed(previous: Survey, now: Survey?) -> Bool {
+  current = now else return false
+  previous.stage is :open
+    and current.stage is :closed(_)
+    and current == Survey { ..previous, stage: current.stage }
 }
 
 pub fn questions_freeze(before: State, after: State) -> Bool {
   after.surveys.all_changes(before.surveys, (id, was, now) => {
     previous = was else return true
     not after.has_participants(id) or now?.question == previous.question
+  })
+}
+
+// `questions_freeze` keeps it from being deleted, unless nobody took part.
+pub fn closings_last(before: State, after: State) -> Bool {
+  after.surveys.all_changes(before.surveys, (_, was, now) => {
+    was?.stage is not some(:closed(_)) or now is none
+  })
+}
+
+pub fn tallies_add_up(before: State, after: State) -> Bool {
+  after.surveys.all_changes(before.surveys, (id, _, now) => {
+    some(:closed(closing)) = now?.stage else return true
+    closing.tally.started() == after.group_sizes(id)
   })
 }
 

@@ -6,6 +6,7 @@ import server/saved_state
 import server/store
 import ../share/question { Choices, Introduction, Title, Wording }
 import ../share/sides { Pair, Side }
+import ../share/tally { Tally }
 import ./roles { Role }
 import ./rules
 
@@ -13,7 +14,10 @@ import ./rules
 pub type UserName = Text
   where not it.is_blank() and it.char_count() <= 100, "Enter a name of up to 100 characters."
 
-pub type Stage = draft | open
+// Only a closed survey has a tally, so there's none to leak while it's open.
+pub type Stage = draft | open | closed(Closing)
+
+pub data Closing { at: Moment, tally: Tally }
 
 // A question as it's saved. Each wording is private, so only `access.wording` can look inside one.
 pub data SavedQuestion {
@@ -103,8 +107,10 @@ pub State is saved_state.Stored {
     )
     proved require kept_author
 
-    kept_owner =
-      tx.keeps_rule("only its researcher changes a survey", rules.owners_change(before, after, tx))
+    kept_owner = tx.keeps_rule(
+      "only its researcher changes a survey, though an admin may close it",
+      rules.owners_change(before, after, tx),
+    )
     proved require kept_owner
 
     kept_frozen = tx.keeps_rule(
@@ -112,6 +118,9 @@ pub State is saved_state.Stored {
       rules.questions_freeze(before, after),
     )
     proved require kept_frozen
+
+    kept_closed = tx.keeps_rule("a closed survey never changes", rules.closings_last(before, after))
+    proved require kept_closed
 
     kept_wording =
       tx.keeps_rule("a participant keeps their wording", rules.assignments_last(before, after))
@@ -137,5 +146,7 @@ pub State is saved_state.Stored {
 
     kept_answers = tx.keeps_rule("an answer is final", rules.answers_last(before, after))
     proved require kept_answers
+
+    tx.guard_rule("the results add up to those who started", rules.tallies_add_up(before, after))
   }
 }

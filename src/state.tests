@@ -13,13 +13,27 @@ fn survey_by(researcher_id: Str, stage: Stage = :draft) -> Survey {
   Survey { researcher_id, created_at: Moment.epoch(), question, stage }
 }
 
-// Rita has a survey at each stage, and Ann has been given wording A of the one that's started.
+fn closed_with(leavers_from_a: Int) -> Survey {
+  counts = Tally { choices: [], abandoned: Pair { a: leavers_from_a, b: 0 } }
+  survey_by("rita", stage: :closed(Closing { at: Moment.epoch(), tally: counts }))
+}
+
+fn answer_by(person_id: Str, choice_id: Int) -> Private<Answer> {
+  Private(person_id, Answer { choice_id })
+}
+
+// Rita has a survey at each stage, and Ann has been given wording A in three of them.
 fn sample_state() -> State {
   var sample = State {}
   sample.surveys.put("draft", survey_by("rita"))
   sample.surveys.put("open", survey_by("rita", stage: :open))
   sample.surveys.put("started", survey_by("rita", stage: :open))
   sample.assignments.put(("started", "ann"), :a)
+  sample.surveys.put("closed", closed_with(leavers_from_a: 1))
+  sample.assignments.put(("closed", "ann"), :a)
+  sample.surveys.put("answered", survey_by("rita", stage: :open))
+  sample.assignments.put(("answered", "ann"), :a)
+  sample.answers.put(("answered", "ann"), answer_by("ann", 1))
   sample
 }
 
@@ -82,4 +96,41 @@ test "people start for themselves, in someone else's open survey" {
 test "the two groups never differ by more than one" {
   expect is_allowed("bo", :participant, db => db.assignments.put(("started", "bo"), :b))
   expect not is_allowed("bo", :participant, db => db.assignments.put(("started", "bo"), :a))
+}
+
+test "an admin may close a survey, but do nothing else to it" {
+  var closed = closed_with(leavers_from_a: 0)
+  expect is_allowed("sam", :admin, db => db.surveys.put("open", closed))
+  expect not is_allowed("sam", :researcher, db => db.surveys.put("open", closed))
+  expect not is_allowed("sam", :admin, db => db.surveys.put("draft", closed))
+  closed.question.title = "Censorship"
+  expect not is_allowed("sam", :admin, db => db.surveys.put("open", closed))
+}
+
+test "a closed survey never changes" {
+  reopened = survey_by("rita", stage: :open)
+  expect not is_allowed("rita", :admin, db => db.surveys.put("closed", reopened))
+  expect not is_allowed("rita", :admin, db => db.surveys.remove("closed"))
+}
+
+test "the results add up to those who started" {
+  leavers = each(0..3)
+  is_accepted =
+    is_allowed("rita", :researcher, db => db.surveys.put("started", closed_with(leavers)))
+  expect is_accepted == (leavers == 1)
+}
+
+test "people answer for themselves, after starting and before closing" {
+  (anns, bos) = (answer_by("ann", 2), answer_by("bo", 2))
+  expect is_allowed("ann", :participant, db => db.answers.put(("started", "ann"), anns))
+  expect not is_allowed("bo", :admin, db => db.answers.put(("started", "ann"), anns))
+  expect not is_allowed("ann", :participant, db => db.answers.put(("started", "ann"), bos))
+  id = each("open", "closed")
+  expect not is_allowed("ann", :participant, db => db.answers.put((id, "ann"), anns))
+}
+
+test "an answer is final" {
+  another = answer_by("ann", 2)
+  expect not is_allowed("ann", :participant, db => db.answers.put(("answered", "ann"), another))
+  expect not is_allowed("ann", :participant, db => db.answers.remove(("answered", "ann")))
 }

@@ -1,11 +1,26 @@
 import tasks
 import server/scenarios { TestClient, anonymous }
+import ../share/sides { Pair }
 import ./account { joined, signed_in }
 import ./main { play }
 import ./research { opened, researcher, rewording, seen, spending, too_little, too_much }
 import ./viewing { ballot_shown, content_shown, progress_shown }
 
 with scenarios
+
+// Has new people start a survey of `spending`, until each group has given the answers that are
+// listed for it. Someone whose answer is none leaves without giving one.
+pub fn take_part(family_name: Str, id: Str, answers: Pair<List<Int?>>) {
+  var left = answers
+  for number in 0..answers.a.size + answers.b.size {
+    person = joined("{family_name}{number}")
+    person.send(Server.taking_part.start(id))
+    has_a = ballot_shown(person, id).wording == spending().wordings.a
+    planned =
+      (if has_a { left.a.pop() } else { left.b.pop() }) else panic("the groups aren't level")
+    if planned is some(choice_id) { person.send(Server.taking_part.answer(id, choice_id)) }
+  }
+}
 
 fn sizes_in_order(owner: TestClient, id: Str) -> List<Int> {
   started = progress_shown(owner, id).started

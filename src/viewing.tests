@@ -13,3 +13,8 @@ pub fn progress_shown(owner: TestClient, id: Str) -> Progress {
   :progress(progress) = content_shown(owner, id) else panic("they aren't shown the progress")
   progress
 }
+
+pub fn results_shown(person: TestClient, id: Str) -> Results {
+  :results(results) = content_shown(person, id) else panic("they aren't shown the results")
+  results
+}
