@@ -1,24 +1,85 @@
+import calls { Edit, Seen }
 import server/access_test { Customer }
-import server/scenarios { anonymous }
+import server/scenarios { Reply, TestClient, anonymous }
 import server/two_worlds
 import ./account { joined, signed_in }
 import ./main { play }
 import ./people { invited }
+import ./research { OwnSurvey, opened, researcher, rewording, seen, spending, too_little, too_much }
+import ./viewing { ballot_shown }
+import ./taking_part { make_a_next }
 
 // This fails if a user can see or change what's another's, or use what's only for staff. It finds
-// each export by itself, so keep it when you replace the example. If the app is meant to share
-// something, list that here.
+// each export by itself. Everyone may see and take an open survey, so those routes are shared, and
+// the tests below cover what they have to hide.
 test "each route keeps users apart" with scenarios {
   set_time_limit(5m)
   access_test.run(play, set_up_users, [
     :shared("/_calls/account/join"),
     :shared("/_calls/reset/*"),
+    :shared("/_calls/taking_part/*"),
+    :shared("/_calls/viewing/*"),
   ])
 }
 
-// The test above lets a `:shared` route send anything. This one plays a scene twice, changing only
-// a secret, and fails if any route then sends an outsider something different. Copy it for each
-// thing that your app hides, such as a private title or a bid.
+// Each of these plays a scene twice, changing only a secret, and fails if any route then sends an
+// outsider something different.
+test "nothing tells a participant the other wording, or tells anyone else either one"
+    with scenarios {
+  set_time_limit(5m)
+
+  // The admin could rightly get to see wording B by starting the survey, or by closing it.
+  meant_to_tell: [Str] = ["POST /_calls/taking_part/start", "POST /_calls/research/close"]
+  two_worlds.run(play, worlds => {
+    (rita, ann, admin) = (researcher("rita"), joined("ann"), signed_in("admin"))
+    id = opened(rita)
+    _ = worlds.secretly_either(
+      owner: rita,
+      outsiders: [ann, admin, anonymous()],
+      () => rita.post_call(Server.research.rewrite(id, rewording("Aid?"))),
+      () => rita.post_call(Server.research.rewrite(id, rewording("Charity?"))),
+    )
+
+    make_a_next(rita, id)
+    for _ in 0..3 { ann.send(Server.taking_part.start(id)) }
+    expect ann.send(Server.research.close(id)) fails e and e.kind is :forbidden
+    expect ballot_shown(ann, id).wording == spending().wordings.a
+    for outsider in [ann, admin, anonymous()] { try_researchers_calls(outsider, id) }
+  }, except: meant_to_tell)
+}
+
+test "before closing, nothing tells even the researcher what someone answered" with scenarios {
+  set_time_limit(5m)
+  two_worlds.run(
+    play,
+    worlds => {
+      (rita, ann, bo) = (researcher("rita"), joined("ann"), joined("bo"))
+      (admin, id) = (signed_in("admin"), opened(rita))
+      for person in [ann, bo] { person.send(Server.taking_part.start(id)) }
+      _ = worlds.secretly_either(
+        owner: ann,
+        outsiders: [rita, bo, admin],
+        () => ann.post_call(Server.taking_part.answer(id, too_little)),
+        () => ann.post_call(Server.taking_part.answer(id, too_much)),
+      )
+      rita.send(Server.research.delete(seen(opened(rita))))
+      for outsider in [rita, bo, admin] { try_researchers_calls(outsider, id) }
+    },
+    except: ["POST /_calls/research/close"],
+  )
+}
+
+// `two_worlds` can't make up a question by itself.
+fn try_researchers_calls(outsider: TestClient, id: Str) {
+  var guess = spending()
+  guess.wordings.b = "Aid?"
+  guessed = Seen.of(OwnSurvey { id, question: guess })
+  _ = outsider.post_call(Server.research.create(guess))
+  _ = outsider.post_call(Server.research.rewrite(id, Edit.of(guess, spending())))
+  _ = outsider.post_call(Server.research.open(guessed))
+  _ = outsider.post_call(Server.research.delete(guessed))
+}
+
 test "only staff can tell what a member's email address is" with scenarios {
   set_time_limit(5m)
   two_worlds.run(play, worlds => {
@@ -29,6 +90,12 @@ test "only staff can tell what a member's email address is" with scenarios {
       () => admin.post_call(Server.people.invite("Ann", "ann@example.com", :participant)),
       () => admin.post_call(Server.people.invite("Ann", "amy@example.com", :participant)),
     )
+    id = opened(admin)
+    for outsider in [bo, anonymous()] {
+      try_researchers_calls(outsider, id)
+      _ = outsider.post_call(Server.taking_part.start(id))
+      _ = outsider.post_call(Server.taking_part.answer(id, too_much))
+    }
   })
 }
 
@@ -45,11 +112,22 @@ fn set_up_users(name: Str) -> Customer {
   expect signed_out.post("/_calls/sign_out", "").status() == 204
   ((clerk, _), (leaver, leaver_id)) =
     (invited("clerk-{name}", :researcher), invited("left-{name}", :researcher))
+  run_surveys(clerk, user)
   Customer {
     people: [user],
     staff: [copy admin, copy clerk],  // They may see every user's data.
-    staff_only: ["/_calls/people/*", "/_calls/research/create"],
+    staff_only: ["/_calls/people/*", "/_calls/research/*"],
     refused: [(signed_out, "/_calls/account/my_name"), (clerk, only_for_admins)],
     leavers: [(leaver, admin.new_call(Server.people.set_disabled(leaver_id, true)))],
   }
+}
+
+// Sends each of a survey's calls once, for the test to copy.
+fn run_surveys(owner: TestClient, participant: TestClient) {
+  (kept, rewritten, deleted, closed) = (opened(owner), opened(owner), opened(owner), opened(owner))
+  participant.send(Server.taking_part.start(kept))
+  participant.send(Server.taking_part.answer(kept, too_much))
+  _ = owner.send(Server.research.rewrite(rewritten, rewording("Aid?")))
+  owner.send(Server.research.delete(seen(deleted)))
+  owner.send(Server.research.close(closed))
 }

@@ -22,6 +22,15 @@ pub fn take_part(family_name: Str, id: Str, answers: Pair<List<Int?>>) {
   }
 }
 
+// Has new people start until group B is the larger, so that the next person has to get wording A.
+pub fn make_a_next(owner: TestClient, id: Str) {
+  loop {
+    started = progress_shown(owner, id).started
+    if started.a < started.b { return }
+    joined("extra{started.a + started.b}").send(Server.taking_part.start(id))
+  }
+}
+
 fn sizes_in_order(owner: TestClient, id: Str) -> List<Int> {
   started = progress_shown(owner, id).started
   [started.a, started.b].sorted()
