@@ -8,8 +8,11 @@ import ../share/sides { Pair, Side }
 import ./roles { Role }
 import ./state { Answer, State, Survey }
 
+pub fn is_researcher(user: User) -> Bool { user.role >= Role.researcher.rank() }
+pub fn is_admin(user: User) -> Bool { user.role >= Role.admin.rank() }
+
 pub fn check_is_researcher(user: User) {
-  if user.role < Role.researcher.rank() {
+  if not is_researcher(user) {
     fail calls.forbidden("Only researchers can write surveys. An admin can make you one.")
   }
 }
@@ -35,9 +38,7 @@ pub fn own_survey(db: State, user: User, id: Str) -> Survey {
 }
 
 // An admin may, so that a survey isn't left open for good when its researcher has gone.
-pub fn may_close(user: User, saved: Survey) -> Bool {
-  owns(user, saved) or user.role >= Role.admin.rank()
-}
+pub fn may_close(user: User, saved: Survey) -> Bool { owns(user, saved) or is_admin(user) }
 
 pub fn survey_to_close(db: State, user: User, id: Str) -> Survey {
   saved = survey(db, user, id)
