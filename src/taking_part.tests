@@ -1,7 +1,8 @@
 import tasks
+import test_tabs { css, open_tab }
 import server/scenarios { TestClient, anonymous }
 import ../share/sides { Pair }
-import ./account { joined, signed_in }
+import ./account { join_by_form, joined, signed_in }
 import ./main { play }
 import ./research { opened, researcher, rewording, seen, spending, too_little, too_much }
 import ./viewing { ballot_shown, content_shown, progress_shown }
@@ -166,5 +167,61 @@ test "of two different answers sent at once, the one that's accepted is the one 
       expect kept is not none
       for i, reply in replies { expect (reply.status() == 200) == (kept == choices[i]) }
     })
+  })
+}
+
+// ## Through the page
+
+test "a newcomer follows a link, joins, starts, comes back and answers" with test_tabs {
+  play(() => {
+    rita = researcher("rita")
+    id = opened(rita)
+    make_a_next(rita, id)
+    tab = open_tab("/surveys/{id}")
+    join_by_form(tab, "ann")
+    expect tab.is_visible("Asked by rita") and tab.is_visible("One question about the budget.")
+    expect not tab.received_text().contains("How much")
+
+    tab.click("Start")
+    tab.reload()
+    expect tab.texts(css("h2")) == ["How much do we spend on welfare?"]
+    expect tab.texts(css("label")) == ["Too little", "About right", "Too much"]
+    tab.click("Send my answer")
+    expect ballot_shown(signed_in("ann"), id).chosen_id is none
+    tab.click("Too much")
+    tab.click("Send my answer")
+    expect tab.is_visible("You answered Too much")
+    expect not tab.received_text().contains("assistance")
+  })
+}
+
+test "Start and the answer each count once, whatever the network does" with test_tabs {
+  play(() => {
+    rita = researcher("rita")
+    id = opened(rita)
+    tab = joined("ann").open_tab("/surveys/{id}")
+    tab.set_network(each(:lost_request(1), :lost_reply(1), :repeat(5s)))
+    tab.click("Start")
+    scenarios.wait(45s)
+    tab.click("About right")
+    tab.set_network(:lost_reply(1))
+    tab.click("Send my answer")
+    scenarios.wait(45s)
+    expect tab.is_visible("You answered About right") and sizes_in_order(rita, id) == [0, 1]
+  })
+}
+
+test "someone whose answer arrives after closing is told so" with test_tabs {
+  play(() => {
+    rita = researcher("rita")
+    id = opened(rita)
+    tab = joined("ann").open_tab("/surveys/{id}")
+    tab.click("Start")
+    tab.click("Too much")
+    tab.set_network(:late_request(2s))
+    tab.click("Send my answer")
+    rita.send(Server.research.close(id))
+    refusal = "This survey has closed, so it's too late to take part."
+    expect scenarios.becomes_true(10s, () => tab.is_visible(refusal))
   })
 }

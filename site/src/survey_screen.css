@@ -1,0 +1,1 @@
+.centered { width: 100%; max-width: 40rem; margin-inline: auto }
