@@ -28,3 +28,8 @@ h2 { font-size: 1.3rem }
 .sign-in-again > .row { order: -1 }
 .sign-in-again::backdrop { background: var(--background) }
 fieldset[name=code] { display: contents }
+
+/* Something about each side, side by side. */
+.pair { display: grid; grid-template-columns: repeat(auto-fit, minmax(min(17rem, 100%), 1fr)); gap: 1rem; width: 100% }
+.wording { display: flex; flex-direction: column; gap: .75rem; padding: 1.1rem 1.25rem; border: 1px solid var(--border); border-top: 3px solid var(--side); border-radius: var(--radius); background: var(--card) }
+.side-label { color: var(--side); font-size: .8rem; font-weight: 700; letter-spacing: .05em; text-transform: uppercase }

@@ -1,8 +1,11 @@
+import test_tabs { css }
 import server/scenarios { TestClient, anonymous }
 import ../share/question { Choice, Wording }
 import ./account { joined, signed_in }
 import ./main { play }
 import ./people { invited }
+import ./taking_part
+import ./viewing { progress_shown }
 
 with scenarios
 
@@ -100,5 +103,64 @@ test "a screen that's out of date can't rewrite, open or delete a survey" {
 
     rita.send(Server.research.delete(Seen.of(OwnSurvey { id, question })))
     expect rita.send(Server.research.question_of(id)) fails e and e.kind is :not_found
+  })
+}
+
+// ## Through the page
+
+test "a researcher writes a survey, and is told of their mistakes" with test_tabs {
+  play(() => {
+    rita = researcher("rita")
+    tab = rita.open_tab("/research/new")
+    tab.type("Title", " ")
+    tab.type("Wording A", "Should we allow it?")
+    tab.type("Wording B", "Should we allow it?")
+    tab.type("Choice 1", "Yes")
+    tab.type("Choice 2", "No")
+    expect tab.is_disabled("Remove Choice 1")
+    tab.click("Save draft")
+    expect tab.is_visible("Enter a title of up to 80 characters.")
+    tab.type("Title", "Speeches")
+    tab.click("Save draft")
+    expect tab.has_text(css("form"), "The two wordings are the same.")
+
+    tab.type("Wording B", "Should we tolerate it?")
+    expect tab.texts(css("mark")) == ["allow", "tolerate"]
+    tab.click("Save draft")
+    saved = progress_shown(rita, tab.address().replace("/surveys/", ""))
+    expect saved.is_draft and saved.question.choices.map(it => it.label) == ["Yes", "No"]
+    expect saved.question.wordings == Pair { a: "Should we allow it?", b: "Should we tolerate it?" }
+  })
+}
+
+test "choices can be added, removed and put in order" with test_tabs {
+  play(() => {
+    rita = researcher("rita")
+    id = opened(rita)
+    tab = rita.open_tab("/research/{id}/edit")
+    tab.click("Add a choice")
+    tab.type("Choice 4", "Not sure")
+    tab.click("Add a choice")
+    tab.click("Remove Choice 5")
+    tab.click("Remove Choice 2")
+    tab.press_in("Move Choice 1", "space")
+    tab.press("down")
+    tab.press("space")
+    tab.click("Save")
+    expect progress_shown(rita, id).question.choices.map(it => it.label)
+      == ["Too much", "Too little", "Not sure"]
+  })
+}
+
+test "an editor that was open when someone started is told that it's too late" with test_tabs {
+  play(() => {
+    rita = researcher("rita")
+    id = opened(rita)
+    tab = rita.open_tab("/research/{id}/edit")
+    tab.type("Wording B", "Aid?")
+    joined("ann").send(Server.taking_part.start(id))
+    tab.click("Save")
+    expect tab.has_text(css("form"), "Someone has started this survey, so it's frozen.")
+    expect progress_shown(rita, id).question == spending()
   })
 }

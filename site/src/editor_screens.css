@@ -1,0 +1,1 @@
+.editor { max-width: none; gap: 2rem }

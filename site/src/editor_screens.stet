@@ -1,0 +1,55 @@
+// Where a researcher writes a survey, or rewrites one that nobody has started.
+import editing { Draft }
+import router
+import ../../share/question { Question }
+import ../../src/research
+import ./layout { Shell }
+import ./question_fields { QuestionFields }
+
+view NewSurveyScreen() at "/research/new" in Shell {
+  var draft = Draft<Question>.blank().preset((edit blank) => {
+    for id in 0..question.min_choices { blank.choices.add().id.set(id) }
+  })
+
+  <title>"New survey"</title>
+  <h1>"New survey"</h1>
+  <form
+    class="editor"
+    edits={edit @draft}
+    key={1}
+    on.submit={
+      id = await Server.research.create(form)
+      form.reset()
+      router.push("/surveys/{id}")
+    }
+  >
+    <QuestionFields draft={edit @draft}/>
+    <footer>
+      <button class="primary">"Save draft"</button>
+      <span class="muted">"Nobody else sees it until you open it."</span>
+    </footer>
+  </form>
+}
+
+view EditSurveyScreen(id: Text) at "/research/{id}/edit" in Shell {
+  live saved = await Server.research.question_of(id)
+  var draft = Draft.of(@saved)
+
+  <title>"Edit survey"</title>
+  <h1>"Edit survey"</h1>
+  <form
+    class="editor"
+    edits={edit @draft}
+    key={id}
+    on.submit={
+      await Server.research.rewrite(id, form)
+      router.push("/surveys/{id}")
+    }
+  >
+    <QuestionFields draft={edit @draft}/>
+    <footer>
+      <button class="primary">"Save"</button>
+      <button type="button" on.click={router.push("/surveys/{id}")}>"Cancel"</button>
+    </footer>
+  </form>
+}

@@ -1,0 +1,106 @@
+// The fields of a question, for both of the editor's screens.
+import editing { Draft }
+import icons { Icon }
+import extra/sortable { Sortable }
+import ../../share/question { max_choices, min_choices, Question }
+import ../../share/sides { Pair, Side }
+import ./wordings { MarkedWording, SideLabel }
+
+pub view QuestionFields(edit draft: Draft<Question>) {
+  <Part
+    title="Before Start"
+    hint="Everyone sees this, so keep it neutral, and don't hint at either wording."
+  >
+    <div class="measure"><label>"Title" <input value={edit @draft.title} required/></label></div>
+    <div class="measure">
+      <label>
+        "Introduction (optional)" <textarea value={edit @draft.introduction}></textarea>
+      </label>
+    </div>
+  </Part>
+  <Part
+    title="The two wordings"
+    hint="Change just one thing, so that you'll know what moved the answers."
+  >
+    <div class="pair">
+      <WordingField side={:a} draft={@draft} value={edit @draft.wordings.a}/>
+      <WordingField side={:b} draft={@draft} value={edit @draft.wordings.b}/>
+    </div>
+  </Part>
+  <Part title="Answer choices" hint="Both groups get these, in this order.">
+    <ChoiceFields draft={edit @draft}/>
+  </Part>
+}
+
+view Part(title: Str, hint: Str, children: view()) {
+  <div class="stack part">
+    <hgroup><h2>{title}</h2><p>{hint}</p></hgroup>
+    children()
+  </div>
+}
+
+view WordingField(side: Side, draft: Draft<Question>, ...textarea) {
+  <div class="wording side-{side.name}">
+    <div><label><SideLabel side={side}/> <textarea required ...></textarea></label></div>
+    if draft.wordings.value() is some(both) { <MarkedWording wordings={both} side={side}/> }
+  </div>
+}
+
+data ChoiceRow { id: Int, position: Int, name: Text }
+
+view ChoiceFields(edit draft: Draft<Question>) {
+  live rows = List.filled_by(@draft.choices.size, position => ChoiceRow {
+    id: id_of(@draft.choices[position]),
+    position,
+    name: "Choice {position + 1}",
+  })
+
+  <div class="stack measure">
+    <Sortable
+      items={@rows}
+      id={choice => choice.id}
+      name={choice => choice.name}
+      label="Answer choices"
+      by_handle_only
+      on.move={
+        moved = @draft.choices.remove(value.from.index)
+        @draft.choices.insert(value.to.index, moved)
+      }
+    >
+      view row(choice) {
+        <div class="choice">
+          <div>
+            <input
+              aria-label={choice.name}
+              value={edit @draft.choices[choice.position].label}
+              required
+            />
+          </div>
+          <button
+            type="button"
+            class="ghost icon"
+            aria-label="Remove {choice.name}"
+            disabled={@rows.size <= min_choices}
+            on.click={@draft.choices.retain(other => id_of(other) != choice.id)}
+          >
+            <Icon name={icons.x}/>
+          </button>
+        </div>
+      }
+    </Sortable>
+    <div>
+      <button
+        type="button"
+        disabled={@rows.size >= max_choices}
+        on.click={@draft.choices.add().id.set(Random.below(1 << 50))}
+      >
+        <Icon name={icons.plus}/>
+        "Add a choice"
+      </button>
+    </div>
+  </div>
+}
+
+fn id_of(choice: Draft<question.Choice>) -> Int {
+  choice.id.value() else panic("a choice is given an id when it's added")
+}

@@ -1,0 +1,29 @@
+// A wording, with the words that differ from the other's marked.
+import diff
+import ../../share/question { Wording }
+import ../../share/sides { Pair, Side }
+
+pub view SideLabel(side: Side) {
+  <span class="side-label side-{side.name}">"Wording {side.letter}"</span>
+}
+
+pub view MarkedWording(wordings: Pair<Wording>, side: Side) {
+  <blockquote>
+    for i, phrase in phrases(wordings, side) key i {
+      if phrase.is_shared { {phrase.text} } else { <mark>{phrase.text}</mark> }
+    }
+  </blockquote>
+}
+
+data Phrase { text: Text, is_shared: Bool }
+
+fn phrases(wordings: Pair<Wording>, side: Side) -> List<Phrase> {
+  only_in_other: diff.ChangeKind = if side is :a { :added } else { :removed }
+  diff.words(wordings.a, wordings.b)
+    .filter(segment => segment.kind != only_in_other)
+    .map(segment => Phrase { text: segment.text, is_shared: segment.kind is :same })
+}
+
+test "marking a wording doesn't change it" (wordings: Pair<Wording>, side: Side) {
+  expect phrases(wordings, side).map(phrase => phrase.text).join("") == wordings.at(side)
+}
