@@ -18,3 +18,5 @@ pub fn Pair.at<T: Copy>(self, side: Side) -> T {
 pub fn pair_by<T: Owned>(value_for: fn(Side) -> T) -> Pair<T> {
   Pair { a: value_for(:a), b: value_for(:b) }
 }
+
+pub fn total(counts: Pair<Int>) -> Int { counts.a + counts.b }

@@ -1,4 +1,11 @@
-import server/scenarios { TestClient }
+import test_tabs { css }
+import server/scenarios { TestClient, becomes_true }
+import ./account { joined, signed_in }
+import ./main { play }
+import ./research { opened, researcher, spending, too_little, too_much }
+import ./taking_part { take_part }
+
+with scenarios, test_tabs
 
 pub fn content_shown(person: TestClient, id: Str) -> Content {
   person.send(Server.viewing.survey_page(id)).content
@@ -17,4 +24,55 @@ pub fn progress_shown(owner: TestClient, id: Str) -> Progress {
 pub fn results_shown(person: TestClient, id: Str) -> Results {
   :results(results) = content_shown(person, id) else panic("they aren't shown the results")
   results
+}
+
+test "a researcher opens a draft, watches people arrive, and closes it" {
+  play(() => {
+    rita = researcher("rita")
+    id = rita.send(Server.research.create(spending()))
+    (tab, buttons) = (rita.open_tab("/surveys/{id}"), css("main header .row > *"))
+    expect tab.texts(buttons) == ["Delete", "Edit", "Open the survey"]
+    expect tab.texts(css("blockquote")) == [spending().wordings.a, spending().wordings.b]
+    tab.click("Open the survey")
+    expect tab.texts(buttons) == ["Copy link", "Delete", "Edit", "Close the survey"]
+    tab.click("Copy link")
+    expect tab.copied() is some(link)
+      and link.starts_with("http")
+      and link.ends_with("/surveys/{id}")
+
+    take_part("early", id, Pair { a: [too_much, none, none], b: [too_little, too_much, too_much] })
+    counts: List<Text> = ["3", "1", "2", "3", "3", "0"]
+    expect becomes_true(10s, () => tab.texts(css("dd")) == counts)
+    expect tab.texts(buttons) == ["Copy link", "Close the survey"]
+
+    tab.click("Close the survey")
+    expect tab.has_text(css("dialog"), "2 people have yet to answer")
+    tab.click("Cancel")
+    expect content_shown(rita, id) is :progress(_)
+    tab.click("Close the survey")
+    tab.click("Close it")
+    expect content_shown(rita, id) is :results(_)
+  })
+}
+
+test "a researcher deletes a survey that nobody has started" {
+  play(() => {
+    rita = researcher("rita")
+    id = opened(rita)
+    tab = rita.open_tab("/surveys/{id}")
+    tab.click("Delete")
+    tab.click("Delete it")
+    expect tab.address() == "/" and tab.is_visible("The survey has been deleted.")
+    expect content_shown(rita, id) fails e and e.kind is :not_found
+  })
+}
+
+test "an admin is offered Close on someone else's survey, and a participant isn't" {
+  play(() => {
+    id = opened(researcher("rita"))
+    expect not joined("ann").open_tab("/surveys/{id}").is_visible("Close the survey")
+    tab = signed_in("admin").open_tab("/surveys/{id}")
+    tab.click("Close the survey")
+    expect tab.has_text(css("dialog"), "This is another researcher's survey.")
+  })
 }

@@ -1,7 +1,12 @@
 // A survey's own screen. The server says which of its faces this person gets.
-import ../../src/viewing
+import browser
+import icons { Icon }
+import widgets/toasts
+import ../../src/research { OwnSurvey }
+import ../../src/viewing { Progress, SurveyPage }
 import ./ballot { BallotCard, Invitation }
 import ./layout { Shell }
+import ./progress { CloseButton, ProgressReport, UnfrozenButtons }
 
 view SurveyScreen(id: Text) at "/surveys/{id}" in Shell {
   live survey = await Server.viewing.survey_page(id)
@@ -12,11 +17,43 @@ view SurveyScreen(id: Text) at "/surveys/{id}" in Shell {
       <h1>{@survey.title}</h1>
       <p>"Asked by {@survey.researcher}"</p>
     </hgroup>
+    <SurveyButtons id={id} survey={@survey}/>
   </header>
   match @survey.content {
     :invitation => <Invitation id={id} introduction={@survey.introduction}/>
     :ballot(asked) => <BallotCard id={id} ballot={asked}/>
-    :progress(_) => <p>"This is your survey."</p>
+    :progress(so_far) => <ProgressReport progress={so_far}/>
     :results(_) => <p>"This survey has closed."</p>
   }
+}
+
+view SurveyButtons(id: Text, survey: SurveyPage) {
+  live own: Progress? = if survey.content is :progress(so_far) { so_far } else { none }
+
+  <div class="row">
+    if @own?.is_draft != true { <CopyLinkButton/> }
+    if @own is some(own) and not own.is_frozen {
+      <UnfrozenButtons survey={OwnSurvey { id, question: own.question }} is_draft={own.is_draft}/>
+    }
+    if survey.may_close { <CloseButton id={id} progress={@own}/> }
+  </div>
+}
+
+view CopyLinkButton() {
+  <button
+    class="ghost"
+    on.click={
+      if await Clipboard.write(window.location.href) {
+        toasts.show("The link has been copied.", kind: :success)
+      } else {
+        toasts.show(
+          "This browser wouldn't copy it. Copy the address from its bar instead.",
+          kind: :warning,
+        )
+      }
+    }
+  >
+    <Icon name={icons.link}/>
+    "Copy link"
+  </button>
 }

@@ -1,7 +1,20 @@
-// A wording, with the words that differ from the other's marked.
+// The two wordings, with the words that differ marked.
 import diff
 import ../../share/question { Wording }
 import ../../share/sides { Pair, Side }
+
+// `footer` draws what goes under each wording.
+pub view Wordings(wordings: Pair<Wording>, footer: view(Side)) {
+  <div class="pair">
+    for side in Side.all key side {
+      <div class="wording side-{side.name}">
+        <SideLabel side={side}/>
+        <MarkedWording wordings={wordings} side={side}/>
+        footer(side)
+      </div>
+    }
+  </div>
+}
 
 pub view SideLabel(side: Side) {
   <span class="side-label side-{side.name}">"Wording {side.letter}"</span>

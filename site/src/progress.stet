@@ -1,0 +1,111 @@
+// What a researcher sees of their own survey until it closes.
+import calls
+import icons { Icon }
+import router
+import widgets/dialog
+import widgets/toasts
+import ../../share/sides
+import ../../src/research { OwnSurvey }
+import ../../src/viewing { Progress }
+import ./wordings { Wordings }
+
+pub view ProgressReport(progress: Progress) {
+  <p class="alert stage" role="status">
+    if progress.is_draft {
+      <Icon name={icons.pencil}/>
+      "This is a draft, and only you can see it. Open it when you're ready for people to take part."
+    } else if progress.is_frozen {
+      <Icon name={icons.snowflake}/>
+      "People have started, so the survey is frozen. Their answers are sealed, even from you, until you close it."
+    } else {
+      <Icon name={icons.door_open}/>
+      "This survey is open. You can still edit it, until the first person presses Start."
+    }
+  </p>
+  <Wordings wordings={progress.question.wordings}>
+    view footer(side) {
+      if not progress.is_draft {
+        <GroupCounts started={progress.started.at(side)} answered={progress.answered.at(side)}/>
+      }
+    }
+  </Wordings>
+  <div class="pair details">
+    <div>
+      <h2>"Both groups choose from"</h2>
+      <ol>
+        for choice in progress.question.choices { <li>{choice.label}</li> }
+      </ol>
+    </div>
+    if not progress.question.introduction.is_blank() {
+      <div><h2>"Introduction"</h2><p>{progress.question.introduction}</p></div>
+    }
+  </div>
+}
+
+view GroupCounts(started: Int, answered: Int) {
+  <dl>
+    <div><dt>"Started"</dt><dd>{started.with_commas()}</dd></div>
+    <div><dt>"Answered"</dt><dd>{answered.with_commas()}</dd></div>
+    <div><dt>"Yet to answer"</dt><dd>{(started - answered).with_commas()}</dd></div>
+  </dl>
+}
+
+// The buttons for a survey that nobody has started.
+pub view UnfrozenButtons(survey: OwnSurvey, is_draft: Bool) {
+  live decision = calls.deciding_on(survey)
+
+  <DeleteButton survey={survey}/>
+  <a class="button" href="/research/{survey.id}/edit"><Icon name={icons.pencil}/>"Edit"</a>
+  if is_draft {
+    <button class="primary" on.click={await Server.research.open(@decision.seen)}>
+      "Open the survey"
+    </button>
+  }
+}
+
+view DeleteButton(survey: OwnSurvey) {
+  live decision = calls.deciding_on(survey)
+
+  <button
+    class="ghost"
+    on.click={
+      if await dialog.confirm(
+        "Delete “{survey.question.title}”?",
+        accept: "Delete it",
+        is_destructive: true,
+      ) {
+        await Server.research.delete(@decision.seen)
+        router.replace("/")
+        toasts.show("The survey has been deleted.")
+      }
+    }
+  >
+    "Delete"
+  </button>
+}
+
+// `progress` is none for an admin who is closing someone else's survey.
+pub view CloseButton(id: Text, progress: Progress?) {
+  <button
+    class.primary={progress is not none}
+    on.click={
+      if await dialog.confirm(
+        "Close this survey?",
+        detail: closing_warning(progress),
+        accept: "Close it",
+      ) {
+        await Server.research.close(id)
+      }
+    }
+  >
+    "Close the survey"
+  </button>
+}
+
+fn closing_warning(progress: Progress?) -> Text {
+  outcome = "Everyone will see both wordings and the results, and it can't be reopened."
+  counts = progress else return "This is another researcher's survey. {outcome}"
+  waiting = sides.total(counts.started) - sides.total(counts.answered)
+  if waiting == 0 { return outcome }
+  "{waiting.with_noun("person has", "people have")} yet to answer, and will count as having abandoned it. {outcome}"
+}
