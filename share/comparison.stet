@@ -1,0 +1,101 @@
+// How far the wording moved the answers, and whether chance could have done as much.
+import ./sides { Pair }
+import ./tally { Tally }
+
+// With fewer than this in either group, the ranges are too rough to call any gap clear.
+pub const min_group_size = 10
+
+// `people` out of `whole`.
+pub data Share { people: Int, whole: Int } where 0 <= people <= whole
+
+// B's share less A's, in percentage points. The true gap is likely to lie from `low` to `high`, and
+// it's clear if that range leaves out zero.
+pub data Gap { points: Int, low: F64, high: F64, is_clear: Bool }
+
+// One line of the chart. There's no gap if either group is empty.
+pub data Contrast { label: Text, shares: Pair<Share>, gap: Gap? }
+
+// What the results come to. The last two hold the choice that moved most, and its gap in points.
+pub type Finding =
+  | no_comparison
+  | too_few
+  | unclear(label: Text, points: Int)
+  | clear(label: Text, points: Int)
+
+// Each choice's share of those who answered, in the order of the choices.
+pub fn choices(counts: Tally) -> List<Contrast> {
+  (answered, z) = (counts.answered(), z_score(counts.choices.size))
+  counts.choices.map(choice => contrast(choice.label, choice.people, answered, z))
+}
+
+// The share of those who started that never answered.
+pub fn abandonment(counts: Tally) -> Contrast {
+  contrast("Abandoned", counts.abandoned, counts.started(), z_score(2))
+}
+
+pub fn finding(counts: Tally) -> Finding {
+  answered = counts.answered()
+  gaps = choices(counts).filter_map(choice => (choice.label, try choice.gap))
+
+  // Of equal gaps, the earlier choice's is the one to report, as with Yes before No.
+  (label, gap) =
+    gaps.min_by(((_, it)) => (not it.is_clear, -it.points.abs())) else return :no_comparison
+  if min(answered.a, answered.b) < min_group_size { return :too_few }
+  if gap.is_clear { :clear(label, gap.points) } else { :unclear(label, gap.points) }
+}
+
+pub fn Share.percent(self) -> Int? {
+  if @whole == 0 { none } else { rounded_percent(@people, @whole) }
+}
+
+fn contrast(label: Str, people: Pair<Int>, wholes: Pair<Int>, z: F64) -> Contrast {
+  shares = sides.pair_by(side => Share { people: people.at(side), whole: wholes.at(side) })
+  Contrast { label, shares, gap: gap_between(shares.a, shares.b, z) }
+}
+
+// The range is Newcombe's (1998, method 10), which holds up at shares near 0% and 100%.
+fn gap_between(a: Share, b: Share, z: F64) -> Gap? {
+  if a.whole == 0 or b.whole == 0 { return none }
+  (of_a, of_b) = (estimate(a, z), estimate(b, z))
+  difference = of_b.fraction - of_a.fraction
+  low = 100.0 * (difference - of_b.below.hypot(of_a.above))
+  high = 100.0 * (difference + of_b.above.hypot(of_a.below))
+  Gap {
+    points: rounded_percent(b.people * a.whole - a.people * b.whole, a.whole * b.whole),
+    low,
+    high,
+    is_clear: min(a.whole, b.whole) >= min_group_size and (low > 0.0 or high < 0.0),
+  }
+}
+
+// A fraction, and how far its Wilson interval reaches on each side.
+data Estimate { fraction: F64, below: F64, above: F64 }
+
+fn estimate(share: Share, z: F64) -> Estimate {
+  (people, whole) = (F64(share.people), F64(share.whole))
+  fraction = people / whole
+  center = (people + z * z / 2.0) / (whole + z * z)
+  reach = z * (people * (1.0 - fraction) + z * z / 4.0).sqrt() / (whole + z * z)
+  Estimate { fraction, below: fraction - (center - reach), above: center + reach - fraction }
+}
+
+// Each choice is another chance of a fluke, so the 5% risk is divided among them, as Bonferroni
+// does. Two choices mirror each other, and count as one comparison.
+table z_score(choice_count: Int) -> F64 {
+  0..=2 => 1.960
+  3     => 2.394
+  4     => 2.498
+  5     => 2.576
+  6     => 2.638
+  7     => 2.690
+  else  => 2.734
+}
+
+// A half rounds away from zero, so swapping the wordings only changes a gap's sign.
+fn rounded_percent(part: Int, whole: Int) -> Int {
+  require whole > 0
+  claim -whole <= 2 * (result * whole - 100 * part) <= whole
+
+  size = (200 * part.abs() + whole) / (2 * whole)
+  if part < 0 { -size } else { size }
+}
