@@ -1,11 +1,12 @@
 import tasks
+import test_tabs { BrowserTab, css }
 import server/scenarios { anonymous }
 import ./account { joined, signed_in }
 import ./main { play }
 import ./research {
   about_right, opened, researcher, rewording, seen, spending, too_little, too_much,
 }
-import ./taking_part { take_part }
+import ./taking_part { make_a_next, take_part }
 import ./viewing { content_shown, progress_shown, results_shown }
 
 with scenarios
@@ -92,5 +93,99 @@ test "an answer that races the closing is counted exactly if it was accepted" {
       expect (answered.a + answered.b, abandoned.a + abandoned.b)
         == if reply.status() == 200 { (1, 0) } else { (0, 1) }
     })
+  })
+}
+
+// ## Through the page
+
+// The answers of a group in which this many gave each choice, and this many left.
+pub fn group(little: Int, right: Int, much: Int, leavers: Int) -> List<Int?> {
+  var answers = List<Int?>()
+  answers.grow_by(little, too_little)
+  answers.grow_by(right, about_right)
+  answers.grow_by(much, too_much)
+  answers.grow_by(leavers, none)
+  answers
+}
+
+// Reads a place on the screen as a number of points, on an axis that runs from -100 to 100.
+fn points_at(tab: BrowserTab, x: F64) -> Text {
+  axis = tab.bounding_boxes(css(".plot"))[0]
+  (200.0 * (x - axis.x) / axis.width - 100.0).to_fixed(0)
+}
+
+fn dot_points(tab: BrowserTab) -> List<Text> {
+  tab.bounding_boxes(css(".dot")).map(dot => points_at(tab, dot.x + dot.width / 2.0))
+}
+
+fn range_points(tab: BrowserTab) -> List<Text> {
+  lines = tab.bounding_boxes(css(".range"))
+  lines.map(line => "{points_at(tab, line.x)} to {points_at(tab, line.x + line.width)}")
+}
+
+fn bar_lengths(tab: BrowserTab) -> List<Text> {
+  track = tab.bounding_boxes(css(".track"))[0]
+  tab.bounding_boxes(css(".bar")).map(bar => "{(100.0 * bar.width / track.width).to_fixed(0)}%")
+}
+
+test "the chart shows each share, each gap and who abandoned which wording" with test_tabs {
+  set_time_limit(2m)
+  play(() => {
+    rita = researcher("rita")
+    id = opened(rita)
+    take_part("early", id, Pair { a: group(1, 3, 6, 3), b: group(9, 2, 1, 1) })
+    rita.send(Server.research.close(id))
+    tab = joined("onlooker").open_tab("/surveys/{id}")
+
+    expect tab.is_visible("The wording moved “Too little” by 65 points")
+    expect tab.has_text(css(".finding"), "chosen more often with wording B")
+    expect tab.texts(css(".side-a mark")) == ["welfare"]
+    expect tab.texts(css(".side-b mark")) == ["assistance to the poor"]
+    expect tab.texts(css(".whole")) == ["10 answered", "12 answered", "13 started", "13 started"]
+    expect tab.texts(css(".name")) == ["Too little", "About right", "Too much", "Abandoned"]
+    expect tab.texts(css(".side-a .people")) == ["1 person", "3 people", "6 people", "3 people"]
+    expect tab.texts(css(".side-b .people")) == ["9 people", "2 people", "1 person", "1 person"]
+    expect tab.texts(css(".side-a .percent")) == ["10%", "30%", "60%", "23%"]
+    expect tab.texts(css(".side-b .percent")) == ["75%", "17%", "8%", "8%"]
+    expect tab.texts(css(".points")) == ["+65", "−13", "−52", "−15"]
+    expect tab.count(css(".badge")) == 0 and tab.count(css(".warning")) == 0
+
+    expect bar_lengths(tab) == tab.texts(css(".percent"))
+    expect dot_points(tab) == ["65", "-13", "-52", "-15"]
+    expect range_points(tab) == ["14 to 85", "-52 to 27", "-79 to -4", "-43 to 14"]
+    expect tab.count(css(".plot.clear")) == 2
+  })
+}
+
+test "the results reach a waiting participant, with their own wording and answer marked"
+    with test_tabs {
+  play(() => {
+    rita = researcher("rita")
+    id = opened(rita)
+    make_a_next(rita, id)
+    tab = joined("ann").open_tab("/surveys/{id}")
+    tab.click("Start")
+    tab.click("About right")
+    tab.click("Send my answer")
+    rita.send(Server.research.close(id))
+
+    expect scenarios.becomes_true(10s, () => tab.is_visible("There's nothing to compare"))
+    expect tab.texts(css(".side-a .badge")) == ["You got this one"]
+    expect tab.texts(css(".badge")) == ["You got this one", "Your answer"]
+    expect tab.texts(css("li .label"))[1].contains("Your answer")
+    expect tab.texts(css(".side-a .percent"))[..3] == ["0%", "100%", "0%"]
+    expect tab.texts(css(".side-b .percent")) == ["–", "–", "–", "100%"]
+  })
+}
+
+test "the results warn that one wording drove people away" with test_tabs {
+  play(() => {
+    rita = researcher("rita")
+    id = opened(rita)
+    take_part("early", id, Pair { a: group(1, 1, 0, 8), b: group(5, 5, 0, 0) })
+    rita.send(Server.research.close(id))
+    tab = rita.open_tab("/surveys/{id}")
+    expect tab.is_visible("Too few answers to tell")
+    expect tab.has_text(css(".warning"), "One wording was abandoned much more")
   })
 }

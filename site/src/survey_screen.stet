@@ -1,12 +1,14 @@
 // A survey's own screen. The server says which of its faces this person gets.
 import browser
 import icons { Icon }
+import locale
 import widgets/toasts
 import ../../src/research { OwnSurvey }
 import ../../src/viewing { Progress, SurveyPage }
 import ./ballot { BallotCard, Invitation }
 import ./layout { Shell }
 import ./progress { CloseButton, ProgressReport, UnfrozenButtons }
+import ./results { ResultsReport }
 
 view SurveyScreen(id: Text) at "/surveys/{id}" in Shell {
   live survey = await Server.viewing.survey_page(id)
@@ -15,7 +17,12 @@ view SurveyScreen(id: Text) at "/surveys/{id}" in Shell {
   <header class.centered={@survey.content is :invitation | :ballot(_)}>
     <hgroup>
       <h1>{@survey.title}</h1>
-      <p>"Asked by {@survey.researcher}"</p>
+      <p>
+        "Asked by {@survey.researcher}"
+        if @survey.content is :results(found) {
+          " · Closed on {locale.moment_date(found.closed_at)}"
+        }
+      </p>
     </hgroup>
     <SurveyButtons id={id} survey={@survey}/>
   </header>
@@ -23,7 +30,7 @@ view SurveyScreen(id: Text) at "/surveys/{id}" in Shell {
     :invitation => <Invitation id={id} introduction={@survey.introduction}/>
     :ballot(asked) => <BallotCard id={id} ballot={asked}/>
     :progress(so_far) => <ProgressReport progress={so_far}/>
-    :results(_) => <p>"This survey has closed."</p>
+    :results(found) => <ResultsReport results={found}/>
   }
 }
 

@@ -1,0 +1,30 @@
+.chart { padding: .5rem 1.25rem }
+ul { margin: 0; padding: 0; list-style: none }
+.line { display: grid; grid-template-columns: minmax(0, .8fr) 1fr 1fr minmax(16rem, 1.2fr); align-items: center; gap: .5rem 1.75rem; margin: 0; padding-block: .85rem; border-top: 1px solid var(--border) }
+.headings { align-items: end; padding-bottom: .5rem; border-top: 0 }
+ul + .headings { margin-top: 1rem }
+small { color: var(--muted-foreground) }
+.whole { display: block }
+.label { overflow-wrap: anywhere }
+.name { margin-inline-end: .5rem; font-weight: 600 }
+
+.share { display: flex; flex-wrap: wrap; align-items: baseline; gap: .25rem .5rem }
+.percent, .points { font-size: 1.15rem; font-weight: 700; font-variant-numeric: tabular-nums }
+.track { width: 100%; height: .9rem; overflow: hidden; border-radius: 3px; background: var(--secondary) }
+.bar { height: 100%; background: var(--side) }
+.abandoned .bar { background: repeating-linear-gradient(135deg, var(--side) 0 2px, var(--side-soft) 2px 5px) }
+.track, .plot { print-color-adjust: exact }
+
+.gap { display: grid; grid-template-columns: 3rem 1fr; align-items: center; gap: .5rem }
+.axis { display: flex; justify-content: space-between; font-size: .75rem }
+.plot { --mark: var(--input); position: relative; height: 2.5rem; background: linear-gradient(var(--input) 0 0) center / 1px 100% no-repeat }
+.plot.clear { --mark: var(--side) }
+.range { position: absolute; top: 50%; height: 3px; translate: 0 -50%; border-radius: 2px; background: var(--mark) }
+.dot { position: absolute; top: 50%; width: .9rem; height: .9rem; translate: -50% -50%; border: 2px solid var(--mark); border-radius: 50%; background: var(--card) }
+.clear .dot { background: var(--mark) }
+
+@media (width < 52rem) {
+  .line { grid-template-columns: 1fr 1fr; column-gap: 1rem }
+  .label, .gap { grid-column: 1 / -1 }
+  .plot { height: 1.5rem }
+}

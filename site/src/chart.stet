@@ -1,0 +1,108 @@
+// The two sets of answers side by side, with the gap for each choice.
+import ../../share/comparison { Contrast, Gap }
+import ../../share/sides { Pair, Side }
+import ../../share/tally { Tally }
+import ./wordings { SideLabel }
+
+// `chosen_id` is the reader's own answer.
+pub view Chart(counts: Tally, chosen_id: Int?) {
+  live choices = comparison.choices(counts)
+  live abandonment = comparison.abandonment(counts)
+  live extent = axis_extent(@choices + [@abandonment])
+
+  <div class="card chart">
+    <Headings title="Answers" wholes={counts.answered()} verb="answered"/>
+    <ul aria-label="Answers">
+      for i, choice in @choices key i {
+        <Line contrast={choice} extent={@extent} is_chosen={chosen_id == counts.choices[i].id}/>
+      }
+    </ul>
+    <Headings title="No answer" wholes={counts.started()} verb="started"/>
+    <ul class="abandoned" aria-label="No answer">
+      <Line contrast={@abandonment} extent={@extent} is_chosen={false}/>
+    </ul>
+  </div>
+}
+
+view Headings(title: Str, wholes: Pair<Int>, verb: Str) {
+  <div class="line headings">
+    <h2 class="label">{title}</h2>
+    for side in Side.all key side {
+      <div>
+        <SideLabel side={side}/> <small class="whole">
+          "{wholes.at(side).with_commas()} {verb}"
+        </small>
+      </div>
+    }
+    <div class="gap">
+      <b>"Gap"</b>
+      <small class="axis" aria-hidden="true">
+        <span>"← more with A"</span><span>"more with B →"</span>
+      </small>
+    </div>
+  </div>
+}
+
+view Line(contrast: Contrast, extent: F64, is_chosen: Bool) {
+  <li class="line">
+    <div class="label">
+      <span class="name">{contrast.label}</span>
+      if is_chosen { <span class="badge">"Your answer"</span> }
+    </div>
+    for side in Side.all key side { <Bar share={contrast.shares.at(side)} side={side}/> }
+    <div class="gap" role="group" aria-label="Gap">
+      if contrast.gap is some(gap) {
+        <span class="points">{signed(gap.points)}</span>
+        <GapPlot gap={gap} extent={extent}/>
+      } else {
+        <span class="points">"–"</span>
+      }
+    </div>
+  </li>
+}
+
+view Bar(share: comparison.Share, side: Side) {
+  <div class="share side-{side.name}" role="group" aria-label="Wording {side.letter}">
+    <span class="percent">
+      if share.percent() is some(percent) { "{percent}%" } else { "–" }
+    </span>
+    <small class="people">{share.people.with_noun("person", "people")}</small>
+    <div class="track"><div class="bar" style.width="{share.percent() else 0}%"></div></div>
+  </div>
+}
+
+view GapPlot(gap: Gap, extent: F64) {
+  live from = position(gap.low, extent)
+  live to = position(gap.high, extent)
+
+  <div
+    class="plot"
+    class.side-a={gap.points < 0}
+    class.side-b={gap.points >= 0}
+    class.clear={gap.is_clear}
+    role="img"
+    aria-label={range_text(gap)}
+    data-tip={range_text(gap)}
+  >
+    <div class="range" style.left="{@from}%" style.width="{@to - @from}%"></div>
+    <div class="dot" style.left="{position(F64(gap.points), extent)}%"></div>
+  </div>
+}
+
+// All the gaps share one axis, which runs this many points each way from zero.
+fn axis_extent(contrasts: [Contrast]) -> F64 {
+  reaches = contrasts.filter_map(it => it.gap).map(gap => max(-gap.low, gap.high))
+  ((reaches.max() else 100.0) / 25.0).ceil() * 25.0
+}
+
+// How far along the axis a gap is, as a percentage of its width.
+fn position(points: F64, extent: F64) -> F64 { 50.0 + 50.0 * points / extent }
+
+fn range_text(gap: Gap) -> Text {
+  verdict = if gap.is_clear { "Unlikely to be chance" } else { "Could be chance" }
+  "{verdict}. The likely range is {gap.low.to_fixed(1)} to {gap.high.to_fixed(1)} points."
+}
+
+fn signed(points: Int) -> Text {
+  if points > 0 { "+{points}" } else if points < 0 { "−{-points}" } else { "0" }
+}

@@ -1,0 +1,27 @@
+// What a survey found, in words.
+import ../../share/comparison { Finding, min_group_size }
+
+pub fn headline(finding: Finding) -> Text {
+  match finding {
+    :no_comparison => "There's nothing to compare"
+    :too_few => "Too few answers to tell"
+    :unclear(_, _) => "No clear sign that the wording mattered"
+    :clear(label, points) => "The wording moved “{label}” by {size_of(points)}"
+  }
+}
+
+pub fn explanation(finding: Finding) -> Text {
+  match finding {
+    :no_comparison => "At least one of the wordings got no answers."
+    :too_few =>
+      "It takes at least {min_group_size} answers to each wording to tell a gap from chance."
+    :unclear(_, 0) => "The two groups answered alike."
+    :unclear(label, points) => "The largest gap is {size_of(points)}, for “{label}”. With groups of this size, that could be chance."
+    :clear(_, points) => {
+      letter = if points < 0 { "A" } else { "B" }
+      "It was chosen more often with wording {letter}, and a gap that large is unlikely to be chance."
+    }
+  }
+}
+
+fn size_of(points: Int) -> Text { points.abs().with_noun("point", "points") }
