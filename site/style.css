@@ -7,14 +7,13 @@
   --font-size: 15px;
 }
 
-/* Each wording has a color, which is used for nothing else. */
+/* Each wording has a color of its own. */
 .side-a { --side: light-dark(#3b4fb8, #9aa9ff); --side-soft: light-dark(#e3e7fb, #2b3260) }
 .side-b { --side: light-dark(#b9500f, #ffab70); --side-soft: light-dark(#fde7d5, #532e15) }
 
 h1, h2 { font-family: var(--font-heading); overflow-wrap: anywhere }
 h1 { font-size: 2rem; line-height: 1.15 }
 h2 { font-size: 1.3rem }
-.shell > main { max-width: 68rem }
 .small-form { max-width: 28rem }
 
 .brand { display: flex; align-items: center; gap: .5rem; color: inherit; text-decoration: none; font: 700 1.1rem var(--font-heading) }

@@ -26,6 +26,15 @@ pub fn survey(db: State, user: User, id: Str) -> Survey {
   fail calls.not_found("There's no such survey. It may have been deleted.")
 }
 
+// Every user may know of these. Both lists have the newest first, each with its id.
+pub fn open_surveys(db: State) -> List<(Text, Survey)> {
+  db.surveys.all_by(it => it.open).reversed().to_list()
+}
+
+pub fn closed_surveys(db: State, limit: Int) -> List<(Text, Survey)> {
+  db.surveys.all_by(it => it.closed).reversed().limit(limit).to_list()
+}
+
 pub fn owns(user: User, saved: Survey) -> Bool { saved.researcher_id == user.id }
 
 pub fn own_survey(db: State, user: User, id: Str) -> Survey {

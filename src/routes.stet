@@ -3,10 +3,11 @@ import server/backend
 import server/http
 import ./account
 import ./account_mail
+import ./listing
 import ./people
+import ./research
 import ./reset
 import ./state { database }
-import ./research
 import ./taking_part
 import ./viewing
 
@@ -20,11 +21,12 @@ pub fn config() -> http.Config {
 // A file's add_routes serves its queries and mutations.
 pub fn add(edit router: backend.Router) {
   account.add_routes(edit router)
+  listing.add_routes(edit router)
+  people.add_routes(edit router)
   research.add_routes(edit router)
+  reset.add_routes(edit router)
   taking_part.add_routes(edit router)
   viewing.add_routes(edit router)
-  people.add_routes(edit router)
-  reset.add_routes(edit router)
   backend.add_sign_out(edit router, database)
   router.background(() => account_mail.send_codes(database))
   router.background(() => account_mail.send_links(database))

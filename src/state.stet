@@ -34,6 +34,19 @@ pub data Survey {
   stage: Stage = :draft,
 }
 
+// `open` goes by when a survey was written, and `closed` by when it closed.
+pub data SurveyIndexes { open: store.Index<Moment>, closed: store.Index<Moment> }
+
+pub SurveyIndexes is store.Indexes<Text, Survey> {
+  fn add_keys(edit self, _id: Text, survey: Survey) {
+    match survey.stage {
+      :draft => {}
+      :open => @open.add(survey.created_at)
+      :closed(closing) => @closed.add(closing.at)
+    }
+  }
+}
+
 // A survey's id, and then a participant's.
 pub type Entry = (Text, Text)
 
@@ -54,7 +67,7 @@ pub data Answer { choice_id: Int }
 pub type State {
   // By user id. Show these to others, and not email addresses.
   pub names: store.Table<Text, UserName> = store.Table(),
-  pub surveys: store.Table<Text, Survey> = store.Table(),  // by id
+  pub surveys: store.Table<Text, Survey, store.InMemory, SurveyIndexes> = store.Table(),  // by id
   pub assignments: store.Table<Entry, Side, store.InMemory, Groups> = store.Table(),
   pub answers: store.Table<Entry, Private<Answer>> = store.Table(),
 }
