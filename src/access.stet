@@ -37,6 +37,10 @@ pub fn closed_surveys(db: State, limit: Int) -> List<(Text, Survey)> {
 
 pub fn owns(user: User, saved: Survey) -> Bool { saved.researcher_id == user.id }
 
+pub fn own_surveys(db: State, user: User) -> List<(Text, Survey)> {
+  db.surveys.all_with_key(it => it.researcher, user.id).to_list()
+}
+
 pub fn own_survey(db: State, user: User, id: Str) -> Survey {
   saved = survey(db, user, id)
   if not owns(user, saved) {

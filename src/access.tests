@@ -17,7 +17,7 @@ test "each route keeps users apart" with scenarios {
   access_test.run(play, set_up_users, [
     :shared("/_calls/account/join"),
     :shared("/_calls/reset/*"),
-    :shared("/_calls/listing/*"),
+    :shared("/_calls/listing/* except /_calls/listing/own_surveys"),
     :shared("/_calls/taking_part/*"),
     :shared("/_calls/viewing/*"),
   ])

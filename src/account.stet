@@ -11,13 +11,14 @@ pub type UserName = state.UserName
 pub fn name_of(db: State, user_id: Str) -> Text { db.names.get(user_id) else "" }
 
 // Who is signed in, and which parts of the app to offer them.
-pub data Me { name: Text, is_researcher: Bool, is_admin: Bool }
+pub data Me { name: Text, is_researcher: Bool, is_admin: Bool, has_surveys: Bool }
 
 export query me(user: User, db: State) -> Me {
   Me {
     name: name_of(db, user.id),
     is_researcher: access.is_researcher(user),
     is_admin: access.is_admin(user),
+    has_surveys: db.surveys.count_by(it => it.researcher, user.id) > 0,
   }
 }
 

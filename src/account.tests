@@ -86,7 +86,7 @@ test "a newcomer is offered only a participant's screens, and can sign out"
   play(() => {
     tab = open_tab("/")
     join_by_form(tab, "ann")
-    expect tab.texts(test_tabs.css("header nav a")) == ["Take part"]
+    expect tab.texts(test_tabs.css("header nav a")) == ["Take part", "Results"]
     tab.click("Account menu")
     tab.click("Sign out")
     expect tab.is_visible("Sign in")

@@ -1,10 +1,11 @@
 // Lists of surveys. None has a wording, so nobody reads one by accident.
+import fields
+import system
 import server/backend { User }
-import ../share/sides
 import ../share/tally { Tally }
 import ./access
 import ./account
-import ./state { State, Survey }
+import ./state { Stage, State, Survey }
 
 // Where the reader stands in an open survey. Those that need them most come first.
 pub type Standing = unfinished | not_started | answered | researcher
@@ -27,6 +28,19 @@ pub data ClosedSurvey {
   took_part: Bool,
 }
 
+pub type Status = draft | open | closed
+
+pub data OwnListing {
+  id: Text,
+  title: Text,
+  status: Status,
+  started: Int,
+  answered: Int,
+  created_at: Moment,
+}
+
+pub OwnListing is fields.Fields
+
 const latest_count = 3
 
 export query open_surveys(user: User, db: State) -> List<OpenSurvey> {
@@ -35,7 +49,7 @@ export query open_surveys(user: User, db: State) -> List<OpenSurvey> {
     title: survey.question.title,
     introduction: survey.question.introduction,
     researcher: account.name_of(db, survey.researcher_id),
-    started: sides.total(db.group_sizes(id)),
+    started: db.assignments.count_under(id),
     standing: standing_in(user, db, id, survey),
   })
 
@@ -44,6 +58,27 @@ export query open_surveys(user: User, db: State) -> List<OpenSurvey> {
 
 export query latest_results(user: User, db: State) -> List<ClosedSurvey> {
   closed_surveys(user, db, latest_count)
+}
+
+export query all_results(user: User, db: State) -> List<ClosedSurvey> {
+  closed_surveys(user, db, system.no_limit)
+}
+
+export query own_surveys(user: User, db: State) -> List<OwnListing> {
+  access.own_surveys(db, user).map(((id, survey)) => OwnListing {
+    id,
+    title: survey.question.title,
+    status: status_at(survey.stage),
+    started: db.assignments.count_under(id),
+    answered: db.answers.count_under(id),
+    created_at: survey.created_at,
+  })
+}
+
+table status_at(stage: Stage) -> Status {
+  :draft     => :draft
+  :open      => :open
+  :closed(_) => :closed
 }
 
 fn standing_in(user: User, db: State, id: Str, survey: Survey) -> Standing {

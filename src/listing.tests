@@ -2,9 +2,10 @@ import test_tabs { css }
 import server/scenarios { becomes_true, TestClient, wait }
 import ../share/question { Question, Title }
 import ../share/sides { Pair }
-import ./account { joined }
+import ./account { joined, signed_in }
 import ./closing { group }
 import ./main { play }
+import ./people { invited }
 import ./research { opened, researcher, spending, too_much }
 import ./taking_part { take_part }
 
@@ -55,5 +56,52 @@ test "the first screen has the three surveys that closed last" {
     heights = tab.bounding_boxes(css(".thumbnail span")).map(column => column.height)
     expect heights[..6].map(it => (it / heights[1]).to_fixed(2))
       == ["0.25", "1.00", "0.00", "0.00", "0.75", "0.00"]
+  })
+}
+
+test "the archive has every closed survey, and a researcher's table has just their own" {
+  play(() => {
+    (rita, sam) = (researcher("rita"), researcher("sam"))
+    (taxes, trains, _) =
+      (opened_as(rita, "Taxes"), opened_as(sam, "Trains"), opened_as(rita, "Tea"))
+    _ = rita.send(Server.research.create(spending()))
+    take_part("early", taxes, Pair { a: group(1, 0, 1, 1), b: group(2, 0, 0, 1) })
+    for (owner, id) in [(sam, trains), (rita, taxes)] {
+      wait(24h)
+      owner.send(Server.research.close(id))
+    }
+
+    tab = rita.open_tab("/")
+    tab.click("All results")
+    expect rows_of(tab) == [
+      "Taxes | Too few answers to tell | rita | 4 | Mar 3, 2027",
+      "Trains | There's nothing to compare | sam | 0 | Mar 2, 2027",
+    ]
+    tab.click("My surveys")
+    expect rows_of(tab) == [
+      "Public spending | Draft | 0 | 0 | Mar 1, 2027",
+      "Tea | Open | 0 | 0 | Mar 1, 2027",
+      "Taxes | Closed | 6 | 4 | Mar 1, 2027",
+    ]
+  })
+}
+
+fn rows_of(tab: test_tabs.BrowserTab) -> List<Text> {
+  cells = tab.texts(css("tbody td, tbody th"))
+  List.filled_by(cells.size / 5, row => cells[row * 5..row * 5 + 5].join(" | "))
+}
+
+test "someone who is no longer a researcher still runs the surveys that they have" {
+  play(() => {
+    (rita, rita_id) = invited("rita", :researcher)
+    _ = opened(rita)
+    signed_in("admin").send(Server.people.set_role(rita_id, :participant))
+    tab = rita.open_tab("/")
+    tab.click("My surveys")
+    expect not tab.is_visible("New survey")
+    tab.click("Public spending")
+    tab.click("Close the survey")
+    tab.click("Close it")
+    expect tab.is_visible("There's nothing to compare")
   })
 }

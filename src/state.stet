@@ -35,10 +35,15 @@ pub data Survey {
 }
 
 // `open` goes by when a survey was written, and `closed` by when it closed.
-pub data SurveyIndexes { open: store.Index<Moment>, closed: store.Index<Moment> }
+pub data SurveyIndexes {
+  researcher: store.Index<Text>,
+  open: store.Index<Moment>,
+  closed: store.Index<Moment>,
+}
 
 pub SurveyIndexes is store.Indexes<Text, Survey> {
   fn add_keys(edit self, _id: Text, survey: Survey) {
+    @researcher.add(survey.researcher_id)
     match survey.stage {
       :draft => {}
       :open => @open.add(survey.created_at)

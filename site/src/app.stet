@@ -4,8 +4,10 @@ import calls { CallError }
 import site
 import ./layout { Brand, Layout }
 import ./account_screen
+import ./archive_screen
 import ./editor_screens
 import ./home_screen
+import ./own_surveys_screen
 import ./people_screen
 import ./reset_screens
 import ./survey_screen

@@ -31,7 +31,7 @@ view HomeScreen() at "/" in Shell {
   </ul>
   if not @latest.is_empty() {
     <section>
-      <header><h2>"Latest results"</h2></header>
+      <header><h2>"Latest results"</h2><a href="/results">"All results"</a></header>
       <ul class="cards closed">
         for survey in @latest { <ClosedCard survey={survey}/> }
       </ul>

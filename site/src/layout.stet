@@ -41,6 +41,12 @@ pub view Shell(children: view()) in Layout {
       <Brand/>
       <nav>
         <NavLink href="/" section="" icon={icons.message_circle_question}>"Take part"</NavLink>
+        <NavLink href="/results" section="results" icon={icons.chart_bar}>"Results"</NavLink>
+        if @me.is_researcher or @me.has_surveys {
+          <NavLink href="/research" section="research" icon={icons.flask_conical}>
+            "My surveys"
+          </NavLink>
+        }
         if @me.is_researcher {
           <NavLink href="/people" section="people" icon={icons.users}>"People"</NavLink>
         }
