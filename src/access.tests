@@ -2,9 +2,10 @@ import calls { Edit, Seen }
 import server/access_test { Customer }
 import server/scenarios { Reply, TestClient, anonymous }
 import server/two_worlds
+import ../share/question { Question }
 import ./account { joined, signed_in }
 import ./main { play }
-import ./people { invited }
+import ./people { id_of, invited }
 import ./research { OwnSurvey, opened, researcher, rewording, seen, spending, too_little, too_much }
 import ./viewing { ballot_shown }
 import ./taking_part { make_a_next }
@@ -113,11 +114,17 @@ fn set_up_users(name: Str) -> Customer {
   expect signed_out.post("/_calls/sign_out", "").status() == 204
   ((clerk, _), (leaver, leaver_id)) =
     (invited("clerk-{name}", :researcher), invited("left-{name}", :researcher))
+
+  // The user is a researcher for a while, so that they end up owning surveys without being staff.
+  admin.send(Server.people.set_role(id_of(admin, name), :researcher))
+  _ = user.send(Server.research.create(Question { ..spending(), title: "A draft by {name}" }))
+  run_surveys(user, clerk)
+  admin.send(Server.people.set_role(id_of(admin, name), :participant))
   run_surveys(clerk, user)
   Customer {
     people: [user],
     staff: [copy admin, copy clerk],  // They may see every user's data.
-    staff_only: ["/_calls/people/*", "/_calls/research/*"],
+    staff_only: ["/_calls/people/*", "/_calls/research/create"],
     refused: [(signed_out, "/_calls/account/me"), (clerk, only_for_admins)],
     leavers: [(leaver, admin.new_call(Server.people.set_disabled(leaver_id, true)))],
   }
