@@ -128,7 +128,8 @@ fn bar_lengths(tab: BrowserTab) -> List<Text> {
   tab.bounding_boxes(css(".bar")).map(bar => "{(100.0 * bar.width / track.width).to_fixed(0)}%")
 }
 
-test "the chart shows each share, each gap and who abandoned which wording" with test_tabs {
+test "the chart and its download show each share, each gap and who abandoned which wording"
+    with test_tabs {
   set_time_limit(2m)
   play(() => {
     rita = researcher("rita")
@@ -154,6 +155,18 @@ test "the chart shows each share, each gap and who abandoned which wording" with
     expect dot_points(tab) == ["65", "-13", "-52", "-15"]
     expect range_points(tab) == ["14 to 85", "-52 to 27", "-79 to -4", "-43 to 14"]
     expect tab.count(css(".plot.clear")) == 2
+
+    tab.click("Download CSV")
+    rows = [
+      "Too little,1,10,9,12,65,14.2,84.8",
+      "About right,3,10,2,12,-13,-51.5,27.3",
+      "Too much,6,10,1,12,-52,-78.8,-3.9",
+      "Abandoned,3,13,1,13,-15,-43.3,14.3",
+    ]
+
+    // The CSV writer is free to put quotes round any cell.
+    expect tab.downloads()[0].text().replace(`"`, "").lines()[1..].join("\n")
+      == rows.map(row => "{row},{spending().wordings.a},{spending().wordings.b}").join("\n")
   })
 }
 

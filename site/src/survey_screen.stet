@@ -6,6 +6,7 @@ import widgets/toasts
 import ../../src/research { OwnSurvey }
 import ../../src/viewing { Progress, SurveyPage }
 import ./ballot { BallotCard, Invitation }
+import ./download { DownloadButton }
 import ./layout { Shell }
 import ./progress { CloseButton, ProgressReport, UnfrozenButtons }
 import ./results { ResultsReport }
@@ -42,6 +43,7 @@ view SurveyButtons(id: Text, survey: SurveyPage) {
     if @own is some(own) and not own.is_frozen {
       <UnfrozenButtons survey={OwnSurvey { id, question: own.question }} is_draft={own.is_draft}/>
     }
+    if survey.content is :results(found) { <DownloadButton results={found}/> }
     if survey.may_close { <CloseButton id={id} progress={@own}/> }
   </div>
 }
