@@ -1,1 +1,2 @@
 .editor { max-width: none; gap: 2rem }
+small { display: block; color: var(--muted-foreground) }
