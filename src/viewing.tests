@@ -76,3 +76,14 @@ test "an admin is offered Close on someone else's survey, and a participant isn'
     expect tab.has_text(css("dialog"), "This is another researcher's survey.")
   })
 }
+
+test "a researcher can hide the question, and it stays hidden after a reload" {
+  play(() => {
+    rita = researcher("rita")
+    tab = rita.open_tab("/surveys/{opened(rita)}")
+    tab.click("Hide the question, so that I can show this screen to the room")
+    tab.reload()
+    expect tab.count(css("dd")) == 6
+    expect not tab.screen().contains("How much") and not tab.screen().contains("Too little")
+  })
+}

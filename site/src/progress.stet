@@ -2,14 +2,38 @@
 import calls
 import icons { Icon }
 import router
+import storage
 import widgets/dialog
 import widgets/toasts
+import ../../share/question { Question }
 import ../../share/sides
 import ../../src/research { OwnSurvey }
 import ../../src/viewing { Progress }
 import ./wordings { Wordings }
 
+// This is kept in the browser, so that a reload in front of a class doesn't show them both wordings.
+live covering = storage.slot("hide-question", false)
+
 pub view ProgressReport(progress: Progress) {
+  <StageNotice progress={progress}/>
+  if not progress.is_draft {
+    <label>
+      <input type="checkbox" role="switch" checked={@covering.value} on.change={@covering.set(checked)}/>
+      "Hide the question, so that I can show this screen to the room"
+    </label>
+  }
+  is_covered = @covering.value and not progress.is_draft
+  <Wordings wordings={progress.question.wordings} is_covered={is_covered}>
+    view footer(side) {
+      if not progress.is_draft {
+        <GroupCounts started={progress.started.at(side)} answered={progress.answered.at(side)}/>
+      }
+    }
+  </Wordings>
+  if not is_covered { <SharedParts question={progress.question}/> }
+}
+
+view StageNotice(progress: Progress) {
   <p class="alert stage" role="status">
     if progress.is_draft {
       <Icon name={icons.pencil}/>
@@ -22,22 +46,16 @@ pub view ProgressReport(progress: Progress) {
       "This survey is open. You can still edit it, until the first person presses Start."
     }
   </p>
-  <Wordings wordings={progress.question.wordings}>
-    view footer(side) {
-      if not progress.is_draft {
-        <GroupCounts started={progress.started.at(side)} answered={progress.answered.at(side)}/>
-      }
-    }
-  </Wordings>
+}
+
+view SharedParts(question: Question) {
   <div class="pair details">
     <div>
       <h2>"Both groups choose from"</h2>
-      <ol>
-        for choice in progress.question.choices { <li>{choice.label}</li> }
-      </ol>
+      <ol>for choice in question.choices { <li>{choice.label}</li> }</ol>
     </div>
-    if not progress.question.introduction.is_blank() {
-      <div><h2>"Introduction"</h2><p>{progress.question.introduction}</p></div>
+    if not question.introduction.is_blank() {
+      <div><h2>"Everyone reads this before Start"</h2><p>{question.introduction}</p></div>
     }
   </div>
 }
