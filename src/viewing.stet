@@ -7,11 +7,12 @@ import ./access
 import ./account
 import ./state { Closing, State, Survey }
 
+// `deletable` is the whole question, if this is the reader's own survey and nobody has started it.
 pub data SurveyPage {
   title: Text,
   introduction: Text,
   researcher: Text,
-  is_own: Bool,
+  deletable: Question?,
   may_close: Bool,
   content: Content,
 }
@@ -37,11 +38,12 @@ pub data OwnPart { side: Side, chosen_id: Int? }
 
 export query survey_page(user: User, db: State, id: Text) -> SurveyPage {
   survey = access.survey(db, user, id)
+  may_delete = access.owns(user, survey) and not db.has_participants(id)
   SurveyPage {
     title: survey.question.title,
     introduction: survey.question.introduction,
     researcher: account.name_of(db, survey.researcher_id),
-    is_own: access.owns(user, survey),
+    deletable: if may_delete { access.whole_question(db, user, id) } else { none },
     may_close: survey.stage is :open and access.may_close(user, survey),
     content: content_for(user, db, id, survey),
   }

@@ -59,6 +59,8 @@ test "a researcher deletes a survey that nobody has started" {
   play(() => {
     rita = researcher("rita")
     id = opened(rita)
+    if each(false, true) { rita.send(Server.research.close(id)) }
+    expect not joined("ann").open_tab("/surveys/{id}").is_visible("Delete")
     tab = rita.open_tab("/surveys/{id}")
     tab.click("Delete")
     tab.click("Delete it")

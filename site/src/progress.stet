@@ -72,7 +72,6 @@ view GroupCounts(started: Int, answered: Int) {
 pub view UnfrozenButtons(survey: OwnSurvey, is_draft: Bool) {
   live decision = calls.deciding_on(survey)
 
-  <DeleteButton survey={survey}/>
   <a class="button" href="/research/{survey.id}/edit"><Icon name={icons.pencil}/>"Edit"</a>
   if is_draft {
     <button class="primary" on.click={await Server.research.open(@decision.seen)}>
@@ -81,7 +80,7 @@ pub view UnfrozenButtons(survey: OwnSurvey, is_draft: Bool) {
   }
 }
 
-view DeleteButton(survey: OwnSurvey) {
+pub view DeleteButton(survey: OwnSurvey) {
   live decision = calls.deciding_on(survey)
 
   <button

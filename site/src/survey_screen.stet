@@ -8,7 +8,7 @@ import ../../src/viewing { Progress, SurveyPage }
 import ./ballot { BallotCard, Invitation }
 import ./download { DownloadButton }
 import ./layout { Shell }
-import ./progress { CloseButton, ProgressReport, UnfrozenButtons }
+import ./progress { CloseButton, DeleteButton, ProgressReport, UnfrozenButtons }
 import ./results { ResultsReport }
 
 view SurveyScreen(id: Text) at "/surveys/{id}" in Shell {
@@ -40,6 +40,7 @@ view SurveyButtons(id: Text, survey: SurveyPage) {
 
   <div class="row">
     if @own?.is_draft != true { <CopyLinkButton/> }
+    if survey.deletable is some(question) { <DeleteButton survey={OwnSurvey { id, question }}/> }
     if @own is some(own) and not own.is_frozen {
       <UnfrozenButtons survey={OwnSurvey { id, question: own.question }} is_draft={own.is_draft}/>
     }
