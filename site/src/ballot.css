@@ -1,6 +1,6 @@
 .ballot { --gap: 1.5rem; width: 100%; max-width: 40rem; margin-inline: auto; padding: clamp(1.25rem, 4vw, 2.25rem); overflow-wrap: anywhere }
 .introduction, h2 { font: 400 1.35rem/1.35 var(--font-heading); white-space: pre-line }
-h2 { font-size: 1.65rem; outline: none; text-wrap: pretty }
+h2 { font-size: clamp(1.35rem, 4vw, 1.65rem); outline: none; text-wrap: pretty }
 button { width: 100%; min-height: 2.9rem; font-size: 1rem }
 small { text-align: center }
 
@@ -15,3 +15,4 @@ label.choice { cursor: pointer }
 label.choice:hover { background: var(--muted) }
 label.choice:has(:checked) { border-color: var(--foreground); background: var(--secondary) }
 .given { border-color: transparent; background: var(--success-soft); color: var(--success) }
+.choice input { margin: 0 }

@@ -5,7 +5,7 @@ ul { margin: 0; padding: 0; list-style: none }
 ul + .headings { margin-top: 1rem }
 small { color: var(--muted-foreground) }
 .whole { display: block }
-.label { overflow-wrap: anywhere }
+.label { margin: 0; overflow-wrap: anywhere }
 .name { margin-inline-end: .5rem; font-weight: 600 }
 
 .share { display: flex; flex-wrap: wrap; align-items: baseline; gap: .25rem .5rem }

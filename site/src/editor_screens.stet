@@ -53,7 +53,7 @@ view ClassicsMenu(examples: List<Classic>, on.pick: Classic) {
     view label() { <Icon name={icons.book_open}/> "Start from a classic" }
     for classic in examples {
       <menus.MenuItem aria-label={classic.name} on.click={on.pick(classic)}>
-        <span>{classic.name} <small>{classic.source}</small></span>
+        <span class="classic">{classic.name} <small>{classic.source}</small></span>
       </menus.MenuItem>
     }
   </menus.Menu>

@@ -4,6 +4,7 @@
 h3 { margin: 0; font: 700 1.3rem/1.2 var(--font-heading) }
 h3 a { color: inherit; text-decoration: none }
 h3 a::after { content: ""; position: absolute; inset: 0 }
+.summary { margin: 0 }
 .open .summary { flex: 1 }
 small { color: var(--muted-foreground) }
 

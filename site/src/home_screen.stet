@@ -37,6 +37,9 @@ view HomeScreen() at "/" in Shell {
       </ul>
     </section>
   }
+  if not @me.is_researcher {
+    <p class="muted">"To run a survey of your own, ask an admin to make you a researcher."</p>
+  }
 }
 
 view OpenCard(survey: OpenSurvey) {

@@ -11,18 +11,26 @@ import ../../src/research { OwnSurvey }
 import ../../src/viewing { Progress }
 import ./wordings { Wordings }
 
-// This is kept in the browser, so that a reload in front of a class doesn't show them both wordings.
+// This is kept in the browser, so that a reload in front of a class doesn't show them both
+// wordings.
 live covering = storage.slot("hide-question", false)
 
 pub view ProgressReport(progress: Progress) {
   <StageNotice progress={progress}/>
   if not progress.is_draft {
     <label>
-      <input type="checkbox" role="switch" checked={@covering.value} on.change={@covering.set(checked)}/>
+      <input
+        type="checkbox"
+        role="switch"
+        checked={@covering.value}
+        on.change={@covering.set(checked)}
+      />
       "Hide the question, so that I can show this screen to the room"
     </label>
   }
+
   is_covered = @covering.value and not progress.is_draft
+
   <Wordings wordings={progress.question.wordings} is_covered={is_covered}>
     view footer(side) {
       if not progress.is_draft {
@@ -52,7 +60,9 @@ view SharedParts(question: Question) {
   <div class="pair details">
     <div>
       <h2>"Both groups choose from"</h2>
-      <ol>for choice in question.choices { <li>{choice.label}</li> }</ol>
+      <ol>
+        for choice in question.choices { <li>{choice.label}</li> }
+      </ol>
     </div>
     if not question.introduction.is_blank() {
       <div><h2>"Everyone reads this before Start"</h2><p>{question.introduction}</p></div>

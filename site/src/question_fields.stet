@@ -72,6 +72,7 @@ view ChoiceFields(edit draft: Draft<Question>) {
           <div>
             <input
               aria-label={choice.name}
+              placeholder={choice.name}
               value={edit @draft.choices[choice.position].label}
               required
             />
