@@ -2,7 +2,7 @@
 // test the user themselves.
 import calls
 import server/backend { User }
-import server/private_rows
+import server/private_rows { Private }
 import ../share/question { Question, Wording }
 import ../share/sides { Pair, Side }
 import ./roles { Role }
@@ -92,6 +92,10 @@ pub fn wording(db: State, user: User, id: Str, side: Side) -> Wording? {
       and (row.stage is :closed(_)
         or row.researcher_id == user.id
         or db.assignments.row((id, user.id)) == side))
+  claim if result is some(text) and db.surveys.row(id) is some(row) {
+    source = if side is :a { row.question.wordings.a } else { row.question.wordings.b }
+    source == Private(source.owner, text)
+  }
 
   saved = try db.surveys.get(id)
   may_see = saved.stage is :closed(_) or owns(user, saved) or own_side(db, user, id) == side

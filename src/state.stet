@@ -80,6 +80,15 @@ pub type State {
 pub State is store.Tables
 
 pub fn State.group_sizes(self, survey_id: Str) -> Pair<Int> {
+  // The rules and `start` both call this, so only these claims would notice a mistake in it.
+  spec in_a = @assignments.rows_with(it => it.a, survey_id)
+  spec in_b = @assignments.rows_with(it => it.b, survey_id)
+  claim result.a == min(in_a.size(), 1 << 50) and result.b == min(in_b.size(), 1 << 50)
+  claim every entry: Entry {
+    in_a.has(entry) == (entry.0 == survey_id and @assignments.row(entry) is some(:a))
+      and in_b.has(entry) == (entry.0 == survey_id and @assignments.row(entry) is some(:b))
+  }
+
   Pair {
     a: @assignments.count_by(it => it.a, survey_id),
     b: @assignments.count_by(it => it.b, survey_id),
@@ -87,6 +96,11 @@ pub fn State.group_sizes(self, survey_id: Str) -> Pair<Int> {
 }
 
 pub fn State.has_participants(self, survey_id: Str) -> Bool {
+  // The rules and the mutations both call this, so only this claim would notice a mistake in it.
+  claim every person_id: Text {
+    if @assignments.row((survey_id, person_id)) is not none { result }
+  }
+
   @assignments.count_under(survey_id) > 0
 }
 
