@@ -1,0 +1,95 @@
+#!/usr/bin/env python3
+"""A lecture hall presses Start together on the built server, whose cores really do run at once."""
+import json
+import os
+import re
+import subprocess
+import threading
+import time
+import urllib.request
+from concurrent.futures import ThreadPoolExecutor
+from pathlib import Path
+
+CROWD = 201
+PASSWORD = "a-long-enough-password"
+LOG = Path("server.log")
+
+# This is the largest question that the editor allows.
+QUESTION = {
+    "title": "t" * 80,
+    "introduction": "i" * 500,
+    "wordings": {"a": "𝐚" * 600, "b": "𝐛" * 600},
+    "choices": [{"id": number, "label": str(number) * 120} for number in range(8)],
+}
+
+
+class Person:
+    def __init__(self):
+        no_proxy = urllib.request.ProxyHandler({})
+        self.browser = urllib.request.build_opener(no_proxy, urllib.request.HTTPCookieProcessor())
+
+    def call(self, export, **arguments):
+        request = urllib.request.Request(
+            f"{os.environ['URL']}/_calls/{export}",
+            json.dumps(arguments).encode(),
+            {"content-type": "application/json"},
+        )
+        with self.browser.open(request, timeout=60) as reply:
+            return json.load(reply)
+
+
+def wait_for_log(pattern):
+    deadline = time.monotonic() + 60
+    while not (found := re.search(pattern, LOG.read_text(), re.DOTALL)):
+        assert time.monotonic() < deadline, f"the server never logged {pattern}"
+        time.sleep(0.05)
+    return found
+
+
+def join_crowd():
+    accounts = [dict(name=f"P{n}", email=f"p{n}@example.com", password=PASSWORD) for n in range(CROWD)]
+    people = [Person() for _ in accounts]
+    for person, account in zip(people, accounts):
+        person.call("account/join", **account)
+    for person, account in zip(people, accounts):
+        mail = wait_for_log(re.escape(account["email"]) + r".*?(\w{4}-\w{4}-\w{4})[^-\w]")
+        person.call("account/join", **account, code=mail[1])
+    return people
+
+
+def run_survey():
+    admin = Person()
+    admin.call("account/sign_in", email="admin@example.com", password=PASSWORD)
+    survey = admin.call("research/create", question=QUESTION)
+    admin.call("research/open", seen={"id": survey, "question": QUESTION})
+    everyone_is_ready = threading.Barrier(CROWD, timeout=60)
+
+    # Those who read A pick the first choice, and those who read B pick the second.
+    def take_part(person):
+        everyone_is_ready.wait()
+        person.call("taking_part/start", id=survey)
+        wording = person.call("viewing/survey_page", id=survey)["content"]["ballot"]["wording"]
+        choice = list(QUESTION["wordings"].values()).index(wording)
+        person.call("taking_part/answer", id=survey, choice_id=choice)
+        return choice
+
+    with ThreadPoolExecutor(CROWD) as pool:
+        choices = list(pool.map(take_part, join_crowd()))
+    read_a, read_b = choices.count(0), choices.count(1)
+    assert abs(read_a - read_b) == 1, (read_a, read_b)
+
+    admin.call("research/close", id=survey)
+    tally = admin.call("viewing/survey_page", id=survey)["content"]["results"]["tally"]
+    counts = [(choice["people"]["a"], choice["people"]["b"]) for choice in tally["choices"]]
+    assert counts == [(read_a, 0), (0, read_b)] + [(0, 0)] * 6, counts
+
+
+settings = dict(os.environ, SMTP="log", ADMIN_EMAIL="admin@example.com", ADMIN_PASSWORD=PASSWORD)
+with LOG.open("w") as log:
+    server = subprocess.Popen([os.environ["PROGRAM"]], env=settings, stdout=log, stderr=log)
+try:
+    wait_for_log(r"ready \d")
+    run_survey()
+finally:
+    server.terminate()
+    server.wait()
