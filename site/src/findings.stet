@@ -25,3 +25,7 @@ pub fn explanation(finding: Finding) -> Text {
 }
 
 fn size_of(points: Int) -> Text { points.abs().with_noun("point", "points") }
+
+expect headline(:clear("No", -1)) == "The wording moved “No” by 1 point"
+expect explanation(:clear("No", -20)).contains("more often with wording A")
+expect explanation(:unclear("Yes", -12)).starts_with("The largest gap is 12 points, for “Yes”.")
