@@ -154,7 +154,9 @@ test "the chart and its download show each share, each gap and who abandoned whi
     expect bar_lengths(tab) == tab.texts(css(".percent"))
     expect dot_points(tab) == ["65", "-13", "-52", "-15"]
     expect range_points(tab) == ["14 to 85", "-52 to 27", "-79 to -4", "-43 to 14"]
-    expect tab.count(css(".plot.clear")) == 2
+    expect tab.count(css(".plot.clear")) == 2 and tab.count(css(".plot.side-a")) == 3
+    expect tab.attribute(css(".plot.side-b"), "aria-label")
+      == "Unlikely to be chance. The likely range is 14.2 to 84.8 points."
 
     tab.click("Download CSV")
     rows = [

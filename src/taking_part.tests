@@ -223,5 +223,6 @@ test "someone whose answer arrives after closing is told so" with test_tabs {
     rita.send(Server.research.close(id))
     refusal = "This survey has closed, so it's too late to take part."
     expect scenarios.becomes_true(10s, () => tab.is_visible(refusal))
+    expect tab.is_visible("You got this one, and didn't answer")
   })
 }
