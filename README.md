@@ -21,11 +21,11 @@ These are proved for every mutation, and checked again before each change is sav
 - Only a researcher or an admin writes a survey. Only its author changes it, except that an admin may close it.
 - A closed survey and its counts never change, though one that nobody started can be deleted.
 
-Only one function can read a saved wording, which the compiler checks. It's proved to give a wording to just the survey's researcher and those who were assigned it, and to everyone after closing. So it never gives both to someone who could still answer. That no reply leaks a wording in some other way is only tested.
+The compiler checks that only three functions can look inside a saved wording or answer. The one that reads wordings is proved to give a wording to just the survey's researcher and those who were assigned it, and to everyone after closing. So it never gives both to someone who could still answer. That no reply leaks a wording in some other way is only tested.
 
 ## What's only tested
 - That ties are broken at random. It's proved that a coin decides a tie, but not that it's tossed fairly.
-- That people who may start, answer or close succeed in doing so, including in races, with lost replies and across a crash.
+- That people who may start, answer or close succeed in doing so. The tests include races, lost replies, and a crash during Start.
 - That an answer is one of the choices, and that no reply gives away someone else's answer before closing.
 - The counting at closing. That the counts add up to those who started is also checked on every closing.
 - The gaps and their ranges, apart from the rounding, which is proved. The ranges are Newcombe's, widened for the number of choices, and are compared with published examples and with simulated surveys.
