@@ -15,7 +15,7 @@
 6. People answer only for themselves, after starting, while the survey is open, and with one of its choices.
 7. An answer is final.
 8. Only researchers write surveys, and only its own researcher edits, opens or deletes one. They or an admin may close it.
-9. A closed survey stays closed, and its results never change.
+9. A survey goes from draft to open to closed, and never back. Once it has closed, its results never change.
 10. Nobody sees how the answers are going before closing, not even the researcher.
 11. Nobody is shown who got which wording, or who gave which answer, except their own.
 

@@ -2,7 +2,7 @@
 // to `after`, and `State.rules` puts them to work.
 import server/saved_state { Tx }
 import ./roles { Role }
-import ./state { State, Survey }
+import ./state { Stage, State, Survey }
 
 // ## Surveys
 
@@ -34,6 +34,21 @@ pub fn questions_freeze(before: State, after: State) -> Bool {
     previous = was else return true
     not after.has_participants(id) or now?.question == previous.question
   })
+}
+
+// A draft is hidden, so going back to one would take their wording from those who had started.
+pub fn stages_go_forward(before: State, after: State) -> Bool {
+  after.surveys.all_changes(before.surveys, (_, was, now) => {
+    current = now else return true
+    may_follow(was?.stage, current.stage)
+  })
+}
+
+table may_follow(previous: Stage?, next: Stage) -> Bool {
+  none or some(:draft)            | :draft     => true
+  some(:draft) or some(:open)     | :open      => true
+  some(:open) or some(:closed(_)) | :closed(_) => true
+  _                               | _          => false
 }
 
 // `questions_freeze` keeps it from being deleted, unless nobody took part.

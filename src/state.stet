@@ -151,6 +151,12 @@ pub State is saved_state.Stored {
     )
     proved require kept_frozen
 
+    kept_order = tx.keeps_rule(
+      "a survey goes from draft to open to closed, and never back",
+      rules.stages_go_forward(before, after),
+    )
+    proved require kept_order
+
     kept_closed = tx.keeps_rule("a closed survey never changes", rules.closings_last(before, after))
     proved require kept_closed
 

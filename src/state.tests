@@ -80,6 +80,18 @@ test "a survey freezes at its first assignment" {
   expect not is_allowed("rita", :researcher, db => db.surveys.remove("started"))
 }
 
+test "a survey goes from draft to open to closed, and never back" {
+  (draft, open, closed) = (survey_by("rita"), survey_by("rita", stage: :open), closed_with(0))
+  expect [draft, open, closed].map(next => may_save("new", next)) == [true, false, false]
+  expect [draft, open, closed].map(next => may_save("draft", next)) == [true, true, false]
+  expect [draft, open, closed].map(next => may_save("open", next)) == [false, true, true]
+  expect not may_save("started", draft) and not may_save("closed", draft)
+}
+
+fn may_save(id: Str, survey: Survey) -> Bool {
+  is_allowed("rita", :researcher, db => db.surveys.put(id, survey))
+}
+
 test "a participant keeps their wording" {
   expect not is_allowed("ann", :participant, db => db.assignments.put(("started", "ann"), :b))
   expect not is_allowed("ann", :participant, db => db.assignments.remove(("started", "ann")))
@@ -111,6 +123,11 @@ test "a closed survey never changes" {
   reopened = survey_by("rita", stage: :open)
   expect not is_allowed("rita", :admin, db => db.surveys.put("closed", reopened))
   expect not is_allowed("rita", :admin, db => db.surveys.remove("closed"))
+
+  // Other rules refuse those two as well, but only this one refuses a new date.
+  var redated = closed_with(leavers_from_a: 1)
+  if edit redated.stage is :closed(closing) { closing.at += 1h }
+  expect not may_save("closed", redated)
 }
 
 test "the results add up to those who started" {
