@@ -1,8 +1,9 @@
 // The rules that every change has to follow. Each says whether one is kept by going from `before`
 // to `after`, and `State.rules` puts them to work.
+import server/private_rows { Private }
 import server/saved_state { Tx }
 import ./roles { Role }
-import ./state { Stage, State, Survey }
+import ./state { Answer, Stage, State, Survey }
 
 // ## Surveys
 
@@ -99,6 +100,19 @@ pub fn answers_are_proper(before: State, after: State, tx: Tx) -> Bool {
       and after.assignments.has((id, person_id))
       and after.surveys.get(id)?.stage is some(:open)
   })
+}
+
+// This compares the sealed answer with each choice, so the rules needn't be able to read one.
+pub fn answers_are_choices(before: State, after: State) -> Bool {
+  after.answers.all_changes(before.answers, ((id, _), _, now) => {
+    sealed = now else return true
+    survey = after.surveys.get(id) else return false
+    survey.question.choices.any(choice => is_answer(sealed, choice.id))
+  })
+}
+
+fn is_answer(sealed: Private<Answer>, choice_id: Int) -> Bool {
+  sealed == Private(sealed.owner, Answer { choice_id })
 }
 
 pub fn answers_last(before: State, after: State) -> Bool {

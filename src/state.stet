@@ -182,6 +182,12 @@ pub State is saved_state.Stored {
     )
     proved require kept_answering
 
+    kept_choices = tx.keeps_rule(
+      "an answer is one of its survey's choices",
+      rules.answers_are_choices(before, after),
+    )
+    proved require kept_choices
+
     kept_answers = tx.keeps_rule("an answer is final", rules.answers_last(before, after))
     proved require kept_answers
 

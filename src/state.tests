@@ -146,6 +146,13 @@ test "people answer for themselves, after starting and before closing" {
   expect not is_allowed("ann", :participant, db => db.answers.put((id, "ann"), anns))
 }
 
+test "an answer is one of its survey's choices" {
+  choice_id = each(-1..=3)
+  answer = answer_by("ann", choice_id)
+  expect is_allowed("ann", :participant, db => db.answers.put(("started", "ann"), answer))
+    == (choice_id is 1 | 2)
+}
+
 test "an answer is final" {
   another = answer_by("ann", 2)
   expect not is_allowed("ann", :participant, db => db.answers.put(("answered", "ann"), another))
