@@ -18,6 +18,7 @@
 9. A survey goes from draft to open to closed, and never back. Once it has closed, its results never change.
 10. Nobody sees how the answers are going before closing, not even the researcher.
 11. Nobody is shown who got which wording, or who gave which answer, except their own.
+12. The results count each starter once, in their own group, under the choice that they gave or as having abandoned it.
 
 ## Who may do what
 | Who | May |

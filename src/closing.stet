@@ -3,6 +3,7 @@ import server/private_rows
 import ../share/question { Choice }
 import ../share/sides { Pair, Side }
 import ../share/tally { ChoiceCount, Tally }
+import ./rules { Paper }
 import ./state { Closing, State, Survey }
 
 // What one person did. `choice_id` is none if they never answered.
@@ -10,13 +11,22 @@ data Outcome { side: Side, choice_id: Int? }
 
 // This may read everyone's answers. It returns nothing, so no code can count them without closing.
 pub fn count_and_close(edit db: State, id: Str, survey: Survey, now: Moment) {
+  claim db.surveys.row(id)?.stage is some(:closed(saved))
+    and saved.at == now
+    and rules.agrees_with_recount(saved.tally, survey.question.choices, rules.papers_of(db, id))
+
   outcomes = db.assignments.all().under(id).to_list().map(((entry, side)) => {
     sealed = db.answers.get(entry) else return Outcome { side, choice_id: none }
     Outcome { side, choice_id: sealed.read(private_rows.read_as(sealed.owner))?.choice_id }
   })
 
+  // The rules will count these people again, and the edit below leaves their rows alone.
+  spec papers = rules.papers_of(db, id)
+  proof recount_agrees(survey.question.choices, outcomes, papers)
+
   closing = Closing { at: now, tally: tally_of(survey.question.choices, outcomes) }
   db.surveys.put(id, Survey { ..survey, stage: :closed(closing) })
+  prove identical(papers, rules.papers_of(db, id))
 }
 
 fn tally_of(choices: [Choice], outcomes: [Outcome]) -> Tally {
@@ -34,4 +44,28 @@ fn tally_of(choices: [Choice], outcomes: [Outcome]) -> Tally {
 
 fn count_who_gave(outcomes: [Outcome], choice_id: Int?) -> Pair<Int> {
   sides.pair_by(side => outcomes.count(it => it.side == side and it.choice_id == choice_id))
+}
+
+// If each paper says what its outcome does, the two ways of counting agree.
+proof fn recount_agrees(choices: [Choice], outcomes: [Outcome], papers: [Paper]) {
+  require are_alike(outcomes, papers)
+  claim rules.agrees_with_recount(tally_of(choices, outcomes), choices, papers)
+
+  prove every side: Side {
+    every id: Int {
+      count_who_gave(outcomes, id).at(side) == rules.marked(papers, side, id)
+    }
+  }
+
+  prove every side: Side {
+    count_who_gave(outcomes, none).at(side) == rules.blank(papers, side)
+  }
+}
+
+spec fn are_alike(outcomes: [Outcome], papers: [Paper]) -> Bool {
+  outcomes.size == papers.size and every i, paper in papers {
+    paper.side == outcomes[i].side
+      and (paper.answer is none) == (outcomes[i].choice_id is none)
+      and every id: Int { paper.is_marked(id) == (outcomes[i].choice_id == id) }
+  }
 }

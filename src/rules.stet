@@ -2,6 +2,9 @@
 // to `after`, and `State.rules` puts them to work.
 import server/private_rows { Private }
 import server/saved_state { Tx }
+import ../share/question { Choice }
+import ../share/sides { Pair, Side }
+import ../share/tally { ChoiceCount, Tally }
 import ./roles { Role }
 import ./state { Answer, Stage, State, Survey }
 
@@ -64,6 +67,46 @@ pub fn tallies_add_up(before: State, after: State) -> Bool {
     some(:closed(closing)) = now?.stage else return true
     closing.tally.started() == after.group_sizes(id)
   })
+}
+
+pub fn tallies_are_true(before: State, after: State) -> Bool {
+  after.surveys.all_changes(before.surveys, (id, _, now) => {
+    survey = now else return true
+    :closed(closing) = survey.stage else return true
+    agrees_with_recount(closing.tally, survey.question.choices, papers_of(after, id))
+  })
+}
+
+// One starter's side, and their answer if they gave one.
+pub data Paper { side: Side, answer: Private<Answer>? }
+
+pub fn Paper.is_marked(self, choice_id: Int) -> Bool {
+  @answer is some(sealed) and is_answer(sealed, choice_id)
+}
+
+pub fn papers_of(db: State, survey_id: Str) -> List<Paper> {
+  starters = db.assignments.all().under(survey_id).to_list()
+  starters.map(((entry, side)) => Paper { side, answer: db.answers.get(entry) })
+}
+
+// This mustn't share code with closing.stet, or one slip would change both counts.
+pub fn agrees_with_recount(counts: Tally, choices: [Choice], papers: [Paper]) -> Bool {
+  lines = choices.map(choice => ChoiceCount {
+    id: choice.id,
+    label: choice.label,
+    people: Pair { a: marked(papers, :a, choice.id), b: marked(papers, :b, choice.id) },
+  })
+
+  counts.choices == lines
+    and counts.abandoned == Pair { a: blank(papers, :a), b: blank(papers, :b) }
+}
+
+pub fn marked(papers: [Paper], side: Side, choice_id: Int) -> Int {
+  papers.count(it => it.side == side and it.is_marked(choice_id))
+}
+
+pub fn blank(papers: [Paper], side: Side) -> Int {
+  papers.count(it => it.side == side and it.answer is none)
 }
 
 // ## Assignments

@@ -192,5 +192,11 @@ pub State is saved_state.Stored {
     proved require kept_answers
 
     tx.guard_rule("the results add up to those who started", rules.tallies_add_up(before, after))
+
+    kept_counts = tx.keeps_rule(
+      "each starter is counted under their wording and their answer",
+      rules.tallies_are_true(before, after),
+    )
+    proved require kept_counts
   }
 }

@@ -1,6 +1,7 @@
 // These tests break each rule on purpose. The mutations never do, so nothing else would notice if a
 // rule were weakened or removed.
 import ../share/question { Choice }
+import ../share/tally { ChoiceCount }
 
 fn survey_by(researcher_id: Str, stage: Stage = :draft) -> Survey {
   question = SavedQuestion {
@@ -14,7 +15,21 @@ fn survey_by(researcher_id: Str, stage: Stage = :draft) -> Survey {
 }
 
 fn closed_with(leavers_from_a: Int) -> Survey {
-  counts = Tally { choices: [], abandoned: Pair { a: leavers_from_a, b: 0 } }
+  closed_as(tally_of(yes: (0, 0), no: (0, 0), left: (leavers_from_a, 0)))
+}
+
+// Each pair has how many in A, and how many in B.
+fn tally_of(yes: (Int, Int), no: (Int, Int), left: (Int, Int)) -> Tally {
+  Tally {
+    choices: [
+      ChoiceCount { id: 1, label: "Yes", people: Pair { a: yes.0, b: yes.1 } },
+      ChoiceCount { id: 2, label: "No", people: Pair { a: no.0, b: no.1 } },
+    ],
+    abandoned: Pair { a: left.0, b: left.1 },
+  }
+}
+
+fn closed_as(counts: Tally) -> Survey {
   survey_by("rita", stage: :closed(Closing { at: Moment.epoch(), tally: counts }))
 }
 
@@ -135,6 +150,26 @@ test "the results add up to those who started" {
   is_accepted =
     is_allowed("rita", :researcher, db => db.surveys.put("started", closed_with(leavers)))
   expect is_accepted == (leavers == 1)
+}
+
+test "each starter is counted under their wording and their answer" {
+  // Ann had wording A, and said Yes.
+  counts = tally_of(yes: (1, 0), no: (0, 0), left: (0, 0))
+  expect may_save("answered", closed_as(counts))
+
+  // Each of these has the right total for both groups.
+  var wrong = counts
+  match each(0..7) {
+    0 => wrong = tally_of(yes: (0, 0), no: (1, 0), left: (0, 0))
+    1 => wrong = tally_of(yes: (0, 0), no: (0, 0), left: (1, 0))
+    2 => wrong = tally_of(yes: (1, 1), no: (0, 0), left: (0, -1))
+    3 => wrong.choices[0].label = "No"
+    4 => wrong.choices[1].id = 3
+    5 => wrong.choices.reverse()
+    else => wrong.choices.truncate(1)
+  }
+
+  expect not may_save("answered", closed_as(wrong))
 }
 
 test "people answer for themselves, after starting and before closing" {
