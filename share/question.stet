@@ -28,12 +28,25 @@ fn is_filled(text: Str, limit: Int) -> Bool {
 
 // Returns what would make the survey pointless, though each field is fine by itself.
 pub fn Question.problem(self) -> Text? {
+  claim if result is none {
+    @wordings.a != @wordings.b
+      and @choices.all_distinct(choice => choice.id)
+      and @choices.all_distinct(choice => choice.label)
+  }
+
   if @wordings.a.words().list() == @wordings.b.words().list() {
     return "The two wordings are the same. Change one, so that there's something to compare."
   }
 
   var labels = Set<Text>(), ids = Set<Int>()
-  for choice in @choices {
+  for at, choice in @choices {
+    invariant every earlier in @choices[..at] {
+      ids.has(earlier.id) and labels.has(unicode.lower(unicode.trim(earlier.label)))
+    }
+
+    invariant @choices[..at].all_distinct(it => it.id)
+      and @choices[..at].all_distinct(it => it.label)
+
     label = unicode.lower(unicode.trim(choice.label))
     if labels.has(label) or ids.has(choice.id) {
       return "“{choice.label}” is offered twice. Make each choice different."

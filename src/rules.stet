@@ -33,6 +33,25 @@ fn is_only_closed(previous: Survey, now: Survey?) -> Bool {
     and current == Survey { ..previous, stage: current.stage }
 }
 
+// An answer would be counted twice if two choices had its id, and then the survey couldn't close.
+pub fn alternatives_differ(before: State, after: State) -> Bool {
+  after.surveys.all_new_values(
+    before.surveys,
+    survey => survey.question,
+    asked => asked.wordings.a != asked.wordings.b and all_differ(asked.choices),
+  )
+}
+
+fn all_differ(choices: [Choice]) -> Bool {
+  claim result == (choices.all_distinct(it => it.id) and choices.all_distinct(it => it.label))
+
+  for at, choice in choices {
+    if choices[..at].any(it => it.id == choice.id or it.label == choice.label) { return false }
+  }
+
+  true
+}
+
 pub fn questions_freeze(before: State, after: State) -> Bool {
   after.surveys.all_changes(before.surveys, (id, was, now) => {
     previous = was else return true

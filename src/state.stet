@@ -145,6 +145,12 @@ pub State is saved_state.Stored {
     )
     proved require kept_owner
 
+    kept_different = tx.keeps_rule(
+      "a survey's wordings differ, and so do its choices",
+      rules.alternatives_differ(before, after),
+    )
+    proved require kept_different
+
     kept_frozen = tx.keeps_rule(
       "a survey freezes at its first assignment",
       rules.questions_freeze(before, after),

@@ -81,6 +81,17 @@ test "only its researcher changes a survey" {
   expect not is_allowed("sam", :admin, db => db.surveys.remove("draft"))
 }
 
+test "a survey's wordings differ, and so do its choices" {
+  var repeating = survey_by("rita")
+  match each(0..3) {
+    0 => repeating.question.wordings.b = Private("rita", "Allow?")
+    1 => repeating.question.choices[1].id = 1
+    else => repeating.question.choices[1].label = "Yes"
+  }
+
+  expect not may_save("new", repeating) and not may_save("draft", repeating)
+}
+
 test "a survey freezes at its first assignment" {
   var changed = survey_by("rita", stage: :open)
   match each(0..4) {
