@@ -87,6 +87,30 @@ test "chance breaks each tie afresh" {
   })
 }
 
+test "each wording wins about half of the ties" {
+  set_time_limit(2m)
+  play(() => {
+    (rita, crowd) = (researcher("rita"), List.filled_by(19, i => joined("person{i}")))
+    var won_by_a = List<Bool>()
+    for _ in 0..100 {
+      id = opened(rita)
+      for i, person in crowd {
+        person.send(Server.taking_part.start(id))
+        if i % 2 == 0 {
+          won_by_a.push(ballot_shown(person, id).wording == spending().wordings.a)
+        }
+      }
+    }
+
+    // A fair coin strays further about once in 100,000 runs. One that's two to one would give 667.
+    expect won_by_a.size == 1_000 and 430 <= won_by_a.count(it => it) <= 570
+
+    // Taking turns would be even too, but a tie shouldn't say how the next one will go.
+    repeats = List.filled_by(999, i => won_by_a[i] == won_by_a[i + 1])
+    expect 430 <= repeats.count(it => it) <= 570
+  })
+}
+
 test "a start counts once, even if the server crashes or its disk fails" {
   play(() => {
     (rita, ann) = (researcher("rita"), joined("ann"))
