@@ -6,6 +6,7 @@ import ../share/question { Question }
 import ../share/sides { Pair }
 import ./access
 import ./closing
+import ./roles { Role }
 import ./state { SavedQuestion, State, Survey }
 
 // A survey as its researcher saw it when they chose to open or delete it.
@@ -13,6 +14,10 @@ pub data OwnSurvey { key id: Text, question: Question }
 
 // Saves a draft, and returns its id.
 export mutation create(user: User, edit db: State, edit tx: Tx, question: Question) -> Text {
+  claim if succeeds {
+    db.surveys.row(result) is some(saved) and asks(saved, question)
+  }
+
   access.check_is_researcher(user)
   survey = Survey { researcher_id: user.id, created_at: tx.now, question: to_save(user, question) }
   id = tx.new_id()
@@ -26,6 +31,12 @@ export query question_of(user: User, db: State, id: Text) -> Question {
 }
 
 export mutation rewrite(user: User, edit db: State, id: Text, change: Edit<Question>) -> Question {
+  claim if succeeds {
+    db.surveys.row(id) is some(saved)
+      and asks(saved, result)
+      and saved.stage == (old db).surveys.row(id)?.stage
+  }
+
   survey = unfrozen_survey(db, user, id)
   check_not_closed(survey)
   question = change.over(access.whole_question(db, user, id))
@@ -44,6 +55,13 @@ export mutation open(user: User, edit db: State, seen: Seen<OwnSurvey>) {
 // This takes no `Seen`, since the counts on a researcher's screen change for as long as people
 // come.
 export mutation close(user: User, edit db: State, edit tx: Tx, id: Text) {
+  claim succeeds
+    == ((old db).surveys.row(id) is some(saved)
+      and saved.stage is not :draft
+      and (saved.researcher_id == user.id or user.role >= Role.admin.rank()))
+  claim if succeeds { db.surveys.row(id)?.stage is some(:closed(_)) }
+  claim db.surveys.differs_only_at(old db.surveys, id)
+
   survey = access.survey_to_close(db, user, id)
   match survey.stage {
     :draft => fail calls.invalid("This survey is still a draft, so there's nothing to close.")
@@ -85,4 +103,14 @@ fn to_save(user: User, question: Question) -> SavedQuestion {
     wordings: Pair { a: Private(user.id, wordings.a), b: Private(user.id, wordings.b) },
     choices,
   }
+}
+
+// Whether the survey holds just this question, with each wording on its own side.
+spec fn asks(survey: Survey, question: Question) -> Bool {
+  saved = survey.question
+  saved.title == question.title
+    and saved.introduction == question.introduction
+    and saved.wordings.a == Private(survey.researcher_id, question.wordings.a)
+    and saved.wordings.b == Private(survey.researcher_id, question.wordings.b)
+    and saved.choices == question.choices
 }
