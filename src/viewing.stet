@@ -1,11 +1,12 @@
 // A survey has one address for everyone. What's there depends on who is asking, and on its stage.
 import server/backend { User }
+import server/private_rows { Private }
 import ../share/question { Choice, Question, Wording }
 import ../share/sides { Pair, Side }
 import ../share/tally { Tally }
 import ./access
 import ./account
-import ./state { Closing, State, Survey }
+import ./state { Answer, Closing, State, Survey }
 
 // `deletable` is the whole question, if this is the reader's own survey and nobody has started it.
 pub data SurveyPage {
@@ -37,6 +38,13 @@ pub data Results { closed_at: Moment, wordings: Pair<Wording>, tally: Tally, own
 pub data OwnPart { side: Side, chosen_id: Int? }
 
 export query survey_page(user: User, db: State, id: Text) -> SurveyPage {
+  claim succeeds
+    == (db.surveys.row(id) is some(saved)
+      and (saved.stage is not :draft or saved.researcher_id == user.id))
+  claim if succeeds and db.surveys.row(id) is some(saved) {
+    is_due(result.content, user, db, id, saved)
+  }
+
   survey = access.survey(db, user, id)
   may_delete = access.owns(user, survey) and not db.has_participants(id)
   SurveyPage {
@@ -81,4 +89,42 @@ fn results_of(user: User, db: State, id: Str, closing: Closing) -> Results {
     tally: closing.tally,
     own_part: access.own_side(db, user, id).map(side => OwnPart { side, chosen_id }),
   }
+}
+
+// ## What each person has to be sent
+// These read the rows themselves, so that a mistake in access.stet can't change them too.
+
+spec fn is_due(content: Content, user: User, db: State, id: Str, survey: Survey) -> Bool {
+  side = db.assignments.row((id, user.id))
+  answer = db.answers.row((id, user.id))
+  if survey.stage is :closed(closing) {
+    content is :results(results)
+      and results.tally == closing.tally
+      and results.closed_at == closing.at
+      and is_wording(results.wordings.a, survey, :a)
+      and is_wording(results.wordings.b, survey, :b)
+      and results.own_part?.side == side
+      and if results.own_part is some(own) { is_own_answer(own.chosen_id, user, answer) }
+  } else if survey.researcher_id == user.id {
+    content is :progress(progress) and progress.started == db.group_sizes(id)
+  } else if side is some(given) {
+    content is :ballot(ballot)
+      and (any wording: Wording {
+        wording == ballot.wording and is_wording(wording, survey, given)
+      })
+      and ballot.choices == survey.question.choices
+      and is_own_answer(ballot.chosen_id, user, answer)
+  } else {
+    content is :invitation
+  }
+}
+
+spec fn is_wording(wording: Wording, survey: Survey, side: Side) -> Bool {
+  sealed = if side is :a { survey.question.wordings.a } else { survey.question.wordings.b }
+  sealed == Private(sealed.owner, wording)
+}
+
+spec fn is_own_answer(chosen_id: Int?, user: User, sealed: Private<Answer>?) -> Bool {
+  choice_id = chosen_id else return sealed?.owner != user.id
+  sealed == Private(user.id, Answer { choice_id })
 }
