@@ -15,14 +15,38 @@ import server/saved_state
 import ./access
 import ./closing
 import ./people
+import ./privacy  // so that its claims are proved
+import ./research
 import ./routes
 import ./state { database }
+import ./taking_part
+import ./viewing
 
 // No other code can look inside a saved wording or answer, however many queries are added.
 claim never uses private_rows.read_as except [
   access.wording,
   access.own_answer,
   closing.count_and_close,
+]
+
+// So no list reads a wording, and nor does a new query that privacy.stet doesn't know of.
+claim never uses access.wording except [
+  viewing.survey_page,
+  research.question_of,
+  research.rewrite,
+  research.open,
+  research.delete,
+]
+
+// Otherwise a query could learn the answers by closing a copy of the tables, or by sealing each
+// choice and comparing it with a saved one.
+claim never uses closing.count_and_close except [research.close]
+
+claim never uses private_rows.Private.new except [
+  research.create,
+  research.rewrite,
+  taking_part.answer,
+  state.State.rules,
 ]
 
 fn main() {

@@ -96,7 +96,8 @@ pub fn State.group_sizes(self, survey_id: Str) -> Pair<Int> {
 }
 
 pub fn State.has_participants(self, survey_id: Str) -> Bool {
-  // The rules and the mutations both call this, so only this claim would notice a mistake in it.
+  // The rules and the mutations both call this, so only these claims would notice a mistake in it.
+  claim result == (@assignments.count_in(:under(survey_id)) > 0)
   claim every person_id: Text {
     if @assignments.row((survey_id, person_id)) is not none { result }
   }

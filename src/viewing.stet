@@ -77,7 +77,9 @@ fn progress_of(user: User, db: State, id: Str, survey: Survey) -> Progress {
 }
 
 fn answered_counts(db: State, id: Str) -> Pair<Int> {
-  given = db.answers.all().under(id).keys().filter_map(entry => db.assignments.get(entry))
+  // This doesn't walk the answers, so that privacy.stet can prove that it ignores what's in them.
+  starters = db.assignments.all().under(id).to_list()
+  given = starters.map(((entry, side)) => if db.answers.has(entry) { some(side) } else { none })
   sides.pair_by(side => given.count(it => it == side))
 }
 
