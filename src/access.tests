@@ -9,18 +9,21 @@ import ./people { id_of, invited }
 import ./research { OwnSurvey, opened, researcher, rewording, seen, spending, too_little, too_much }
 import ./viewing { ballot_shown }
 import ./taking_part { make_a_next }
+import ./classics
+import ./listing
 
 // This fails if a user can see or change what's another's, or use what's only for staff. It finds
 // each export by itself. Everyone may see and take an open survey, so those routes are shared, and
-// the tests below cover what they have to hide.
+// the tests below cover what they have to hide. Each is named, so that a new one isn't let off too.
 test "each route keeps users apart" with scenarios {
   set_time_limit(5m)
   access_test.run(play, set_up_users, [
     :shared("/_calls/account/join"),
     :shared("/_calls/reset/*"),
-    :shared("/_calls/listing/* except /_calls/listing/own_surveys"),
-    :shared("/_calls/taking_part/*"),
-    :shared("/_calls/viewing/*"),
+    :shared_reply("/_calls/listing/open_surveys"),
+    :shared_reply("/_calls/listing/latest_results /_calls/listing/all_results"),
+    :shared_input("/_calls/taking_part/start /_calls/taking_part/answer", "id"),
+    :shared("/_calls/viewing/survey_page"),
   ])
 }
 
@@ -69,6 +72,57 @@ test "before closing, nothing tells even the researcher what someone answered" w
     },
     except: ["POST /_calls/research/close"],
   )
+}
+
+test "before and after closing, nothing tells who got which wording or gave which answer"
+    with scenarios {
+  set_time_limit(5m)
+  (do_they_answer, is_closed) = (each(false, true), each(false, true))
+  two_worlds.run(play, worlds => {
+    (rita, ann, bo, cy) = (researcher("rita"), joined("ann"), joined("bo"), joined("cy"))
+    (admin, id) = (signed_in("admin"), opened(rita))
+
+    // Ann and Bo trade places, so all of the totals are the same in both worlds.
+    _ = worlds.secretly_either(
+      owner: ann,
+      outsiders: [rita, cy, admin],
+      () => take_turns(ann, bo, id, do_they_answer),
+      () => take_turns(bo, ann, id, do_they_answer),
+    )
+
+    cy.send(Server.taking_part.start(id))
+    cy.send(Server.taking_part.answer(id, too_much))
+    if is_closed { rita.send(Server.research.close(id)) }
+    rita.send(Server.research.delete(seen(opened(rita))))
+    for outsider in [rita, cy, admin] { try_researchers_calls(outsider, id) }
+  })
+}
+
+// The coin falls the same way in both worlds, and `second` gets the wording that `first` didn't.
+fn take_turns(first: TestClient, second: TestClient, id: Str, do_they_answer: Bool) -> Reply {
+  first.send(Server.taking_part.start(id))
+  started = second.post_call(Server.taking_part.start(id))
+  if not do_they_answer { return started }
+  first.send(Server.taking_part.answer(id, too_little))
+  second.post_call(Server.taking_part.answer(id, too_much))
+}
+
+test "nothing tells anyone else what's in a draft" with scenarios {
+  set_time_limit(5m)
+  two_worlds.run(play, worlds => {
+    (rita, ann, admin) = (researcher("rita"), joined("ann"), signed_in("admin"))
+    another = rita.send(Server.classics.list())[1].question
+    _ = worlds.secretly_either(
+      owner: rita,
+      outsiders: [ann, admin],
+      () => rita.post_call(Server.research.create(spending())),
+      () => rita.post_call(Server.research.create(another)),
+    )
+
+    id = rita.send(Server.listing.own_surveys())[0].id
+    admin.send(Server.research.close(opened(rita)))
+    for outsider in [ann, admin] { try_researchers_calls(outsider, id) }
+  })
 }
 
 // `two_worlds` can't make up a question by itself.
