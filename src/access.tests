@@ -121,7 +121,10 @@ test "nothing tells anyone else what's in a draft" with scenarios {
 
     id = rita.send(Server.listing.own_surveys())[0].id
     admin.send(Server.research.close(opened(rita)))
-    for outsider in [ann, admin] { try_researchers_calls(outsider, id) }
+    for outsider in [ann, admin] {
+      try_researchers_calls(outsider, id)
+      _ = outsider.post_call(Server.taking_part.answer(id, too_much))
+    }
   })
 }
 
