@@ -24,13 +24,40 @@ pub type Finding =
 
 // Each choice's share of those who answered, in the order of the choices.
 pub fn choices(counts: Tally) -> List<Contrast> {
+  spec in_a = counts.choices.sum(it => it.people.a)
+  spec in_b = counts.choices.sum(it => it.people.b)
+  claim result.size == counts.choices.size
+  claim every i, choice in counts.choices {
+    result[i].label == choice.label and compares(result[i], choice.people, in_a, in_b)
+  }
+
   (answered, z) = (counts.answered(), z_score(counts.choices.size))
   counts.choices.map(choice => contrast(choice.label, choice.people, answered, z))
 }
 
 // The share of those who started that never answered.
 pub fn abandonment(counts: Tally) -> Contrast {
+  spec in_a = counts.choices.sum(it => it.people.a) + counts.abandoned.a
+  spec in_b = counts.choices.sum(it => it.people.b) + counts.abandoned.b
+  claim compares(result, counts.abandoned, in_a, in_b)
+
   contrast("Abandoned", counts.abandoned, counts.started(), z_score(2))
+}
+
+// Whether the line has these people out of these groups, and B's share less A's to the nearest
+// point.
+spec fn compares(line: Contrast, people: Pair<Int>, in_a: Int, in_b: Int) -> Bool {
+  (a, b) = (line.shares.a, line.shares.b)
+  both = a.whole * b.whole
+  a.people == people.a
+    and a.whole == in_a
+    and b.people == people.b
+    and b.whole == in_b
+    and (line.gap is none) == (in_a == 0 or in_b == 0)
+    and if line.gap is some(gap) {
+      -both <= 2 * (gap.points * both - 100 * (b.people * a.whole - a.people * b.whole)) <= both
+        and if gap.is_clear { in_a >= 10 and in_b >= 10 }
+    }
 }
 
 pub fn finding(counts: Tally) -> Finding {
