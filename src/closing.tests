@@ -1,6 +1,7 @@
 import tasks
 import test_tabs { BrowserTab, css }
 import server/scenarios { anonymous }
+import ../share/question { Question }
 import ./account { joined, signed_in }
 import ./main { play }
 import ./research {
@@ -108,19 +109,22 @@ pub fn group(little: Int, right: Int, much: Int, leavers: Int) -> List<Int?> {
   answers
 }
 
-// Reads a place on the screen as a number of points, on an axis that runs from -100 to 100.
-fn points_at(tab: BrowserTab, x: F64) -> Text {
+// Reads a place on the screen as a number of points, on an axis that runs `extent` each way.
+fn points_at(tab: BrowserTab, x: F64, extent: F64) -> Text {
   axis = tab.bounding_boxes(css(".plot"))[0]
-  (200.0 * (x - axis.x) / axis.width - 100.0).to_fixed(0)
+  points = (2.0 * extent * (x - axis.x) / axis.width - extent).round()
+  "{points.to_int() else panic("the axis has no width")}"
 }
 
-fn dot_points(tab: BrowserTab) -> List<Text> {
-  tab.bounding_boxes(css(".dot")).map(dot => points_at(tab, dot.x + dot.width / 2.0))
+fn dot_points(tab: BrowserTab, extent: F64 = 100.0) -> List<Text> {
+  tab.bounding_boxes(css(".dot")).map(dot => points_at(tab, dot.x + dot.width / 2.0, extent))
 }
 
-fn range_points(tab: BrowserTab) -> List<Text> {
+fn range_points(tab: BrowserTab, extent: F64 = 100.0) -> List<Text> {
   lines = tab.bounding_boxes(css(".range"))
-  lines.map(line => "{points_at(tab, line.x)} to {points_at(tab, line.x + line.width)}")
+  lines.map(line => {
+    "{points_at(tab, line.x, extent)} to {points_at(tab, line.x + line.width, extent)}"
+  })
 }
 
 fn bar_lengths(tab: BrowserTab) -> List<Text> {
@@ -167,9 +171,59 @@ test "the chart and its download show each share, each gap and who abandoned whi
     ]
 
     // The CSV writer is free to put quotes round any cell.
-    expect tab.downloads()[0].text().replace(`"`, "").lines()[1..].join("\n")
+    lines = tab.downloads()[0].text().replace(`"`, "").lines()
+    expect lines[0].ends_with(
+      "Outcome,People in A,Out of (A),People in B,Out of (B),Gap in points (B less A),"
+        + "Range from,Range to,Wording A,Wording B"
+    )
+    expect lines[1..].join("\n")
       == rows.map(row => "{row},{spending().wordings.a},{spending().wordings.b}").join("\n")
   })
+}
+
+test "someone in group B reads a five-point scale, on an axis that just fits its ranges"
+    with test_tabs {
+  set_time_limit(2m)
+  play(() => {
+    rita = researcher("rita")
+    scale = List.filled_by(5, i => Choice { id: i + 1, label: "{i + 1} of 5" })
+    id = opened(rita, Question { ..spending(), choices: scale })
+    take_part("early", id, Pair { a: rating([2, 4, 10, 3, 1], 20), b: rating([7, 6, 19, 3, 3], 2) })
+    rita.send(Server.research.close(id))
+
+    // One of the first two to start had wording B, and they were the first to give the top rating.
+    is_first_in_b = results_shown(signed_in("early0"), id).own_part?.side is some(:b)
+    tab = signed_in(if is_first_in_b { "early0" } else { "early1" }).open_tab("/surveys/{id}")
+    expect tab.texts(css(".badge")) == ["You got this one", "Your answer"]
+    expect tab.texts(css(".side-b .badge")) == ["You got this one"]
+    expect tab.texts(css("li .label"))[4].contains("Your answer")
+
+    expect tab.is_visible("No clear sign that the wording mattered")
+    expect tab.has_text(css(".finding"), "The largest gap is 8 points, for “1 of 5”.")
+    expect tab.texts(css(".side-label"))
+      == ["Wording A", "Wording B", "Wording A", "Wording B", "Wording A", "Wording B"]
+    expect tab.texts(css("blockquote")) == [spending().wordings.a, spending().wordings.b]
+    expect tab.texts(css(".axis span"))[..2] == ["← more with A", "more with B →"]
+    expect tab.texts(css(".points")) == ["+8", "−4", "0", "−7", "+3", "−45"]
+
+    // Only the low end of the last range needs an axis of more than 50 points.
+    expect dot_points(tab, extent: 75.0) == ["8", "-4", "0", "-7", "3", "-45"]
+    expect range_points(tab, extent: 75.0)
+      == ["-22 to 30", "-35 to 20", "-32 to 32", "-36 to 14", "-25 to 22", "-60 to -26"]
+    expect tab.attribute(css(".plot.clear"), "aria-label")
+      == "Unlikely to be chance. The likely range is -60.2 to -26.3 points."
+    expect tab.attribute(css("li:nth-child(2) .plot"), "aria-label")
+      == "Could be chance. The likely range is -34.6 to 20.1 points."
+  })
+}
+
+// The answers of a group in which this many gave each rating from 1 up, and this many left.
+fn rating(people: [Int], leavers: Int) -> List<Int?> {
+  var answers = List<Int?>()
+  answers.grow_by(leavers, none)
+  for i, count in people { answers.grow_by(count, i + 1) }
+
+  answers
 }
 
 test "the results reach a waiting participant, with their own wording and answer marked"
@@ -197,7 +251,8 @@ test "the results warn that one wording drove people away" with test_tabs {
   play(() => {
     rita = researcher("rita")
     id = opened(rita)
-    take_part("early", id, Pair { a: group(1, 1, 0, 8), b: group(5, 5, 0, 0) })
+    (left, stayed) = (group(1, 1, 0, 8), group(5, 5, 0, 0))
+    take_part("early", id, each(Pair { a: left, b: stayed }, Pair { a: stayed, b: left }))
     rita.send(Server.research.close(id))
     tab = rita.open_tab("/surveys/{id}")
     expect tab.is_visible("Too few answers to tell")
