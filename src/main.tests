@@ -1,6 +1,10 @@
 // Scenes run the real main on a simulated network, disk and clock.
-import server/scenarios
+import server/scenarios { TestClient }
+import ../share/sides { Pair, Side }
 import ./account { joined }  // so that stet eval has it
+import ./listing { Standing, Status }
+import ./research { researcher, seen, spending }
+import ./viewing { OwnPart, ballot_shown, content_shown, progress_shown, results_shown }
 
 // Starts the server and runs a scene. Put any settings that the server needs here, as in "LIMIT=5".
 pub fn play(scene: fn()) {
@@ -13,4 +17,164 @@ pub fn play(scene: fn()) {
   ]
 
   scenarios.run(main, settings: settings, scene)
+}
+
+// ## Against a plain model, which is written from NOTES.md
+
+type Person = rita | ann | bo | cy  // Rita wrote the surveys.
+type Position = Int where 0 <= it < 3
+type Deed = open | start | answer(Position) | start_and_answer(Position) | close | delete | crash
+data Step { person: Person, deed: Deed, is_in_first: Bool }
+type Steps = List<Step> where it.size <= 24
+
+data Starter { person: Person, side: Side, choice_id: Int? = none }
+
+// The status is none once it's been deleted.
+data ModelSurvey { id: Text, status: Status?, starters: List<Starter> = [] }
+
+test "whatever people do in two surveys, each is shown what a plain model says" (steps: Steps)
+    with scenarios {
+  set_time_limit(2m)
+  follow(steps)
+}
+
+test "the model agrees about a survey that runs its whole course" with scenarios {
+  deeds: List<(Person, Deed)> = [
+    (:ann, :start_and_answer(0)), (:bo, :start), (:cy, :start_and_answer(2)), (:ann, :answer(1)),
+    (:rita, :delete), (:rita, :crash), (:rita, :close), (:bo, :answer(0)), (:rita, :open),
+  ]
+  follow(deeds.map(((person, deed)) => Step { person, deed, is_in_first: true }))
+}
+
+fn follow(steps: [Step]) {
+  play(() => {
+    clients = [researcher("rita"), joined("ann"), joined("bo"), joined("cy")]
+    var surveys = [
+      ModelSurvey { id: research.opened(clients[0]), status: :open },
+      ModelSurvey { id: clients[0].send(Server.research.create(spending())), status: :draft },
+    ]
+    for step in steps {
+      edit survey = surveys[if step.is_in_first { 0 } else { 1 }]
+      take_step(edit survey, clients[Int(step.person)], step.person, step.deed)
+      for person in Person.all {
+        for shown in surveys {
+          expect_page(shown, clients[Int(person)], person)
+          expect_lists(shown, clients[Int(person)], person)
+        }
+      }
+    }
+  })
+}
+
+fn take_step(edit survey: ModelSurvey, client: TestClient, person: Person, deed: Deed) {
+  id = copy survey.id
+  match deed {
+    :open => {
+      is_due = person is :rita and survey.status is some(:draft | :open)
+      expect_reply(client.post_call(Server.research.open(seen(id))), is_due)
+      if is_due { survey.status = :open }
+    }
+    :start => start_in(edit survey, client, person)
+    :answer(position) => answer_in(edit survey, client, person, position)
+    :start_and_answer(position) => {
+      start_in(edit survey, client, person)
+      answer_in(edit survey, client, person, position)
+    }
+    :close => {
+      is_due = person is :rita and survey.status is some(:open | :closed)
+      expect_reply(client.post_call(Server.research.close(id)), is_due)
+      if is_due { survey.status = :closed }
+    }
+    :delete => {
+      is_due = person is :rita and survey.status is not none and survey.starters.is_empty()
+      expect_reply(client.post_call(Server.research.delete(seen(id))), is_due)
+      if is_due { survey.status = none }
+    }
+    :crash => {
+      scenarios.kill()
+      scenarios.start([])
+    }
+  }
+}
+
+fn start_in(edit survey: ModelSurvey, client: TestClient, person: Person) {
+  is_due = person is not :rita and survey.status is some(:open)
+  expect_reply(client.post_call(Server.taking_part.start(survey.id)), is_due)
+  if not is_due or survey.starters.any(it => it.person == person) { return }
+  has_a = ballot_shown(client, survey.id).wording == spending().wordings.a
+  survey.starters.push(Starter { person, side: if has_a { :a } else { :b } })
+  sizes = survey.count(_ => true)
+  expect (sizes.a - sizes.b).abs() <= 1
+}
+
+fn answer_in(edit survey: ModelSurvey, client: TestClient, person: Person, position: Position) {
+  choice_id = spending().choices[position].id
+  var is_due = false
+  for edit starter in survey.starters {
+    if starter.person != person or survey.status is not some(:open) { continue }
+    if starter.choice_id is none { starter.choice_id = choice_id }
+    is_due = starter.choice_id == choice_id
+  }
+
+  expect_reply(client.post_call(Server.taking_part.answer(survey.id, choice_id)), is_due)
+}
+
+// A 500 would mean that a mutation left it to the rules to refuse.
+fn expect_reply(reply: scenarios.Reply, is_due: Bool) {
+  expect if is_due { reply.status() == 200 } else { 400 <= reply.status() < 500 }
+}
+
+fn ModelSurvey.count(self, counts: fn(Starter) -> Bool) -> Pair<Int> {
+  Pair {
+    a: @starters.count(it => it.side is :a and counts(it)),
+    b: @starters.count(it => it.side is :b and counts(it)),
+  }
+}
+
+fn expect_page(survey: ModelSurvey, client: TestClient, person: Person) {
+  own = survey.starters.first_where(it => it.person == person)
+  if survey.status is none or (survey.status is some(:draft) and person is not :rita) {
+    expect content_shown(client, survey.id) fails e and e.kind is :not_found
+  } else if survey.status is some(:closed) {
+    results = results_shown(client, survey.id)
+    expect results.tally.choices.map(it => it.people)
+      == spending().choices.map(choice => survey.count(it => it.choice_id == choice.id))
+    expect results.tally.abandoned == survey.count(it => it.choice_id is none)
+    expect results.own_part == own.map(it => OwnPart { side: it.side, chosen_id: it.choice_id })
+  } else if person is :rita {
+    progress = progress_shown(client, survey.id)
+    expect progress.started == survey.count(_ => true)
+    expect progress.answered == survey.count(it => it.choice_id is not none)
+    expect progress.is_frozen == (survey.starters.size > 0)
+  } else if own is some(starter) {
+    ballot = ballot_shown(client, survey.id)
+    expect ballot.wording == spending().wordings.at(starter.side)
+    expect ballot.chosen_id == starter.choice_id
+  } else {
+    expect content_shown(client, survey.id) is :invitation
+  }
+}
+
+fn expect_lists(survey: ModelSurvey, client: TestClient, person: Person) {
+  own = survey.starters.first_where(it => it.person == person)
+  standing: Standing = match own {
+    none => if person is :rita { :researcher } else { :not_started }
+    some(starter) => if starter.choice_id is none { :unfinished } else { :answered }
+  }
+
+  open = client.send(Server.listing.open_surveys()).first_where(it => it.id == survey.id)
+  expect (open is not none) == (survey.status is some(:open))
+  if open is some(row) {
+    expect row.standing == standing and row.started == survey.starters.size
+  }
+
+  closed = client.send(Server.listing.all_results()).first_where(it => it.id == survey.id)
+  expect (closed is not none) == (survey.status is some(:closed))
+  if closed is some(row) {
+    expect row.took_part == (own is not none)
+    expect row.tally == results_shown(client, survey.id).tally
+  }
+
+  owned = client.send(Server.listing.own_surveys()).first_where(it => it.id == survey.id)
+  expect owned?.status == if person is :rita { survey.status } else { none }
 }
