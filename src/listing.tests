@@ -56,6 +56,8 @@ test "the first screen has the three surveys that closed last" {
     heights = tab.bounding_boxes(css(".thumbnail span")).map(column => column.height)
     expect heights[..6].map(it => (it / heights[1]).to_fixed(2))
       == ["0.25", "1.00", "0.00", "0.00", "0.75", "0.00"]
+    expect ann.send(Server.listing.all_results()).map(it => it.title)
+      == ["Survey 1", "Survey 3", "Survey 0", "Survey 2"]
   })
 }
 

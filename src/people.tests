@@ -49,6 +49,11 @@ test "staff can't give a role, or change their equals or an admin" with scenario
     for person in ann.send(Server.people.list()) {
       expect ann.send(Server.people.set_disabled(person.id, true)) fails e and e.kind is :forbidden
     }
+
+    (_, participant_id) = invited("di")
+    for role in [Role.researcher, :admin] {
+      expect ann.send(Server.people.set_role(participant_id, role)) fails e and e.kind is :forbidden
+    }
   })
 }
 

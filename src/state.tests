@@ -163,6 +163,15 @@ test "the results add up to those who started" {
   expect is_accepted == (leavers == 1)
 }
 
+test "a survey doesn't close if a saved answer would be left out of its results" {
+  var before = sample_state(), tx = saved_state.fake_tx("rita", Moment.epoch())
+  before.answers.put(("answered", "ann"), answer_by("ann", 3))
+  var after = copy before
+  after.surveys.put("answered", closed_with(leavers_from_a: 0))
+  saved_state.run_rules(before, after, edit tx)
+  expect tx.broken_rule is some(rule) and "{rule}".contains("the results add up")
+}
+
 test "each starter is counted under their wording and their answer" {
   // Ann had wording A, and said Yes.
   counts = tally_of(yes: (1, 0), no: (0, 0), left: (0, 0))
