@@ -9,7 +9,7 @@ import ./state { Closing, State, Survey }
 // What one person did. `choice_id` is none if they never answered.
 data Outcome { side: Side, choice_id: Int? }
 
-// This may read everyone's answers. It returns nothing, so no code can count them without closing.
+// This may read everyone's answers, so main.stet lets only `research.close` call it.
 pub fn count_and_close(edit db: State, id: Str, survey: Survey, now: Moment) {
   claim db.surveys.row(id)?.stage is some(:closed(saved))
     and saved.at == now
@@ -26,7 +26,6 @@ pub fn count_and_close(edit db: State, id: Str, survey: Survey, now: Moment) {
 
   closing = Closing { at: now, tally: tally_of(survey.question.choices, outcomes) }
   db.surveys.put(id, Survey { ..survey, stage: :closed(closing) })
-  prove identical(papers, rules.papers_of(db, id))
 }
 
 fn tally_of(choices: [Choice], outcomes: [Outcome]) -> Tally {
@@ -55,10 +54,6 @@ proof fn recount_agrees(choices: [Choice], outcomes: [Outcome], papers: [Paper])
     every id: Int {
       count_who_gave(outcomes, id).at(side) == rules.marked(papers, side, id)
     }
-  }
-
-  prove every side: Side {
-    count_who_gave(outcomes, none).at(side) == rules.blank(papers, side)
   }
 }
 

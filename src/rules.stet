@@ -124,7 +124,7 @@ pub fn marked(papers: [Paper], side: Side, choice_id: Int) -> Int {
   papers.count(it => it.side == side and it.is_marked(choice_id))
 }
 
-pub fn blank(papers: [Paper], side: Side) -> Int {
+fn blank(papers: [Paper], side: Side) -> Int {
   papers.count(it => it.side == side and it.answer is none)
 }
 
