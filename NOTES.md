@@ -5,6 +5,7 @@
 - **When has someone abandoned a version?** We count them if they pressed Start and hadn't answered when the survey closed. Until then they can come back.
 - **What if a researcher leaves with a survey open?** Its participants would never see the results, so an admin may close it too.
 - **Do the answer choices freeze with the wordings?** We freeze them, and the title and introduction, since changing any of those would also change what people were asked.
+- **Should a researcher see each group's counts while a survey is open?** They do. So one who watches as someone starts or answers can tell which wording that person got, though no name is shown. Showing only the totals would stop that.
 
 ## Rules that always hold
 1. A participant keeps the same wording on every visit.
@@ -35,4 +36,5 @@
 - Someone who stops being a researcher can't write new surveys, but still runs those that they have.
 - A choice's share is out of those in the group who answered, and the share that abandoned is out of those who started. A gap is worked out before rounding, so it can be a point away from the difference of the shares that are shown.
 - No gap is called clear unless each group has at least ten people.
-- Answers aren't anonymous to whoever runs the server, and in a very small group the results can give an answer away. A researcher who watches the counts as someone starts can tell which wording they got.
+- Answers aren't anonymous to whoever runs the server, and in a very small group the results can give an answer away.
+- Every researcher can read the classic experiments, so one who takes a survey that was copied from them may know its other wording.

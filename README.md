@@ -13,22 +13,43 @@ Open http://127.0.0.1:8081 and sign in with those. As the admin you can write su
 To check it, run `stet prove --thorough` and `stet test --thorough --scripts`, which also needs Python 3 and Chromium.
 
 ## What's proved
-These are proved for every mutation, and checked again before each change is saved (src/rules.stet). The proofs trust Stet's store, which makes changes one at a time.
+The proofs trust Stet's store, which makes changes one at a time, and its sign-in and random numbers. They say nothing of a call that panics.
+
+**What's saved** (src/rules.stet). These are proved for every mutation, and checked again before each change is saved. They cover this code's changes, and not rows that were already there.
 - The numbers given the two wordings never differ by more than one.
 - Nobody's assignment is ever changed or removed, and nor is their answer.
+- A survey goes from draft to open to closed, and never back.
 - Once anyone has started a survey, its wordings, choices, title and introduction don't change, and it isn't deleted.
-- People start only for themselves, and only in someone else's open survey. They answer only for themselves, after starting and before closing.
+- A survey's two wordings aren't identical, and no two of its choices have the same label or id.
+- People start only for themselves, and only in someone else's open survey. They answer only for themselves, after starting and before closing, with one of the survey's choices.
 - Only a researcher or an admin writes a survey. Only its author changes it, except that an admin may close it.
+- At closing, each choice's count in each group is the number who had that wording and gave that answer. The number who abandoned it is the number who had it and gave none.
 - A closed survey and its counts never change, though one that nobody started can be deleted.
 
-The compiler checks that only three functions can look inside a saved wording or answer. The one that reads wordings is proved to give a wording to just the survey's researcher and those who were assigned it, and to everyone after closing. So it never gives both to someone who could still answer. That no reply leaks a wording in some other way is only tested.
+**What a request does** (src/taking_part.stet, research.stet and viewing.stet).
+- A newcomer joins the smaller group. A tie is decided by one random draw from two values, one for each wording.
+- Whoever may start, give a first answer or close isn't refused. The answer that's saved is the one that they sent, and a new question is saved as it was written.
+- A survey's page sends a participant the wording that they were assigned, its choices and their own answer. After closing it sends everyone both wordings and the saved counts.
+
+**What's hidden** (src/privacy.stet). These cover the replies and refusals of the seven queries that are listed there, which are all that read surveys today. They don't cover mutations' replies, or timing.
+- No reply depends on which answer someone else gave, apart from the totals that are saved at closing.
+- Apart from those totals, no reply depends on which wording someone else got. This leaves out a researcher's page for their own survey until it closes, which shows each group's counts.
+- Until closing, a survey's page and its editor tell nobody but its researcher anything about a wording that they weren't given. This leaves out the four lists of surveys.
+- The function that reads wordings never gives both to someone who could still answer (src/access.stet).
+
+**The chart's figures** (share/comparison.stet). A choice's share is out of those in the group who answered, and the share that abandoned is out of those who started. Each gap is B's share less A's, to the nearest point, and isn't called clear with fewer than ten people in a group.
+
+## What's checked
+- The compiler checks that only three functions can open a saved wording or answer, that no list reads a wording, and that no query can seal a guess to compare with one (src/main.stet).
+- Each closing checks, as it runs, that the counts add up to each group's size.
 
 ## What's only tested
-- That ties are broken at random. It's proved that a coin decides a tie, but not that it's tossed fairly.
-- That people who may start, answer or close succeed in doing so. The tests include races, lost replies, and a crash during Start.
-- That an answer is one of the choices, and that no reply gives away someone else's answer before closing.
-- The counting at closing. That the counts add up to those who started is also checked on every closing.
-- The gaps and their ranges, apart from the rounding, which is proved. The ranges are Newcombe's, widened for the number of choices, and are compared with published examples and with simulated surveys.
+- That ties really fall evenly, over 1,000 of them.
+- Races, lost replies and crashes. test/crowd.py has 201 people start together on the built server.
+- That a researcher succeeds in writing, editing, opening and deleting a survey. Also a question's limits, and refusing near repeats, such as two choices that differ only in case.
+- The lists of surveys, and the researcher's count of who has answered. src/main.tests compares the server with a plain model.
+- The secrets that the proofs leave out. src/access.tests changes a wording, an answer, a draft, or who got which wording, and compares what outsiders are sent. It tries the last of those both before and after closing.
+- The likely ranges, and the finding that's drawn from them. The ranges are Newcombe's, widened for the number of choices. They're compared with published examples, and for two to eight choices, with their definitions and with simulated surveys.
 - Accounts, and everything on the page.
 
 ## The code
