@@ -40,7 +40,7 @@ The proofs trust Stet's store, which makes changes one at a time, and its sign-i
 **The chart's figures** (share/comparison.stet). A choice's share is out of those in the group who answered, and the share that abandoned is out of those who started. Each gap is B's share less A's, to the nearest point, and isn't called clear with fewer than ten people in a group.
 
 ## What's checked
-- The compiler checks that only three functions can open a saved wording or answer, that no list reads a wording, and that no query can seal a guess to compare with one (src/main.stet).
+- The compiler checks that only three functions can open a saved wording or answer, and that no list reads a wording. It also lets only three mutations and the rules seal one, since a sealed guess can be compared with what's saved (src/main.stet).
 - Each closing checks, as it runs, that the counts add up to each group's size.
 
 ## What's only tested
