@@ -3,7 +3,7 @@ import ./question { max_choices, min_choices }
 import ./tally { ChoiceCount }
 
 // Each row has how many in A and in B gave one choice. The choices are called 1, 2 and so on.
-fn tally_of(rows: [(Int, Int)]) -> Tally {
+pub fn tally_of(rows: [(Int, Int)]) -> Tally {
   counts = List.filled_by(rows.size, i => {
     ChoiceCount { id: i, label: "{i + 1}", people: Pair { a: rows[i].0, b: rows[i].1 } }
   })
