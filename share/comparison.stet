@@ -1,5 +1,5 @@
 // How far the wording moved the answers, and whether chance could have done as much.
-import ./sides { Pair }
+import ./sides { Pair, Side }
 import ./tally { Tally }
 
 // With fewer than this in either group, the ranges are too rough to call any gap clear.
@@ -9,18 +9,20 @@ pub const min_group_size = 10
 pub data Share { people: Int, whole: Int } where 0 <= people <= whole
 
 // B's share less A's, in percentage points. The true gap is likely to lie from `low` to `high`, and
-// it's clear if that range leaves out zero.
-pub data Gap { points: Int, low: F64, high: F64, is_clear: Bool }
+// it's clear if that range leaves out zero. `points` is only for printing, since in a large survey
+// even a clear gap can round to 0.
+pub data Gap { points: Int, unrounded: F64, low: F64, high: F64, is_clear: Bool }
 
 // One line of the chart. There's no gap if either group is empty.
 pub data Contrast { label: Text, shares: Pair<Share>, gap: Gap? }
 
-// What the results come to. The last two hold the choice that moved most, and its gap in points.
+// What the results come to. The last two hold the choice that moved most, and its gap.
 pub type Finding =
   | no_comparison
   | too_few
+  | alike
   | unclear(label: Text, points: Int)
-  | clear(label: Text, points: Int)
+  | clear(label: Text, points: Int, more_with: Side)
 
 // Each choice's share of those who answered, in the order of the choices.
 pub fn choices(counts: Tally) -> List<Contrast> {
@@ -66,9 +68,15 @@ pub fn finding(counts: Tally) -> Finding {
 
   // Of equal gaps, the earlier choice's is the one to report, as with Yes before No.
   (label, gap) =
-    gaps.min_by(((_, it)) => (not it.is_clear, -it.points.abs())) else return :no_comparison
+    gaps.min_by(((_, it)) => (not it.is_clear, -it.unrounded.abs())) else return :no_comparison
   if min(answered.a, answered.b) < min_group_size { return :too_few }
-  if gap.is_clear { :clear(label, gap.points) } else { :unclear(label, gap.points) }
+  more_with = gap.more_with() else return :alike
+  if gap.is_clear { :clear(label, gap.points, more_with) } else { :unclear(label, gap.points) }
+}
+
+// The side whose share is larger, or none if they're equal.
+pub fn Gap.more_with(self) -> Side? {
+  if @unrounded < 0.0 { :a } else if @unrounded > 0.0 { :b } else { none }
 }
 
 pub fn Share.percent(self) -> Int? {
@@ -87,8 +95,12 @@ fn gap_between(a: Share, b: Share, z: F64) -> Gap? {
   difference = of_b.fraction - of_a.fraction
   low = 100.0 * (difference - of_b.below.hypot(of_a.above))
   high = 100.0 * (difference + of_b.above.hypot(of_a.below))
+
+  // The gap is one fraction of whole numbers, so that two gaps of the same size compare as equal.
+  (excess, both) = (b.people * a.whole - a.people * b.whole, a.whole * b.whole)
   Gap {
-    points: rounded_percent(b.people * a.whole - a.people * b.whole, a.whole * b.whole),
+    points: rounded_percent(excess, both),
+    unrounded: 100.0 * F64(excess) / F64(both),
     low,
     high,
     is_clear: min(a.whole, b.whole) >= min_group_size and (low > 0.0 or high < 0.0),

@@ -256,6 +256,6 @@ test "the results warn that one wording drove people away" with test_tabs {
     rita.send(Server.research.close(id))
     tab = rita.open_tab("/surveys/{id}")
     expect tab.is_visible("Too few answers to tell")
-    expect tab.has_text(css(".warning"), "One wording was abandoned much more")
+    expect tab.has_text(css(".warning"), "One wording was clearly abandoned more")
   })
 }

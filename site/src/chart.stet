@@ -77,15 +77,15 @@ view GapPlot(gap: Gap, extent: F64) {
 
   <div
     class="plot"
-    class.side-a={gap.points < 0}
-    class.side-b={gap.points >= 0}
+    class.side-a={gap.more_with() is some(:a)}
+    class.side-b={gap.more_with() is some(:b)}
     class.clear={gap.is_clear}
     role="img"
     aria-label={range_text(gap)}
     data-tip={range_text(gap)}
   >
     <div class="range" style.left="{@from}%" style.width="{@to - @from}%"></div>
-    <div class="dot" style.left="{position(F64(gap.points), extent)}%"></div>
+    <div class="dot" style.left="{position(gap.unrounded, extent)}%"></div>
   </div>
 }
 

@@ -5,8 +5,8 @@ pub fn headline(finding: Finding) -> Text {
   match finding {
     :no_comparison => "There's nothing to compare"
     :too_few => "Too few answers to tell"
-    :unclear(_, _) => "No clear sign that the wording mattered"
-    :clear(label, points) => "The wording moved “{label}” by {size_of(points)}"
+    :alike | :unclear(_, _) => "No clear sign that the wording mattered"
+    :clear(label, points, _) => "The wording moved “{label}” by {size_of(points)}"
   }
 }
 
@@ -15,17 +15,16 @@ pub fn explanation(finding: Finding) -> Text {
     :no_comparison => "At least one of the wordings got no answers."
     :too_few =>
       "It takes at least {min_group_size} answers to each wording to tell a gap from chance."
-    :unclear(_, 0) => "The two groups answered alike."
+    :alike => "The two groups answered alike."
     :unclear(label, points) => "The largest gap is {size_of(points)}, for “{label}”. With groups of this size, that could be chance."
-    :clear(_, points) => {
-      letter = if points < 0 { "A" } else { "B" }
-      "It was chosen more often with wording {letter}, and a gap that large is unlikely to be chance."
-    }
+    :clear(_, _, more_with) => "It was chosen more often with wording {more_with.letter}, and a gap that large is unlikely to be chance."
   }
 }
 
-fn size_of(points: Int) -> Text { points.abs().with_noun("point", "points") }
+fn size_of(points: Int) -> Text {
+  if points == 0 { "less than a point" } else { points.abs().with_noun("point", "points") }
+}
 
-expect headline(:clear("No", -1)) == "The wording moved “No” by 1 point"
-expect explanation(:clear("No", -20)).contains("more often with wording A")
+expect headline(:clear("No", -1, :a)) == "The wording moved “No” by 1 point"
+expect explanation(:clear("No", -20, :a)).contains("more often with wording A")
 expect explanation(:unclear("Yes", -12)).starts_with("The largest gap is 12 points, for “Yes”.")

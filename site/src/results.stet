@@ -14,7 +14,7 @@ pub view ResultsReport(results: Results) {
   </div>
   if comparison.abandonment(results.tally).gap?.is_clear == true {
     <p class="alert warning">
-      "One wording was abandoned much more than the other. So the gaps may come from who stayed, as well as from how they were asked."
+      "One wording was clearly abandoned more than the other. So the gaps may come from who stayed, as well as from how they were asked."
     </p>
   }
   <Wordings wordings={results.wordings}>
