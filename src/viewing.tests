@@ -55,6 +55,23 @@ test "a researcher opens a draft, watches people arrive, and closes it" {
   })
 }
 
+test "a researcher who watches Ann start and answer can't tell which wording she got" {
+  play(() => {
+    (rita, ann) = (researcher("rita"), joined("ann"))
+    var watched_by_wording = Map<Text, (Progress, Progress)>()
+    while watched_by_wording.size < 2 {
+      id = opened(rita)
+      ann.send(Server.taking_part.start(id))
+      at_start = progress_shown(rita, id)
+      ann.send(Server.taking_part.answer(id, too_much))
+      watched_by_wording[ballot_shown(ann, id).wording] = (at_start, progress_shown(rita, id))
+    }
+
+    wordings = spending().wordings
+    expect watched_by_wording[wordings.a] == watched_by_wording[wordings.b]
+  })
+}
+
 test "a researcher deletes a survey that nobody has started" {
   play(() => {
     rita = researcher("rita")
