@@ -72,7 +72,7 @@ pub fn answers_are_hidden(
   proof_only(identical(before, after))
 }
 
-// Nobody can tell which wording someone else got. A survey's page has its own proof, below.
+// Nobody can tell which wording someone else got.
 pub fn sides_are_hidden(
   edit db: State,
   user: User,
@@ -82,32 +82,10 @@ pub fn sides_are_hidden(
 ) -> ProofOnly<Bool> fails nothing {
   claim result
 
-  if query is :survey_page(_) { return proof_only(true) }
   if entry.1 == user.id or not db.assignments.has(entry) { return proof_only(true) }
   before = reply_to(query, user, db)
   db.assignments.put(entry, another)
   after = reply_to(query, user, db)
-  proof_only(identical(before, after))
-}
-
-// This leaves out the page on which a researcher watches each group's counts. access.tests has two
-// people trade wordings to test that one.
-pub fn sides_are_hidden_on_pages(
-  edit db: State,
-  user: User,
-  id: Text,
-  entry: Entry,
-  another: Side,
-) -> ProofOnly<Bool> fails nothing {
-  claim result
-
-  sees_counts = db.surveys.get(id) is some(survey)
-    and survey.researcher_id == user.id
-    and survey.stage is not :closed(_)
-  if sees_counts or entry.1 == user.id or not db.assignments.has(entry) { return proof_only(true) }
-  before = reply_to(:survey_page(id), user, db)
-  db.assignments.put(entry, another)
-  after = reply_to(:survey_page(id), user, db)
   proof_only(identical(before, after))
 }
 
