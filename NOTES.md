@@ -5,7 +5,7 @@
 - **When has someone abandoned a version?** We count them if they pressed Start and hadn't answered when the survey closed. Until then they can come back.
 - **What if a researcher leaves with a survey open?** Its participants would never see the results, so an admin may close it too.
 - **Do the answer choices freeze with the wordings?** We freeze them, and the title and introduction, since changing any of those would also change what people were asked.
-- **Should a researcher see each group's counts while a survey is open?** They do. So one who watches as someone starts or answers can tell which wording that person got, though no name is shown. Showing only the totals would stop that.
+- **Should a researcher see each group's counts while a survey is open?** We show only the totals. Whoever watched a group's count go up as someone started or answered could tell which wording they got, against rule 11. The cost is that nobody sees the groups stay level, or one wording drive people away, until closing.
 
 ## Rules that always hold
 1. A participant keeps the same wording on every visit.
@@ -26,7 +26,7 @@
 |-|-|
 | A visitor | Join, sign in, or reset a password |
 | A participant, which is anyone who joins | See the title, introduction and number of starters of each open survey, start it and answer it. See the results of every closed survey |
-| A researcher | All of that, and write surveys. In their own, see how many in each group have started and answered. See the list of people with their addresses, and invite or disable participants |
+| A researcher | All of that, and write surveys. In their own, see how many have started and answered. See the list of people with their addresses, and invite or disable participants |
 | An admin | All of that, give out roles, and close any open survey |
 
 ## Other rules that people will notice

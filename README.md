@@ -33,7 +33,7 @@ The proofs trust Stet's store, which makes changes one at a time, and its sign-i
 
 **What's hidden** (src/privacy.stet). These cover the replies and refusals of the seven queries that are listed there, which are all that read surveys today. They don't cover mutations' replies, or timing.
 - No reply depends on which answer someone else gave, apart from the totals that are saved at closing.
-- Apart from those totals, no reply depends on which wording someone else got. This leaves out a researcher's page for their own survey until it closes, which shows each group's counts.
+- Apart from those totals, no reply depends on which wording someone else got.
 - Until closing, a survey's page and its editor tell nobody but its researcher anything about a wording that they weren't given. This leaves out the four lists of surveys.
 - The function that reads wordings never gives both to someone who could still answer (src/access.stet).
 
@@ -47,7 +47,7 @@ The proofs trust Stet's store, which makes changes one at a time, and its sign-i
 - That ties really fall evenly, over 1,000 of them.
 - Races, lost replies and crashes. test/crowd.py has 201 people start together on the built server.
 - That a researcher succeeds in writing, editing, opening and deleting a survey. Also a question's limits, and refusing near repeats, such as two choices that differ only in case.
-- The lists of surveys, and the researcher's count of who has answered. src/main.tests compares the server with a plain model.
+- The lists of surveys, and the rest of a survey's page, such as its title and the question that its researcher is shown. src/main.tests compares the server with a plain model.
 - The secrets that the proofs leave out. src/access.tests changes a wording, an answer, a draft, or who got which wording, and compares what outsiders are sent. It tries the last of those both before and after closing.
 - The likely ranges, and the finding that's drawn from them. The ranges are Newcombe's, widened for the number of choices. They're compared with published examples, and for two to eight choices, with their definitions and with simulated surveys.
 - Accounts, and everything on the page.

@@ -45,7 +45,7 @@ test "nothing tells a participant the other wording, or tells anyone else either
       () => rita.post_call(Server.research.rewrite(id, rewording("Charity?"))),
     )
 
-    make_a_next(rita, id)
+    make_a_next(id)
     for _ in 0..3 { ann.send(Server.taking_part.start(id)) }
     expect ann.send(Server.research.close(id)) fails e and e.kind is :forbidden
     expect ballot_shown(ann, id).wording == spending().wordings.a

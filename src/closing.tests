@@ -22,7 +22,7 @@ test "closing counts each group's answers and leavers, in that survey alone" {
       b: [too_little, too_much, too_little, none],
     })
 
-    expect progress_shown(rita, id).answered == Pair { a: 2, b: 3 }
+    expect progress_shown(rita, id).answered == 5
     rita.send(Server.research.close(id))
 
     scenarios.kill()
@@ -231,7 +231,7 @@ test "the results reach a waiting participant, with their own wording and answer
   play(() => {
     rita = researcher("rita")
     id = opened(rita)
-    make_a_next(rita, id)
+    make_a_next(id)
     tab = joined("ann").open_tab("/surveys/{id}")
     tab.click("Start")
     tab.click("About right")

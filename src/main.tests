@@ -143,8 +143,8 @@ fn expect_page(survey: ModelSurvey, client: TestClient, person: Person) {
     expect results.own_part == own.map(it => OwnPart { side: it.side, chosen_id: it.choice_id })
   } else if person is :rita {
     progress = progress_shown(client, survey.id)
-    expect progress.started == survey.count(_ => true)
-    expect progress.answered == survey.count(it => it.choice_id is not none)
+    expect progress.started == survey.starters.size
+    expect progress.answered == survey.starters.count(it => it.choice_id is not none)
     expect progress.is_frozen == (survey.starters.size > 0)
   } else if own is some(starter) {
     ballot = ballot_shown(client, survey.id)

@@ -5,7 +5,7 @@ import ../share/sides { Pair }
 import ./account { join_by_form, joined, signed_in }
 import ./main { play }
 import ./research { opened, researcher, rewording, seen, spending, too_little, too_much }
-import ./viewing { ballot_shown, content_shown, progress_shown }
+import ./viewing { ballot_shown, content_shown, progress_shown, results_shown }
 
 with scenarios
 
@@ -23,17 +23,21 @@ pub fn take_part(family_name: Str, id: Str, answers: Pair<List<Int?>>) {
   }
 }
 
-// Has new people start until group B is the larger, so that the next person has to get wording A.
-pub fn make_a_next(owner: TestClient, id: Str) {
-  loop {
-    started = progress_shown(owner, id).started
-    if started.a < started.b { return }
-    joined("extra{started.a + started.b}").send(Server.taking_part.start(id))
+// Has new people start an empty survey until group B is the larger, so that the next person has to
+// get wording A.
+pub fn make_a_next(id: Str) {
+  var in_a = 0, in_b = 0
+  while in_a >= in_b {
+    extra = joined("extra{in_a + in_b}")
+    extra.send(Server.taking_part.start(id))
+    if ballot_shown(extra, id).wording == spending().wordings.a { in_a += 1 } else { in_b += 1 }
   }
 }
 
-fn sizes_in_order(owner: TestClient, id: Str) -> List<Int> {
-  started = progress_shown(owner, id).started
+// Closes the survey, and returns its groups' sizes with the smaller first.
+fn sizes_at_closing(owner: TestClient, id: Str) -> List<Int> {
+  owner.send(Server.research.close(id))
+  started = results_shown(owner, id).tally.started()
   [started.a, started.b].sorted()
 }
 
@@ -66,9 +70,9 @@ test "seven people who each press Start twice, all at once, are split three and 
       expect replies.all(reply => reply.status() == 200)
     })
 
-    expect sizes_in_order(rita, id) == [3, 4]
     given_a = crowd.count(person => ballot_shown(person, id).wording == spending().wordings.a)
-    expect given_a == progress_shown(rita, id).started.a
+    expect sizes_at_closing(rita, id) == [3, 4]
+    expect given_a == results_shown(rita, id).tally.started().a
   })
 }
 
@@ -117,7 +121,7 @@ test "a start counts once, even if the server crashes or its disk fails" {
     id = opened(rita)
     _ = simulate(() => ann.post_call(Server.taking_part.start(id)))
     ann.send(Server.taking_part.start(id))
-    expect sizes_in_order(rita, id) == [0, 1]
+    expect sizes_at_closing(rita, id) == [0, 1]
   })
 }
 
@@ -200,7 +204,7 @@ test "a newcomer follows a link, joins, starts, comes back and answers" with tes
   play(() => {
     rita = researcher("rita")
     id = opened(rita)
-    make_a_next(rita, id)
+    make_a_next(id)
     tab = open_tab("/surveys/{id}")
     join_by_form(tab, "ann")
     expect tab.is_visible("Asked by rita") and tab.is_visible("One question about the budget.")
@@ -231,7 +235,7 @@ test "Start and the answer each count once, whatever the network does" with test
     tab.set_network(:lost_reply(1))
     tab.click("Send my answer")
     scenarios.wait(45s)
-    expect tab.is_visible("You answered About right") and sizes_in_order(rita, id) == [0, 1]
+    expect tab.is_visible("You answered About right") and sizes_at_closing(rita, id) == [0, 1]
   })
 }
 

@@ -23,13 +23,14 @@ pub type Content = invitation | ballot(Ballot) | progress(Progress) | results(Re
 // What a participant is asked. It doesn't say which side they're on. `chosen_id` is their answer.
 pub data Ballot { wording: Text, choices: List<Choice>, chosen_id: Int? }
 
-// What a survey's own researcher sees until it closes.
+// What a survey's own researcher sees until it closes. The counts are for both groups together,
+// since watching one group's go up would tell them which wording someone got.
 pub data Progress {
   question: Question,
   is_draft: Bool,
   is_frozen: Bool,
-  started: Pair<Int>,
-  answered: Pair<Int>,
+  started: Int,
+  answered: Int,
 }
 
 // What everyone sees after closing. `own_part` is none for someone who never started.
@@ -71,16 +72,9 @@ fn progress_of(user: User, db: State, id: Str, survey: Survey) -> Progress {
     question: access.whole_question(db, user, id),
     is_draft: survey.stage is :draft,
     is_frozen: db.has_participants(id),
-    started: db.group_sizes(id),
-    answered: answered_counts(db, id),
+    started: db.assignments.count_under(id),
+    answered: db.answers.count_under(id),
   }
-}
-
-fn answered_counts(db: State, id: Str) -> Pair<Int> {
-  // This doesn't walk the answers, so that privacy.stet can prove that it ignores what's in them.
-  starters = db.assignments.all().under(id).to_list()
-  given = starters.map(((entry, side)) => if db.answers.has(entry) { some(side) } else { none })
-  sides.pair_by(side => given.count(it => it == side))
 }
 
 fn results_of(user: User, db: State, id: Str, closing: Closing) -> Results {
@@ -108,7 +102,9 @@ spec fn is_due(content: Content, user: User, db: State, id: Str, survey: Survey)
       and results.own_part?.side == side
       and if results.own_part is some(own) { is_own_answer(own.chosen_id, user, answer) }
   } else if survey.researcher_id == user.id {
-    content is :progress(progress) and progress.started == db.group_sizes(id)
+    content is :progress(progress)
+      and progress.started == db.assignments.count_under(id)
+      and progress.answered == db.answers.count_under(id)
   } else if side is some(given) {
     content is :ballot(ballot)
       and (any wording: Wording {

@@ -41,7 +41,7 @@ test "a researcher opens a draft, watches people arrive, and closes it" {
       and link.ends_with("/surveys/{id}")
 
     take_part("early", id, Pair { a: [too_much, none, none], b: [too_little, too_much, too_much] })
-    counts: List<Text> = ["3", "1", "2", "3", "3", "0"]
+    counts: List<Text> = ["6", "4", "2"]
     expect becomes_true(10s, () => tab.texts(css("dd")) == counts)
     expect tab.texts(buttons) == ["Copy link", "Close the survey"]
 
@@ -102,7 +102,7 @@ test "a researcher can hide the question, and it stays hidden after a reload" {
     tab = rita.open_tab("/surveys/{opened(rita)}")
     tab.click("Hide the question, so that I can show this screen to the room")
     tab.reload()
-    expect tab.count(css("dd")) == 6
+    expect tab.count(css("dd")) == 3
     expect not tab.screen().contains("How much") and not tab.screen().contains("Too little")
   })
 }

@@ -6,7 +6,6 @@ import storage
 import widgets/dialog
 import widgets/toasts
 import ../../share/question { Question }
-import ../../share/sides
 import ../../src/research { OwnSurvey }
 import ../../src/viewing { Progress }
 import ./wordings { Wordings }
@@ -27,18 +26,12 @@ pub view ProgressReport(progress: Progress) {
       />
       "Hide the question, so that I can show this screen to the room"
     </label>
+    <Counts started={progress.started} answered={progress.answered}/>
   }
-
-  is_covered = @covering.value and not progress.is_draft
-
-  <Wordings wordings={progress.question.wordings} is_covered={is_covered}>
-    view footer(side) {
-      if not progress.is_draft {
-        <GroupCounts started={progress.started.at(side)} answered={progress.answered.at(side)}/>
-      }
-    }
-  </Wordings>
-  if not is_covered { <SharedParts question={progress.question}/> }
+  if progress.is_draft or not @covering.value {
+    <Wordings wordings={progress.question.wordings}/>
+    <SharedParts question={progress.question}/>
+  }
 }
 
 view StageNotice(progress: Progress) {
@@ -70,8 +63,8 @@ view SharedParts(question: Question) {
   </div>
 }
 
-view GroupCounts(started: Int, answered: Int) {
-  <dl>
+view Counts(started: Int, answered: Int) {
+  <dl class="card">
     <div><dt>"Started"</dt><dd>{started.with_commas()}</dd></div>
     <div><dt>"Answered"</dt><dd>{answered.with_commas()}</dd></div>
     <div><dt>"Yet to answer"</dt><dd>{(started - answered).with_commas()}</dd></div>
@@ -132,7 +125,7 @@ pub view CloseButton(id: Text, progress: Progress?) {
 fn closing_warning(progress: Progress?) -> Text {
   outcome = "Everyone will see both wordings and the results, and it can't be reopened."
   counts = progress else return "This is another researcher's survey. {outcome}"
-  waiting = sides.total(counts.started) - sides.total(counts.answered)
+  waiting = counts.started - counts.answered
   if waiting == 0 { return outcome }
   "{waiting.with_noun("person has", "people have")} yet to answer, and will count as having abandoned it. {outcome}"
 }

@@ -4,12 +4,12 @@ import ../../share/question { Wording }
 import ../../share/sides { Pair, Side }
 
 // `footer` draws what goes under each wording.
-pub view Wordings(wordings: Pair<Wording>, is_covered: Bool = false, footer: view(Side)) {
+pub view Wordings(wordings: Pair<Wording>, footer: view(Side) = view(_side) {}) {
   <div class="pair">
     for side in Side.all key side {
       <div class="wording side-{side.name}">
         <SideLabel side={side}/>
-        if not is_covered { <MarkedWording wordings={wordings} side={side}/> }
+        <MarkedWording wordings={wordings} side={side}/>
         footer(side)
       </div>
     }
