@@ -73,6 +73,19 @@ test "the wordings have to differ, and so do the choices" {
   })
 }
 
+test "a survey is refused if its wordings or choices only look the same, or one looks blank" {
+  play(() => {
+    var pasted = spending()
+    match each(0..3) {
+      0 => pasted.wordings.b = "How much do we spend on\u{a0}welfare?"
+      1 => pasted.choices[2].label = "Too  little"
+      else => pasted.wordings.b = "\u{200b}"
+    }
+
+    expect researcher("rita").send(Server.research.create(pasted)) fails e and e.kind is :invalid
+  })
+}
+
 test "nobody else can read or change a survey, or tell that a draft exists" {
   play(() => {
     rita = researcher("rita")
