@@ -31,7 +31,7 @@
 
 ## Other rules that people will notice
 - A survey begins as a draft, which only its researcher can see. After it opens they can still edit or delete it, until someone starts.
-- The two wordings have to differ. A survey has two to eight choices, all different. They're hidden until Start, as the wording is, and both groups get them in the same order.
+- The two wordings have to differ. A survey has two to eight choices, all different. Spacing and invisible marks don't count as a difference, and nor does a choice's case. The choices are hidden until Start, as the wording is, and both groups get them in the same order.
 - A participant isn't told whether theirs is wording A or B until the survey closes.
 - Someone who stops being a researcher can't write new surveys, but still runs those that they have.
 - A choice's share is out of those in the group who answered, and the share that abandoned is out of those who started. A gap is worked out before rounding, so it can be a point away from the difference of the shares that are shown.

@@ -34,20 +34,30 @@ pub fn Question.problem(self) -> Text? {
       and @choices.all_distinct(choice => choice.label)
   }
 
-  if @wordings.a.words().list() == @wordings.b.words().list() {
+  // This isn't in the fields' types, since surveys that are already saved have to fit those.
+  if looks_blank(@title) { return "The title looks blank. Type it again." }
+  if looks_blank(@wordings.a) or looks_blank(@wordings.b) {
+    return "One of the wordings looks blank. Type it again."
+  }
+
+  if @choices.any(choice => looks_blank(choice.label)) {
+    return "One of the choices looks blank. Type it again."
+  }
+
+  if as_read(@wordings.a) == as_read(@wordings.b) {
     return "The two wordings are the same. Change one, so that there's something to compare."
   }
 
   var labels = Set<Text>(), ids = Set<Int>()
   for at, choice in @choices {
     invariant every earlier in @choices[..at] {
-      ids.has(earlier.id) and labels.has(unicode.lower(unicode.trim(earlier.label)))
+      ids.has(earlier.id) and labels.has(unicode.lower(as_read(earlier.label)))
     }
 
     invariant @choices[..at].all_distinct(it => it.id)
       and @choices[..at].all_distinct(it => it.label)
 
-    label = unicode.lower(unicode.trim(choice.label))
+    label = unicode.lower(as_read(choice.label))
     if labels.has(label) or ids.has(choice.id) {
       return "“{choice.label}” is offered twice. Make each choice different."
     }
@@ -58,3 +68,17 @@ pub fn Question.problem(self) -> Text? {
 
   none
 }
+
+// These come with pasted text. Other invisible characters are kept, since they can change a word's
+// shape or an emoji.
+const unseen_marks: [Str] = ["\u{ad}", "\u{200b}", "\u{200e}", "\u{200f}", "\u{2060}", "\u{feff}"]
+
+// Texts that read the same give the same result.
+fn as_read(text: Str) -> Text {
+  var seen = Text(text)
+  for mark in unseen_marks { seen = seen.replace(mark, "") }
+
+  unicode.words(unicode.nfc(seen)).join(" ")
+}
+
+fn looks_blank(text: Str) -> Bool { as_read(text).is_blank() }
