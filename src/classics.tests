@@ -35,6 +35,19 @@ test "a classic doesn't replace a wording without asking" {
   })
 }
 
+test "a classic doesn't replace a title and choices without asking" {
+  play(() => {
+    tab = researcher("rita").open_tab("/research/new")
+    tab.type("Title", "Speeches")
+    tab.type("Choice 1", "Yes")
+    tab.click("Start from a classic")
+    tab.click("A loaded label")
+    expect tab.is_visible("Replace what's in the form?")
+    tab.click("Replace it")
+    expect tab.value("Title") == "Public spending"
+  })
+}
+
 test "a participant gets neither the classics nor the editor" {
   play(() => {
     ann = joined("ann")

@@ -165,6 +165,17 @@ test "choices can be added, removed and put in order" with test_tabs {
   })
 }
 
+test "a new survey with a third choice is still there after a reload" with test_tabs {
+  play(() => {
+    tab = researcher("rita").open_tab("/research/new")
+    tab.type("Wording A", "Should we allow it?")
+    tab.click("Add a choice")
+    tab.type("Choice 3", "Not sure")
+    tab.reload()
+    expect tab.value("Wording A") == "Should we allow it?" and tab.value("Choice 3") == "Not sure"
+  })
+}
+
 test "an editor that was open when someone started is told that it's too late" with test_tabs {
   play(() => {
     rita = researcher("rita")
