@@ -1,4 +1,4 @@
-import test_tabs { css }
+import test_tabs { BrowserTab, css }
 import server/scenarios { TestClient, anonymous }
 import ../share/question { Choice, Wording }
 import ./account { joined, signed_in }
@@ -186,5 +186,65 @@ test "an editor that was open when someone started is told that it's too late" w
     tab.click("Save")
     expect tab.has_text(css("form"), "Someone has started this survey, so it's frozen.")
     expect progress_shown(rita, id).question == spending()
+  })
+}
+
+// ## Work that hasn't been saved
+
+type Work = title | introduction | wording_a | wording_b | label | new_choice | other_choices
+
+fn do_work(tab: BrowserTab, work: Work) {
+  match work {
+    :title => tab.type("Title", "Mine")
+    :introduction => tab.type("Introduction (optional)", "Mine")
+    :wording_a => tab.type("Wording A", "Mine")
+    :wording_b => tab.type("Wording B", "Mine")
+    :label => tab.type("Choice 2", "Mine")
+    :new_choice => tab.click("Add a choice")
+    :other_choices => {
+      tab.click("Add a choice")
+      tab.click("Remove Choice 1")
+      tab.type("Choice 2", "Mine")
+    }
+  }
+}
+
+fn fields_of(tab: BrowserTab) -> List<Text> {
+  labels: List<Text> = ["Title", "Introduction (optional)", "Wording A", "Wording B"]
+  choices = List.filled_by(tab.count(css(".choice input")), i => "Choice {i + 1}")
+  (labels + choices).map(label => tab.value(label))
+}
+
+type Interruption = reload | link_and_back | closed_tab | declined_classic
+
+test "whatever is done in either editor outlasts any interruption" with test_tabs {
+  set_time_limit(2m)
+  (is_new, work) = (each(true, false), Work.all[each(0..Work.all.size)])
+  interruption = Interruption.all[each(0..Interruption.all.size)]
+  if interruption is :declined_classic and not is_new { return }
+  play(() => {
+    rita = researcher("rita")
+    address: Text = if is_new { "/research/new" } else { "/research/{opened(rita)}/edit" }
+    var tab = rita.open_tab(address)
+    do_work(tab, work)
+    before = fields_of(tab)
+    match interruption {
+      :reload => tab.reload()
+      :link_and_back => {
+        tab.click("Results")
+        tab.back()
+      }
+      :closed_tab => {
+        tab.close()
+        tab = rita.open_tab(address)
+      }
+      :declined_classic => {
+        tab.click("Start from a classic")
+        tab.click("A loaded label")
+        tab.click("Cancel")
+      }
+    }
+
+    expect fields_of(tab) == before
   })
 }
