@@ -31,6 +31,7 @@
 
 ## Other rules that people will notice
 - A survey begins as a draft, which only its researcher can see. After it opens they can still edit or delete it, until someone starts.
+- Unsaved work in the editor stays on the device until it's saved or discarded, or its researcher signs out.
 - The two wordings have to differ. A survey has two to eight choices, all different. Spacing and invisible marks don't count as a difference, and nor does a choice's case. The choices are hidden until Start, as the wording is, and both groups get them in the same order.
 - A participant isn't told whether theirs is wording A or B until the survey closes.
 - Someone who stops being a researcher can't write new surveys, but still runs those that they have.

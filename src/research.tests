@@ -248,3 +248,37 @@ test "whatever is done in either editor outlasts any interruption" with test_tab
     expect fields_of(tab) == before
   })
 }
+
+test "work that a reload brought back isn't replaced by a classic without asking" with test_tabs {
+  play(() => {
+    tab = researcher("rita").open_tab("/research/new")
+    tab.click("Start from a classic")
+    tab.click("A gain or a loss")
+    tab.reload()
+    tab.click("Start from a classic")
+    tab.click("A loaded label")
+    tab.click("Cancel")
+    expect tab.value("Title") == "A medical decision"
+  })
+}
+
+test "an unsaved edit is erased by Cancel, and by signing out" with test_tabs {
+  play(() => {
+    rita = researcher("rita")
+    address = "/research/{opened(rita)}/edit"
+    tab = rita.open_tab(address)
+    tab.type("Wording B", "Charity?")
+    if each(true, false) {
+      tab.click("Cancel")
+    } else {
+      tab.click("Account menu")
+      tab.click("Sign out")
+      tab.type("Email", "rita@example.com")
+      tab.type("Password", "a-password")
+      tab.click("Sign in")
+    }
+
+    tab.visit(address)
+    expect tab.value("Wording B") == spending().wordings.b and not tab.screen().contains("Charity")
+  })
+}

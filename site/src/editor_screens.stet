@@ -1,5 +1,7 @@
 // Where a researcher writes a survey, or rewrites one that nobody has started.
+import drafts
 import editing { Draft }
+import form_state
 import icons { Icon }
 import router
 import widgets/dialog
@@ -19,7 +21,7 @@ view NewSurveyScreen() at "/research/new" in Shell {
   action start_from(classic: Classic) {
     skip if running
 
-    is_blank = @draft.wordings.a.text().is_blank() and @draft.wordings.b.text().is_blank()
+    is_blank = not form_state.is_dirty("new-survey")
     if is_blank or await dialog.confirm("Replace what's in the form?", accept: "Replace it") {
       @draft.set(classic.question)
     }
@@ -31,6 +33,7 @@ view NewSurveyScreen() at "/research/new" in Shell {
     <ClassicsMenu examples={@examples} on.pick={start_from(value)}/>
   </header>
   <form
+    id="new-survey"
     class="editor"
     edits={edit @draft}
     key={1}
@@ -40,6 +43,7 @@ view NewSurveyScreen() at "/research/new" in Shell {
       router.push("/surveys/{id}")
     }
   >
+    <drafts.Autosave name="survey"/>
     <QuestionFields draft={edit @draft}/>
     <footer>
       <button class="primary">"Save draft"</button>
@@ -74,10 +78,11 @@ view EditSurveyScreen(id: Text) at "/research/{id}/edit" in Shell {
       router.push("/surveys/{id}")
     }
   >
+    <drafts.Autosave name="survey"/>
     <QuestionFields draft={edit @draft}/>
     <footer>
       <button class="primary">"Save"</button>
-      <button type="button" on.click={router.push("/surveys/{id}")}>"Cancel"</button>
+      <button type="button" on.click={form.reset(); router.push("/surveys/{id}")}>"Cancel"</button>
     </footer>
   </form>
 }
