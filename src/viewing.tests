@@ -96,6 +96,17 @@ test "an admin is offered Close on someone else's survey, and a participant isn'
   })
 }
 
+test "a researcher is warned about someone who starts while they're deciding to close" {
+  play(() => {
+    (rita, ann) = (researcher("rita"), joined("ann"))
+    id = opened(rita)
+    tab = rita.open_tab("/surveys/{id}")
+    tab.click("Close the survey")
+    ann.send(Server.taking_part.start(id))
+    expect becomes_true(10s, () => tab.has_text(css("dialog"), "count as having abandoned it"))
+  })
+}
+
 test "a researcher can hide the question, and it stays hidden after a reload" {
   play(() => {
     rita = researcher("rita")
