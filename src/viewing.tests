@@ -96,13 +96,15 @@ test "an admin is offered Close on someone else's survey, and a participant isn'
   })
 }
 
-test "a researcher is warned about someone who starts while they're deciding to close" {
+test "whoever closes a survey is warned about those yet to answer, whenever they started" {
+  (closer, starts_first) = (each("admin", "rita"), each(true, false))
   play(() => {
     (rita, ann) = (researcher("rita"), joined("ann"))
     id = opened(rita)
-    tab = rita.open_tab("/surveys/{id}")
+    if starts_first { ann.send(Server.taking_part.start(id)) }
+    tab = signed_in(closer).open_tab("/surveys/{id}")
     tab.click("Close the survey")
-    ann.send(Server.taking_part.start(id))
+    if not starts_first { ann.send(Server.taking_part.start(id)) }
     expect becomes_true(10s, () => tab.has_text(css("dialog"), "count as having abandoned it"))
   })
 }
