@@ -122,10 +122,11 @@ pub view CloseButton(id: Text, progress: Progress?) {
   </button>
 }
 
+// People may start while this is being read, so it warns about them even if nobody is waiting yet.
 fn closing_warning(progress: Progress?) -> Text {
-  outcome = "Everyone will see both wordings and the results, and it can't be reopened."
+  outcome = "Anyone who has started and not answered will count as having abandoned it. Everyone will see both wordings and the results, and it can't be reopened."
   counts = progress else return "This is another researcher's survey. {outcome}"
   waiting = counts.started - counts.answered
   if waiting == 0 { return outcome }
-  "{waiting.with_noun("person has", "people have")} yet to answer, and will count as having abandoned it. {outcome}"
+  "{waiting.with_noun("person has", "people have")} yet to answer. {outcome}"
 }
