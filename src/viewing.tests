@@ -119,3 +119,12 @@ test "a researcher can hide the question, and it stays hidden after a reload" {
     expect not tab.screen().contains("How much") and not tab.screen().contains("Too little")
   })
 }
+
+test "a researcher's long name doesn't push a survey off the side of a phone" {
+  play(() => {
+    id = opened(researcher("department.of.experimental.psychology.methods.workshop"))
+    tab = joined("ann").open_tab("/surveys/{id}")
+    tab.resize(360, 800)
+    expect not tab.overflows_horizontally(css("html"))
+  })
+}
