@@ -2,6 +2,7 @@ import test_tabs { css }
 import server/scenarios { TestClient, becomes_true }
 import ./account { joined, signed_in }
 import ./main { play }
+import ./people { invited }
 import ./research { opened, researcher, spending, too_little, too_much }
 import ./taking_part { take_part }
 
@@ -120,11 +121,30 @@ test "a researcher can hide the question, and it stays hidden after a reload" {
   })
 }
 
-test "a researcher's long name doesn't push a survey off the side of a phone" {
+test "the longest name and texts fit every screen, on a phone and on a desktop" {
+  set_time_limit(2m)
   play(() => {
-    id = opened(researcher("department.of.experimental.psychology.methods.workshop"))
-    tab = joined("ann").open_tab("/surveys/{id}")
-    tab.resize(360, 800)
-    expect not tab.overflows_horizontally(css("html"))
+    (rita, _) = invited("rita", role: :researcher, shown_as: "W".repeat(100))
+    var longest = spending()
+    longest.title = "W".repeat(80)
+    longest.introduction = "W".repeat(500)
+    longest.wordings = Pair { a: "W".repeat(600), b: "M".repeat(600) }
+    longest.choices[0].label = "W".repeat(120)
+    admin = signed_in("admin")
+    (own, closed) = (opened(rita, longest), opened(rita, longest))
+    (offered, started) = (opened(admin, longest), opened(admin, longest))
+    rita.send(Server.research.close(closed))
+    rita.send(Server.taking_part.start(started))
+
+    lists: List<Text> = ["/", "/results", "/research", "/people"]
+    surveys = [own, closed, offered, started].map(id => Text("/surveys/{id}"))
+    tab = rita.open_tab("/")
+    for address in lists + surveys + ["/research/{own}/edit"] {
+      tab.visit(address)
+      for width in [360, 1280] {
+        tab.resize(width, 800)
+        expect not tab.overflows_horizontally(css("html"))
+      }
+    }
   })
 }
