@@ -12,9 +12,11 @@
 .side-b { --side: light-dark(#b9500f, #ffab70); --side-soft: light-dark(#fde7d5, #532e15) }
 
 h1, h2 { font-family: var(--font-heading); overflow-wrap: anywhere }
+hgroup { overflow-wrap: anywhere }
 h1 { font-size: 2rem; line-height: 1.15 }
 h2 { font-size: 1.3rem }
 .row-link { font-weight: 600 }
+.own-name { max-width: 12rem; overflow: hidden; text-overflow: ellipsis; white-space: nowrap }
 .small-form { max-width: 28rem }
 
 .brand { display: flex; align-items: center; gap: .5rem; color: inherit; text-decoration: none; font: 700 1.1rem var(--font-heading) }
