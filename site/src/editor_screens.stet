@@ -82,7 +82,15 @@ view EditSurveyScreen(id: Text) at "/research/{id}/edit" in Shell {
     <QuestionFields draft={edit @draft}/>
     <footer>
       <button class="primary">"Save"</button>
-      <button type="button" on.click={form.reset(); router.push("/surveys/{id}")}>"Cancel"</button>
+      <button
+        type="button"
+        on.click={
+          form.reset()
+          router.push("/surveys/{id}")
+        }
+      >
+        "Cancel"
+      </button>
     </footer>
   </form>
 }
