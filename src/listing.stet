@@ -44,6 +44,8 @@ pub OwnListing is fields.Fields
 const latest_count = 3
 
 export query open_surveys(user: User, db: State) -> List<OpenSurvey> {
+  claim never uses access.wording
+
   newest_first = access.open_surveys(db).map(((id, survey)) => OpenSurvey {
     id,
     title: survey.question.title,
@@ -57,14 +59,20 @@ export query open_surveys(user: User, db: State) -> List<OpenSurvey> {
 }
 
 export query latest_results(user: User, db: State) -> List<ClosedSurvey> {
+  claim never uses access.wording
+
   closed_surveys(user, db, latest_count)
 }
 
 export query all_results(user: User, db: State) -> List<ClosedSurvey> {
+  claim never uses access.wording
+
   closed_surveys(user, db, system.no_limit)
 }
 
 export query own_surveys(user: User, db: State) -> List<OwnListing> {
+  claim never uses access.wording
+
   access.own_surveys(db, user).map(((id, survey)) => OwnListing {
     id,
     title: survey.question.title,

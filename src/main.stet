@@ -22,14 +22,18 @@ import ./state { database }
 import ./taking_part
 import ./viewing
 
-// No other code can look inside a saved wording or answer, however many queries are added.
+// With the next claim, no other code can look inside a saved wording or answer.
 claim never uses private_rows.read_as except [
   access.wording,
   access.own_answer,
   closing.count_and_close,
 ]
 
-// So no list reads a wording, and nor does a new query that privacy.stet doesn't know of.
+// An index can look inside a row without a Reader, and any query can then search by what it saw.
+claim never uses private_rows.Private.read_for_index
+
+// Other code can only get a wording by calling one of these, and listing.stet rules that out for
+// the lists.
 claim never uses access.wording except [
   viewing.survey_page,
   research.question_of,

@@ -90,7 +90,7 @@ pub fn sides_are_hidden(
 }
 
 // Until closing, nobody but the researcher can tell anything about a wording that they weren't
-// given. A proof can't follow the lists' walks of a table that has changed, so main.stet claims
+// given. A proof can't follow the lists' walks of a table that has changed, so listing.stet claims
 // instead that they never read a wording.
 pub fn wordings_are_hidden(
   edit db: State,
