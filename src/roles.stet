@@ -11,6 +11,10 @@ pub table Role.rank(self) -> Int {
   :admin       => 5
 }
 
+// The rules and the code share these ranks, so no other claim would notice a mistake in them.
+// Whoever joins has rank 0.
+claim Role.participant.rank() == 0 and 0 < Role.researcher.rank() < Role.admin.rank()
+
 pub fn with_rank(rank: Int) -> Role {
   Role.all.filter(role => role.rank() <= rank).max_by(role => role.rank()) else :participant
 }
