@@ -1,6 +1,12 @@
 # Notes
 
 ## Open questions
+The first three are ways for a participant to see the other wording, which the spec forbids. Settle them before a study that matters.
+- **Should anyone be able to join?** They can. So one person can join twice, even with one mailbox as ann@ and ann+2@, and then see both wordings and answer twice. A researcher can take their own survey in that way too. The alternative is invitations only, which is one setting (README.md).
+- **May a researcher or an admin take a survey that was copied from a classic?** They may, and the editor's list of classics shows them its other wording. Hiding it then would be too late, so the alternatives are to drop the classics, or to let only participants take part.
+- **Should an open survey's question start out hidden on its researcher's screen?** It shows until they hide it, and that lasts only in that browser, until they sign out. So one who first opens it on a projector shows the room both wordings.
+- **Should any researcher be able to disable any participant?** They can, even one who is partway through another researcher's survey, who then can't answer and counts as having abandoned it. The alternative is to leave that to admins.
+- **Should results be held back if a group is tiny?** They aren't, since the spec shows them to everyone. But totals can give an answer away, as when only one person answered, or a whole group agreed.
 - **Who is the "everyone" that sees the results?** We took it to be everyone who is signed in, whether or not they took part. A visitor sees nothing.
 - **When has someone abandoned a version?** We count them if they pressed Start and hadn't answered when the survey closed. Until then they can come back.
 - **What if a researcher leaves with a survey open?** Its participants would never see the results, so an admin may close it too.
@@ -37,5 +43,5 @@
 - Someone who stops being a researcher can't write new surveys, but still runs those that they have.
 - A choice's share is out of those in the group who answered, and the share that abandoned is out of those who started. A gap is worked out before rounding, so it can be a point away from the difference of the shares that are shown.
 - No gap is called clear unless each group has at least ten people.
-- Answers aren't anonymous to whoever runs the server, and in a very small group the results can give an answer away.
-- Every researcher can read the classic experiments, so one who takes a survey that was copied from them may know its other wording.
+- Answers aren't anonymous to whoever runs the server.
+- Keeping the groups level gives the first two starters different wordings, and likewise the next two. So someone who knows the order in which people started can work out one other person's.

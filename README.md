@@ -22,7 +22,7 @@ The proofs trust Stet's store, which makes changes one at a time, and its sign-i
 - Once anyone has started a survey, its wordings, choices, title and introduction don't change, and it isn't deleted.
 - A survey's two wordings aren't identical, and no two of its choices have the same label or id.
 - People start only for themselves, and only in someone else's open survey. They answer only for themselves, after starting and before closing, with one of the survey's choices.
-- Only a researcher or an admin writes a survey. Only its author changes it, except that an admin may close it.
+- Only a researcher or an admin writes a new survey. Only its author changes it, except that an admin may close it.
 - At closing, each choice's count in each group is the number who had that wording and gave that answer. The number who abandoned it is the number who had it and gave none.
 - A closed survey and its counts never change, though one that nobody started can be deleted.
 
@@ -40,16 +40,16 @@ The proofs trust Stet's store, which makes changes one at a time, and its sign-i
 **The chart's figures** (share/comparison.stet). A choice's share is out of those in the group who answered, and the share that abandoned is out of those who started. Each gap is B's share less A's, to the nearest point, and isn't called clear with fewer than ten people in a group.
 
 ## What's checked
-- The compiler checks that only three functions can open a saved wording or answer, and that no list reads a wording. It also lets only three mutations and the rules seal one, since a sealed guess can be compared with what's saved (src/main.stet).
+- The compiler checks that only three functions can open a saved wording or answer, that no index does, and that none of the four lists reads a wording. It also lets only three mutations and the rules seal one, since a sealed guess can be compared with what's saved (src/main.stet and listing.stet). It doesn't stop a new query from reading who got which wording, or from running a permitted query on an altered copy of the tables.
 - Each closing checks, as it runs, that the counts add up to each group's size.
 
 ## What's only tested
 - That ties really fall evenly, over 1,000 of them.
 - Races, lost replies and crashes. test/crowd.py has 201 people start together on the built server.
-- That a researcher succeeds in writing, editing, opening and deleting a survey. Also a question's limits, and refusing near repeats, such as two choices that differ only in case.
+- That a researcher succeeds in writing, editing, opening and deleting a survey. Also a question's limits, and refusing text that looks blank or repeated, such as two choices that differ only in case or spacing.
 - The lists of surveys, and the rest of a survey's page, such as its title and the question that its researcher is shown. src/main.tests compares the server with a plain model.
 - The secrets that the proofs leave out. src/access.tests changes a wording, an answer, a draft, or who got which wording, and compares what outsiders are sent. It tries the last of those both before and after closing.
-- The likely ranges, and the finding that's drawn from them. The ranges are Newcombe's, widened for the number of choices. They're compared with published examples, and for two to eight choices, with their definitions and with simulated surveys.
+- The likely ranges, and the finding that's drawn from them. The ranges are Newcombe's, widened for the number of choices. They're compared with published examples, and for two to eight choices, with their definitions and with simulated surveys. The finding's words are compared with the unrounded counts.
 - Accounts, and everything on the page.
 
 ## The code
@@ -57,7 +57,7 @@ The proofs trust Stet's store, which makes changes one at a time, and its sign-i
 - share/ has what both sides use, including the statistics in comparison.stet.
 - site/ is the page, which starts in site/src/app.stet.
 
-The page uses Stet's look, data tables, sortable list, dialogs, menus, toasts and tooltips. It leaves out extra/diff_view, which would strike out wording A as though B had replaced it, and marks the differing words with `diff.words` instead. The results chart isn't an extra/data_table, since it's a drawing whose rows have to stay in the researcher's order.
+The page uses Stet's look, data tables, sortable list, drafts, dialogs, menus, toasts and tooltips. It leaves out extra/diff_view, which would strike out wording A as though B had replaced it, and marks the differing words with `diff.words` instead. The results chart isn't an extra/data_table, since it's a drawing whose rows have to stay in the researcher's order.
 
 ## Putting it online
 Stet's pages are experimental.
@@ -69,4 +69,6 @@ For a hosting service, run `stet release --verify --target x86_64-linux-gnu` and
 - ADMIN_EMAIL and ADMIN_PASSWORD add an admin. Use an address that's yours, since its mail can reset the password. If no admin can sign in, a new address adds another. Admins can demote or disable each other.
 - SMTP is the mail relay's HOST:PORT, and SMTP_LOGIN is user:password@HOST if it needs a login. MAIL_FROM is the sender's address, and SITE_URL is where a mail's links lead.
 
-Anyone can join, so someone with two addresses can get two accounts, and may then see both wordings. If that matters to your study, turn off `anyone_may_join` in share/joining.stet, and invite your participants.
+Anyone can join, and the rules are about accounts. So someone with two addresses, even for one mailbox, can get two accounts and may then see both wordings. If that matters to your study, turn off `anyone_may_join` in share/joining.stet, and invite your participants.
+
+About 600 people an hour can join from one network address, so have a larger room join beforehand.
