@@ -6,12 +6,6 @@ The first three are ways for a participant to see the other wording, which the s
 - **May a researcher or an admin take a survey that was copied from a classic?** They may, and the editor's list of classics shows them its other wording. Hiding it then would be too late, so the alternatives are to drop the classics, or to let only participants take part.
 - **Should an open survey's question start out hidden on its researcher's screen?** It shows until they hide it, and that lasts only in that browser, until they sign out. So one who first opens it on a projector shows the room both wordings.
 - **Should any researcher be able to disable any participant?** They can, even one who is partway through another researcher's survey, who then can't answer and counts as having abandoned it. The alternative is to leave that to admins.
-- **Should results be held back if a group is tiny?** They aren't, since the spec shows them to everyone. But totals can give an answer away, as when only one person answered, or a whole group agreed.
-- **Who is the "everyone" that sees the results?** We took it to be everyone who is signed in, whether or not they took part. A visitor sees nothing.
-- **When has someone abandoned a version?** We count them if they pressed Start and hadn't answered when the survey closed. Until then they can come back.
-- **What if a researcher leaves with a survey open?** Its participants would never see the results, so an admin may close it too.
-- **Do the answer choices freeze with the wordings?** We freeze them, and the title and introduction, since changing any of those would also change what people were asked.
-- **Should a researcher see each group's counts while a survey is open?** We show only the totals. Whoever watched a group's count go up as someone started or answered could tell which wording they got, against rule 11. The cost is that nobody sees the groups stay level, or one wording drive people away, until closing.
 
 ## Rules that always hold
 1. A participant keeps the same wording on every visit.
@@ -23,9 +17,10 @@ The first three are ways for a participant to see the other wording, which the s
 7. An answer is final.
 8. Only researchers write surveys, and only its own researcher edits, opens or deletes one. They or an admin may close it.
 9. A survey goes from draft to open to closed, and never back. Once it has closed, its results never change.
-10. Nobody sees how the answers are going before closing, not even the researcher.
-11. Nobody is shown who got which wording, or who gave which answer, except their own.
-12. The results count each starter once, in their own group, under the choice that they gave or as having abandoned it.
+10. Nobody sees how the answers are going before closing, not even the researcher. Until then the researcher gets only the totals who have started and answered, and never each group's.
+11. Nobody is shown who got which wording, or who gave which answer, except their own. But results are never held back, so the totals can give an answer away if few people answer, or a whole group agrees. People are told that before Start.
+12. The results count each starter once, in their own group, under the choice that they gave or as having abandoned it. Someone has abandoned it if they pressed Start and hadn't answered when it closed. Until then they can come back.
+13. Everyone who is signed in sees a closed survey's results, whether or not they took part. A visitor sees nothing.
 
 ## Who may do what
 | Who | May |

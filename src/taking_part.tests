@@ -223,6 +223,14 @@ test "a newcomer follows a link, joins, starts, comes back and answers" with tes
   })
 }
 
+test "people are told before Start that the totals can give their answer away" with test_tabs {
+  play(() => {
+    tab = joined("ann").open_tab("/surveys/{opened(researcher("rita"))}")
+    warning = "The totals can give your answer away if few people answer, or a whole group agrees."
+    expect tab.is_visible(warning) and tab.is_visible("Start")
+  })
+}
+
 test "Start and the answer each count once, whatever the network does" with test_tabs {
   play(() => {
     rita = researcher("rita")

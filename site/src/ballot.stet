@@ -20,6 +20,10 @@ pub view Invitation(id: Text, introduction: Text) {
         <Icon name={icons.chart_bar}/>
         "After closing you'll see both wordings and the totals. No names are shown with them."
       </li>
+      <li>
+        <Icon name={icons.eye}/>
+        "The totals can give your answer away if few people answer, or a whole group agrees."
+      </li>
     </ul>
     <button class="primary" on.click={await Server.taking_part.start(id)}>"Start"</button>
   </div>
