@@ -1,10 +1,12 @@
 // Scenes get their users from `joined`, `signed_in` and `join_by_form`, and from people.tests.
+import tasks
 import test_tabs { BrowserTab, open_tab }
 import server/scenarios {
   Checkpoint, Reply, TestClient, anonymous, as_user, becomes_true, checkpoint, last_as_reply,
 }
 import ./main { play }
-import ./people { invited }
+import ./people { id_of, invited }
+import ./reset
 
 // `Server.FILE.NAME(…)` makes the call that the page would. A client's `send` sends it and returns
 // the result, or fails as it would on the page. `post_call` returns the whole reply.
@@ -22,7 +24,11 @@ fn post_join(name: Str, code: Text?) -> Reply {
 // Returns the code in the newest mail to them, which starts with that or with a link that ends in
 // it.
 pub fn mailed_code(name: Str, since: Checkpoint) -> Text {
-  to_them: Text = "MAIL {name.lower_ascii()}@example.com"
+  code_mailed_to("{name}@example.com", since)
+}
+
+fn code_mailed_to(email: Str, since: Checkpoint) -> Text {
+  to_them: Text = "MAIL {email.lower_ascii()}"
   expect becomes_true(20s, () => not since.outgoing_calls(to_them).is_empty())
   line = copy last_as_reply(since.outgoing_calls(to_them)).body.lines()[0]
   Text(line.cut('#').1 else line)
@@ -90,5 +96,130 @@ test "a newcomer is offered only a participant's screens, and can sign out"
     tab.click("Account menu")
     tab.click("Sign out")
     expect tab.is_visible("Sign in")
+  })
+}
+
+// ## One account for each mailbox
+
+pub const mailbox_refusal = "That mailbox already has an account"
+
+// Returns the reply, and the code that's mailed.
+fn ask_to_join(email: Str) -> (Reply, Text) {
+  since = checkpoint()
+  reply = anonymous().post_call(Server.account.join("Someone", email, "a-password", none))
+  (reply, code_mailed_to(email, since))
+}
+
+fn bring_code(email: Str, code: Text) -> Reply {
+  anonymous().post_call(Server.account.join("Someone", email, "a-password", code))
+}
+
+pub fn try_to_join(email: Str) -> Reply { bring_code(email, ask_to_join(email).1) }
+
+test "a mailbox can't join twice, and only the holder of its code is told so" with scenarios {
+  if not anyone_may_join { return }
+  play(() => {
+    _ = joined("ann")
+    ((reply, code), (usual, _)) = (ask_to_join("Ann+2@example.com"), ask_to_join("bo@example.com"))
+    expect reply.status() == usual.status() and reply.body == usual.body
+    expect bring_code("Ann+2@example.com", "aaaa-aaaa-aaaa").body
+      == bring_code("bo@example.com", "aaaa-aaaa-aaaa").body
+
+    expect bring_code("Ann+2@example.com", code).contains(mailbox_refusal)
+    expect anonymous().send(Server.account.sign_in("ann+2@example.com", "a-password")) fails _
+    expect try_to_join("ann2@example.com").status() == 200
+    expect try_to_join("ann@example.org").status() == 200
+  })
+}
+
+test "the forms say why a mailbox's second address is refused" with scenarios, test_tabs {
+  play(() => {
+    (_, office) = (joined("ann"), signed_in("admin").open_tab("/people"))
+    office.click("Invite someone")
+    office.type("Their name", "Ann")
+    office.type("Their email", "ann+a+b@example.com")
+    office.click("Invite")
+    expect office.has_text(test_tabs.css("dialog form"), mailbox_refusal)
+
+    if not anyone_may_join { return }
+    tab = open_tab("/")
+    join_by_form(tab, "ann+2")
+    expect tab.has_text(test_tabs.css("form"), mailbox_refusal)
+  })
+}
+
+test "a disabled account still holds its mailbox" with scenarios {
+  play(() => {
+    (_, admin) = (joined("ann"), signed_in("admin"))
+    admin.send(Server.people.set_disabled(id_of(admin, "ann"), true))
+    inviting = Server.people.invite("Ann", "ann+a+b@example.com", :participant)
+    expect admin.post_call(inviting).contains(mailbox_refusal)
+  })
+}
+
+test "an address with a plus is used as it was typed, and holds its mailbox" with scenarios {
+  if not anyone_may_join { return }
+  play(() => {
+    expect try_to_join("dee+study@example.com").status() == 200
+    expect signed_in("dee+study").send(Server.account.me()).name == "Someone"
+    expect try_to_join("dee@example.com").contains(mailbox_refusal)
+    expect anonymous().send(Server.account.sign_in("dee@example.com", "a-password")) fails _
+  })
+}
+
+test "when a mailbox's addresses join or are invited together, exactly one gets an account"
+    with scenarios {
+  invitations = if anyone_may_join { each(0..=2) } else { 2 }
+  play(() => {
+    admin = signed_in("admin")
+    emails: List<Text> = ["eve+1@example.com", "eve+2@example.com"]
+    attempts = List.filled_by(2, i => {
+      if i < invitations {
+        return admin.new_call(Server.people.invite("Eve", emails[i], :participant))
+      }
+
+      (_, code) = ask_to_join(emails[i])
+      anonymous().new_call(Server.account.join("Eve", emails[i], "a-password", code))
+    })
+
+    simulate(only: [], () => {
+      replies = tasks.map(attempts, attempt => attempt.send())
+      expect replies.count(it => it.status() == 200) == 1
+      expect replies.count(it => it.contains(mailbox_refusal)) == 1
+    })
+
+    expect admin.send(Server.people.list()).count(it => it.name == "Eve") == 1
+  })
+}
+
+test "an invitation can be sent again, and holds its mailbox until it's withdrawn" with scenarios {
+  if not anyone_may_join { return }
+  play(() => {
+    (rita, _) = invited("rita", :researcher)
+    for name in ["Cat", "Catherine"] {
+      since = checkpoint()
+      rita.send(Server.people.invite(name, "cat@example.com", :participant))
+      _ = mailed_code("cat", since)
+    }
+
+    expect try_to_join("cat+x@example.com").contains(mailbox_refusal)
+    rita.send(Server.people.withdraw(id_of(rita, "cat")))
+    expect try_to_join("cat+x@example.com").status() == 200
+  })
+}
+
+test "ADMIN_EMAIL may share a mailbox, and both accounts then work" with scenarios {
+  play(() => {
+    inviting = Server.people.invite("Ann", "ann@example.com", :participant)
+    signed_in("admin").send(inviting)
+    scenarios.wait(1m)
+    scenarios.start(["ADMIN_EMAIL=ann+2@example.com"])
+    (admin, since) = (signed_in("ann+2"), checkpoint())
+    admin.send(inviting)
+    anonymous().send(Server.reset.set_password(mailed_code("ann", since), "a-password"))
+    expect signed_in("ann").send(Server.account.me()).name == "Ann"
+
+    third = Server.people.invite("Ann", "ann+3@example.com", :admin)
+    expect admin.post_call(third).contains(mailbox_refusal)
   })
 }
