@@ -1,6 +1,7 @@
 import test_tabs { open_tab }
 import server/scenarios { TestClient, anonymous, checkpoint }
-import ./account { mailed_code, signed_in }
+import ../share/joining { anyone_may_join }
+import ./account { mailed_code, signed_in, try_to_join }
 import ./main { play }
 import ./people
 import ./reset
@@ -64,4 +65,96 @@ test "an admin can disable another, even the first, but not themselves" with sce
     expect first.send(Server.people.list()) fails e and e.kind is :signed_out
     expect ann.send(Server.people.set_disabled(ann_id, true)) fails e and e.kind is :forbidden
   })
+}
+
+// ## Mailboxes, against a plain model
+// Each address is built from its mailbox, so the model never has to take one apart.
+
+table Mailbox | owner: Str | domain: Str {
+  usual       | "ann"      | "example.com"
+  dotted      | "a.nn"     | "example.com"
+  elsewhere   | "ann"      | "example.org"
+}
+
+table Tag | text: Str {
+  absent  | ""
+  empty   | "+"
+  single  | "+a"
+  double  | "+a+b"
+}
+
+data Address { mailbox: Mailbox, tag: Tag }
+
+fn Address.spelled(self, in_capitals: Bool = false) -> Text {
+  email: Text = "{@mailbox.owner}{@tag.text}@{@mailbox.domain}"
+  if in_capitals { email.upper_ascii() } else { email }
+}
+
+type Deed = join | invite | withdraw | disable | crash
+data Step { deed: Deed, address: Address, in_capitals: Bool }
+type Steps = List<Step> where it.size <= 16
+
+data Holder { address: Address, is_invited: Bool, is_disabled: Bool = false }
+
+test "however it's spelled, an address gets an account just when its mailbox has none" (
+  steps: Steps,
+) with scenarios {
+  set_time_limit(2m)
+  play(() => {
+    admin = signed_in("admin")
+    var holders = Map<Mailbox, Holder>()
+    for step in steps {
+      take_step(edit holders, admin, step)
+      listed = admin.send(Server.people.list()).filter(it => it.role is :participant)
+      expect listed.map(it => it.email.lower_ascii()).sorted()
+        == holders.values().map(it => it.address.spelled()).sorted()
+    }
+  })
+}
+
+fn take_step(edit holders: Map<Mailbox, Holder>, admin: TestClient, step: Step) {
+  (address, email) = (step.address, step.address.spelled(step.in_capitals))
+  holder = copy holders.get(address.mailbox)
+  match step.deed {
+    :join => {
+      if not anyone_may_join { return }
+      scenarios.wait(15m)  // An address is mailed only five codes an hour.
+      expect_outcome(try_to_join(email), holder is none)
+      if holder is none {
+        holders[address.mailbox] = Holder { address, is_invited: false }
+      }
+    }
+    :invite => {
+      invitee = Holder { address, is_invited: true }
+      reply = admin.post_call(Server.people.invite("Ann", email, :participant))
+      expect_outcome(reply, holder is none or holder == invitee)
+      if holder is none { holders[address.mailbox] = invitee }
+    }
+    :withdraw => if holder is some(found) and found.is_invited {
+      admin.send(Server.people.withdraw(account_of(admin, found)))
+      _ = holders.swap_remove(address.mailbox)
+    }
+    :disable => if holder is some(found) {
+      admin.send(Server.people.set_disabled(account_of(admin, found), true))
+      holders[address.mailbox] = Holder { ..found, is_disabled: true }
+    }
+    :crash => {
+      scenarios.kill()
+      scenarios.start([])
+    }
+  }
+}
+
+fn expect_outcome(reply: scenarios.Reply, is_due: Bool) {
+  expect if is_due {
+    reply.status() == 200
+  } else {
+    reply.contains("already has an account") or reply.contains("already been invited")
+  }
+}
+
+fn account_of(admin: TestClient, holder: Holder) -> Text {
+  everyone = admin.send(Server.people.list())
+  person = everyone.first_where(it => it.email.lower_ascii() == holder.address.spelled())
+  copy (person else panic("not listed")).id
 }
