@@ -1,8 +1,7 @@
 # Notes
 
 ## Open questions
-The first three are ways for a participant to see the other wording, which the spec forbids. Settle them before a study that matters.
-- **Should anyone be able to join?** They can. So one person can join twice, even with one mailbox as ann@ and ann+2@, and then see both wordings and answer twice. A researcher can take their own survey in that way too. The alternative is invitations only, which is one setting (README.md).
+The first two are ways for a participant to see the other wording, which the spec forbids. Settle them before a study that matters.
 - **May a researcher or an admin take a survey that was copied from a classic?** They may, and the editor's list of classics shows them its other wording. Hiding it then would be too late, so the alternatives are to drop the classics, or to let only participants take part.
 - **Should an open survey's question start out hidden on its researcher's screen?** It shows until they hide it, and that lasts only in that browser, until they sign out. So one who first opens it on a projector shows the room both wordings.
 - **Should any researcher be able to disable any participant?** They can, even one who is partway through another researcher's survey, who then can't answer and counts as having abandoned it. The alternative is to leave that to admins.
@@ -21,6 +20,7 @@ The first three are ways for a participant to see the other wording, which the s
 11. Nobody is shown who got which wording, or who gave which answer, except their own. But results are never held back, so the totals can give an answer away if few people answer, or a whole group agrees. People are told that before Start.
 12. The results count each starter once, in their own group, under the choice that they gave or as having abandoned it. Someone has abandoned it if they pressed Start and hadn't answered when it closed. Until then they can come back.
 13. Everyone who is signed in sees a closed survey's results, whether or not they took part. A visitor sees nothing.
+14. Joining or inviting never gives a mailbox a second account, even when two try together, or its account is invited or disabled. Two addresses are one mailbox if they match after ignoring case, and everything from the first "+" up to the "@".
 
 ## Who may do what
 | Who | May |
@@ -31,6 +31,9 @@ The first three are ways for a participant to see the other wording, which the s
 | An admin | All of that, give out roles, and close any open survey |
 
 ## Other rules that people will notice
+- Someone who is joining is told that their mailbox has an account only once they've brought the mailed code.
+- Mail and signing in use an account's whole address. Older accounts that share a mailbox all work, and ADMIN_EMAIL may share one too.
+- An invitation can be sent again to the same address. It holds its mailbox until it's withdrawn.
 - A survey begins as a draft, which only its researcher can see. After it opens they can still edit or delete it, until someone starts.
 - Unsaved work in the editor stays on the device until it's saved or discarded, or its researcher signs out.
 - The two wordings have to differ. A survey has two to eight choices, all different. Spacing and invisible marks don't count as a difference, and nor does a choice's case. The choices are hidden until Start, as the wording is, and both groups get them in the same order.

@@ -41,6 +41,7 @@ The proofs trust Stet's store, which makes changes one at a time, and its sign-i
 
 ## What's checked
 - The compiler checks that only three functions can open a saved wording or answer, that no index does, and that none of the four lists reads a wording. It also lets only three mutations and the rules seal one, since a sealed guess can be compared with what's saved (src/main.stet and listing.stet). It doesn't stop a new query from reading who got which wording, or from running a permitted query on an altered copy of the tables.
+- Each join and invitation checks, before it's saved, that no other account has that mailbox.
 - Each closing checks, as it runs, that the counts add up to each group's size.
 
 ## What's only tested
@@ -50,7 +51,8 @@ The proofs trust Stet's store, which makes changes one at a time, and its sign-i
 - The lists of surveys, and the rest of a survey's page, such as its title and the question that its researcher is shown. src/main.tests compares the server with a plain model.
 - The secrets that the proofs leave out. src/access.tests changes a wording, an answer, a draft, or who got which wording, and compares what outsiders are sent. It tries the last of those both before and after closing.
 - The likely ranges, and the finding that's drawn from them. The ranges are Newcombe's, widened for the number of choices. They're compared with published examples, and for two to eight choices, with their definitions and with simulated surveys. The finding's words are compared with the unrounded counts.
-- Accounts, and everything on the page.
+- Which addresses are one mailbox. src/people.tests compares joining and inviting with a plain model.
+- The rest of accounts, and everything on the page.
 
 ## The code
 - src/ is the server. Start with state.stet, rules.stet and access.stet.
@@ -69,6 +71,6 @@ For a hosting service, run `stet release --verify --target x86_64-linux-gnu` and
 - ADMIN_EMAIL and ADMIN_PASSWORD add an admin. Use an address that's yours, since its mail can reset the password. If no admin can sign in, a new address adds another. Admins can demote or disable each other.
 - SMTP is the mail relay's HOST:PORT, and SMTP_LOGIN is user:password@HOST if it needs a login. MAIL_FROM is the sender's address, and SITE_URL is where a mail's links lead.
 
-Anyone can join, and the rules are about accounts. So someone with two addresses, even for one mailbox, can get two accounts and may then see both wordings. If that matters to your study, turn off `anyone_may_join` in share/joining.stet, and invite your participants.
+Anyone can join, once for each mailbox. Two addresses are one mailbox if they match after ignoring case, and everything from the first "+" up to the "@". Any other second address still gets through, even an alias or a spelling with dots that reaches the same inbox. Its owner then has two accounts, and may see both wordings. If that matters to your study, turn off `anyone_may_join` in share/joining.stet, and invite your participants.
 
-About 600 people an hour can join from one network address, so have a larger room join beforehand.
+About 600 people an hour can join from one network address, so have a larger room join beforehand. Each new account is compared with all the others, which takes about 4 ms with 10,000 of them.

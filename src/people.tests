@@ -1,7 +1,7 @@
 import test_tabs { open_tab }
 import server/scenarios { TestClient, anonymous, checkpoint }
 import ../share/joining { anyone_may_join }
-import ./account { mailed_code, signed_in, try_to_join }
+import ./account { mailbox_refusal, mailed_code, signed_in, try_to_join }
 import ./main { play }
 import ./people
 import ./reset
@@ -119,16 +119,17 @@ fn take_step(edit holders: Map<Mailbox, Holder>, admin: TestClient, step: Step) 
     :join => {
       if not anyone_may_join { return }
       scenarios.wait(15m)  // An address is mailed only five codes an hour.
-      expect_outcome(try_to_join(email), holder is none)
+      expect_outcome(try_to_join(email), refusal_of(step, holder))
       if holder is none {
         holders[address.mailbox] = Holder { address, is_invited: false }
       }
     }
     :invite => {
-      invitee = Holder { address, is_invited: true }
       reply = admin.post_call(Server.people.invite("Ann", email, :participant))
-      expect_outcome(reply, holder is none or holder == invitee)
-      if holder is none { holders[address.mailbox] = invitee }
+      expect_outcome(reply, refusal_of(step, holder))
+      if holder is none {
+        holders[address.mailbox] = Holder { address, is_invited: true }
+      }
     }
     :withdraw => if holder is some(found) and found.is_invited {
       admin.send(Server.people.withdraw(account_of(admin, found)))
@@ -145,12 +146,20 @@ fn take_step(edit holders: Map<Mailbox, Holder>, admin: TestClient, step: Step) 
   }
 }
 
-fn expect_outcome(reply: scenarios.Reply, is_due: Bool) {
-  expect if is_due {
-    reply.status() == 200
-  } else {
-    reply.contains("already has an account") or reply.contains("already been invited")
+// Stet has its own words for an address that's exactly an account's.
+fn refusal_of(step: Step, holder: Holder?) -> Text? {
+  found = try holder
+  if found.address != step.address { return mailbox_refusal }
+  match (step.deed, found.is_invited, found.is_disabled) {
+    (:invite, true, false) => none
+    (:join, true, false) => "You've already been invited."
+    (:join, true, true) => "That account has been disabled."
+    else => "email address already has an account."
   }
+}
+
+fn expect_outcome(reply: scenarios.Reply, refusal: Text?) {
+  expect if refusal is some(reason) { reply.contains(reason) } else { reply.status() == 200 }
 }
 
 fn account_of(admin: TestClient, holder: Holder) -> Text {

@@ -5,8 +5,25 @@ import server/saved_state { Tx }
 import ../share/question { Choice }
 import ../share/sides { Pair, Side }
 import ../share/tally { ChoiceCount, Tally }
+import ./mailboxes { mailbox_of }
 import ./roles { Role }
 import ./state { Answer, Stage, State, Survey }
+
+// ## Accounts
+
+// A new account is known by its new row in `names`. Older accounts may already share a mailbox.
+pub fn mailboxes_are_free(before: State, after: State, tx: Tx) -> Bool {
+  after.names.all_changes(before.names, (id, was, _) => {
+    if was is not none { return true }
+
+    // Only ADMIN_EMAIL adds an admin as themselves, and it may be the last way to get one.
+    if id == tx.user_id and tx.role >= Role.admin.rank() { return true }
+
+    newcomer = tx.members.get(id) else return true
+    mailbox = mailbox_of(newcomer.name)
+    tx.members.list().items.all(other => other.id == id or mailbox_of(other.name) != mailbox)
+  })
+}
 
 // ## Surveys
 

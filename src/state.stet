@@ -134,6 +134,13 @@ pub State is saved_state.Stored {
       only_own_name or tx.role >= Role.researcher.rank(),
     )
 
+    // Joining and inviting leave this refusal to the rule.
+    tx.guard_rule(
+      "a new account's mailbox has no other",
+      rules.mailboxes_are_free(before, after, tx),
+      message: "That mailbox already has an account. Addresses count as one mailbox if they differ only in capitals, or from a + up to the @.",
+    )
+
     kept_author = tx.keeps_rule(
       "only a researcher writes a survey, in their own name",
       rules.researchers_write(before, after, tx),
