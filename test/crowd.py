@@ -1,18 +1,11 @@
 #!/usr/bin/env python3
 """A lecture hall presses Start together on the built server, whose cores really do run at once."""
-import json
-import os
-import re
-import subprocess
 import threading
-import time
-import urllib.request
 from concurrent.futures import ThreadPoolExecutor
-from pathlib import Path
+
+from built_server import PASSWORD, Person, mailed_code, running_server
 
 CROWD = 201
-PASSWORD = "a-long-enough-password"
-LOG = Path("server.log")
 
 # This is the largest question that the editor allows.
 QUESTION = {
@@ -23,37 +16,13 @@ QUESTION = {
 }
 
 
-class Person:
-    def __init__(self):
-        no_proxy = urllib.request.ProxyHandler({})
-        self.browser = urllib.request.build_opener(no_proxy, urllib.request.HTTPCookieProcessor())
-
-    def call(self, export, **arguments):
-        request = urllib.request.Request(
-            f"{os.environ['URL']}/_calls/{export}",
-            json.dumps(arguments).encode(),
-            {"content-type": "application/json"},
-        )
-        with self.browser.open(request, timeout=60) as reply:
-            return json.load(reply)
-
-
-def wait_for_log(pattern):
-    deadline = time.monotonic() + 60
-    while not (found := re.search(pattern, LOG.read_text(), re.DOTALL)):
-        assert time.monotonic() < deadline, f"the server never logged {pattern}"
-        time.sleep(0.05)
-    return found
-
-
 def join_crowd():
     accounts = [dict(name=f"P{n}", email=f"p{n}@example.com", password=PASSWORD) for n in range(CROWD)]
     people = [Person() for _ in accounts]
     for person, account in zip(people, accounts):
         person.call("account/join", **account)
     for person, account in zip(people, accounts):
-        mail = wait_for_log(re.escape(account["email"]) + r".*?(\w{4}-\w{4}-\w{4})[^-\w]")
-        person.call("account/join", **account, code=mail[1])
+        person.call("account/join", **account, code=mailed_code(account["email"]))
     return people
 
 
@@ -84,12 +53,5 @@ def run_survey():
     assert counts == [(read_a, 0), (0, read_b)] + [(0, 0)] * 6, counts
 
 
-settings = dict(os.environ, SMTP="log", ADMIN_EMAIL="admin@example.com", ADMIN_PASSWORD=PASSWORD)
-with LOG.open("w") as log:
-    server = subprocess.Popen([os.environ["PROGRAM"]], env=settings, stdout=log, stderr=log)
-try:
-    wait_for_log(r"ready \d")
+with running_server():
     run_survey()
-finally:
-    server.terminate()
-    server.wait()

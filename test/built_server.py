@@ -1,0 +1,52 @@
+"""What the scripts share: running the built server, and calling it as the page would."""
+import json
+import os
+import re
+import subprocess
+import time
+import urllib.request
+from contextlib import contextmanager
+from pathlib import Path
+
+PASSWORD = "a-long-enough-password"
+LOG = Path("server.log")
+
+
+class Person:
+    def __init__(self):
+        no_proxy = urllib.request.ProxyHandler({})
+        self.browser = urllib.request.build_opener(no_proxy, urllib.request.HTTPCookieProcessor())
+
+    def call(self, export, **arguments):
+        request = urllib.request.Request(
+            f"{os.environ['URL']}/_calls/{export}",
+            json.dumps(arguments).encode(),
+            {"content-type": "application/json"},
+        )
+        with self.browser.open(request, timeout=60) as reply:
+            return json.load(reply)
+
+
+def wait_for_log(pattern):
+    deadline = time.monotonic() + 60
+    while not (found := re.search(pattern, LOG.read_text(), re.DOTALL)):
+        assert time.monotonic() < deadline, f"the server never logged {pattern}"
+        time.sleep(0.05)
+    return found
+
+
+def mailed_code(email):
+    return wait_for_log(re.escape(email) + r".*?(\w{4}-\w{4}-\w{4})[^-\w]")[1]
+
+
+@contextmanager
+def running_server():
+    settings = dict(os.environ, SMTP="log", ADMIN_EMAIL="admin@example.com", ADMIN_PASSWORD=PASSWORD)
+    with LOG.open("w") as log:
+        server = subprocess.Popen([os.environ["PROGRAM"]], env=settings, stdout=log, stderr=log)
+    try:
+        wait_for_log(r"ready \d")
+        yield
+    finally:
+        server.terminate()
+        server.wait()
