@@ -1,11 +1,13 @@
-import test_tabs { open_tab }
+import test_tabs
 import server/scenarios { TestClient, anonymous, checkpoint }
 import ../share/joining { anyone_may_join }
-import ./account { mailbox_refusal, mailed_code, signed_in, try_to_join }
+import ./account { joined, mailbox_refusal, mailed_code, signed_in, try_to_join }
 import ./main { play }
 import ./people
+import ./research { opened, researcher, too_much }
 import ./reset
 import ./roles { Role }
+import ./taking_part
 
 // Returns someone whom the admin has invited, and their account's id.
 pub fn invited(name: Str, role: Role = :participant, shown_as: Text? = none) -> (TestClient, Text) {
@@ -65,6 +67,73 @@ test "an admin can disable another, even the first, but not themselves" with sce
     expect first.send(Server.people.list()) fails e and e.kind is :signed_out
     expect ann.send(Server.people.set_disabled(ann_id, true)) fails e and e.kind is :forbidden
   })
+}
+
+test "a researcher can't shut someone out of a colleague's survey, or let them back in"
+    with scenarios {
+  play(() => {
+    (ravi, bob, admin) = (researcher("ravi"), joined("bob"), signed_in("admin"))
+    (id, bob_id) = (opened(researcher("rita")), id_of(admin, "bob"))
+    bob.send(Server.taking_part.start(id))
+    expect ravi.send(Server.people.set_disabled(bob_id, true)) fails e and e.kind is :forbidden
+    bob.send(Server.taking_part.answer(id, too_much))
+
+    admin.send(Server.people.set_disabled(bob_id, true))
+    expect ravi.send(Server.people.set_disabled(bob_id, false)) fails e and e.kind is :forbidden
+    signing_in = Server.account.sign_in("bob@example.com", "a-password")
+    expect anonymous().send(signing_in) fails _
+    admin.send(Server.people.set_disabled(bob_id, false))
+    anonymous().send(signing_in)
+  })
+}
+
+test "a researcher can't undo a disabling by withdrawing the invitation, or sending it again"
+    with scenarios {
+  play(() => {
+    (ravi, admin) = (researcher("ravi"), signed_in("admin"))
+    inviting = Server.people.invite("Cat", "cat@example.com", :participant)
+    ravi.send(inviting)
+    id = id_of(admin, "cat")
+    admin.send(Server.people.set_disabled(id, true))
+    expect ravi.send(Server.people.withdraw(id)) fails e and e.kind is :forbidden
+    expect ravi.send(inviting) fails e and e.code == "taken"
+
+    admin.send(Server.people.withdraw(id))
+    ravi.send(inviting)
+  })
+}
+
+test "only an admin is offered Disable and Enable" with scenarios, test_tabs {
+  play(() => {
+    (ravi, admin, _, _) = (researcher("ravi"), signed_in("admin"), joined("ann"), joined("bob"))
+    for name in ["cat", "dee"] {
+      ravi.send(Server.people.invite(name, "{name}@example.com", :participant))
+    }
+
+    for name in ["bob", "dee"] {
+      admin.send(Server.people.set_disabled(id_of(admin, name), true))
+    }
+
+    names = ["ann", "bob", "cat", "dee"]
+    expect names.map(name => offers(ravi, name)) == ["", "", "Withdraw the invitation", ""]
+    expect names.map(name => offers(admin, name).replace("Make researcher, Make admin, ", "")) == [
+      "Disable",
+      "Enable",
+      "Disable, Withdraw the invitation",
+      "Enable, Withdraw the invitation",
+    ]
+  })
+}
+
+// What's in someone's menu on the People screen, or "" if they have none.
+fn offers(staff: TestClient, name: Str) -> Text {
+  (tab, menu) = (staff.open_tab("/people"), Text("Manage {name}@example.com"))
+  expect tab.is_visible("{name}@example.com")
+  if not tab.is_visible(menu) { return "" }
+  tab.click(menu)
+  items = tab.texts(test_tabs.role(:menuitem))
+  expect not items.is_empty()
+  items.join(", ")
 }
 
 // ## Mailboxes, against a plain model
