@@ -10,6 +10,7 @@ import server/compression
 import server/config
 import server/earlier_pages
 import server/http
+import server/members
 import server/private_rows
 import server/saved_state
 import ./access
@@ -52,6 +53,13 @@ claim never uses private_rows.Private.new except [
   taking_part.answer,
   state.State.rules,
 ]
+
+// Whoever can shut someone out can make them abandon a survey. These are the only ways to do that
+// or undo it, and each claims whom it's for.
+claim never uses members.disable except [people.set_disabled]
+claim never uses members.enable except [people.set_disabled]
+claim never uses members.withdraw_invitation except [people.withdraw]
+claim never uses members.remove_account
 
 fn main() {
   system.private_file_modes()  // so that this machine's other users can't read what it saves
