@@ -4,7 +4,6 @@
 The first two are ways for a participant to see the other wording, which the spec forbids. Settle them before a study that matters.
 - **May a researcher or an admin take a survey that was copied from a classic?** They may, and the editor's list of classics shows them its other wording. Hiding it then would be too late, so the alternatives are to drop the classics, or to let only participants take part.
 - **Should an open survey's question start out hidden on its researcher's screen?** It shows until they hide it, and that lasts only in that browser, until they sign out. So one who first opens it on a projector shows the room both wordings.
-- **Should any researcher be able to disable any participant?** They can, even one who is partway through another researcher's survey, who then can't answer and counts as having abandoned it. The alternative is to leave that to admins.
 
 ## Rules that always hold
 1. A participant keeps the same wording on every visit.
@@ -21,19 +20,20 @@ The first two are ways for a participant to see the other wording, which the spe
 12. The results count each starter once, in their own group, under the choice that they gave or as having abandoned it. Someone has abandoned it if they pressed Start and hadn't answered when it closed. Until then they can come back.
 13. Everyone who is signed in sees a closed survey's results, whether or not they took part. A visitor sees nothing.
 14. Joining or inviting never gives a mailbox a second account, even when two try together, or its account is invited or disabled. Two addresses are one mailbox if they match after ignoring case, and everything from the first "+" up to the "@".
+15. Nobody but an admin disables or enables an account.
 
 ## Who may do what
 | Who | May |
 |-|-|
 | A visitor | Join, sign in, or reset a password |
 | A participant, which is anyone who joins | See the title, introduction and number of starters of each open survey, start it and answer it. See the results of every closed survey |
-| A researcher | All of that, and write surveys. In their own, see how many have started and answered. See the list of people with their addresses, and invite or disable participants |
-| An admin | All of that, give out roles, and close any open survey |
+| A researcher | All of that, and write surveys. In their own, see how many have started and answered. See the list of people with their addresses, invite participants, and withdraw those invitations |
+| An admin | All of that, give out roles, disable and enable accounts, and close any open survey |
 
 ## Other rules that people will notice
 - Someone who is joining is told that their mailbox has an account only once they've brought the mailed code.
 - Mail and signing in use an account's whole address. Older accounts that share a mailbox all work, and ADMIN_EMAIL may share one too.
-- An invitation can be sent again to the same address. It holds its mailbox until it's withdrawn.
+- An invitation can be sent again to the same address. It holds its mailbox until it's withdrawn. Once it has been disabled, only an admin can withdraw it, since inviting them afresh would undo the disabling.
 - A survey begins as a draft, which only its researcher can see. After it opens they can still edit or delete it, until someone starts.
 - Unsaved work in the editor stays on the device until it's saved or discarded, or its researcher signs out.
 - The two wordings have to differ. A survey has two to eight choices, all different. Spacing and invisible marks don't count as a difference, and nor does a choice's case. The choices are hidden until Start, as the wording is, and both groups get them in the same order.

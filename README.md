@@ -26,10 +26,11 @@ The proofs trust Stet's store, which makes changes one at a time, and its sign-i
 - At closing, each choice's count in each group is the number who had that wording and gave that answer. The number who abandoned it is the number who had it and gave none.
 - A closed survey and its counts never change, though one that nobody started can be deleted.
 
-**What a request does** (src/taking_part.stet, research.stet and viewing.stet).
+**What a request does** (src/taking_part.stet, research.stet, viewing.stet and people.stet).
 - A newcomer joins the smaller group. A tie is decided by one random draw from two values, one for each wording.
 - Whoever may start, give a first answer or close isn't refused. The answer that's saved is the one that they sent, and a new question is saved as it was written.
 - A survey's page sends a participant the wording that they were assigned, its choices and their own answer. After closing it sends everyone both wordings and the saved counts.
+- A request to disable or enable an account, or to withdraw a disabled invitation, is refused unless it's an admin's.
 
 **What's hidden** (src/privacy.stet). These cover the replies and refusals of the seven queries that are listed there, which are all that read surveys today. They don't cover mutations' replies, or timing.
 - No reply depends on which answer someone else gave, apart from the totals that are saved at closing.
@@ -41,6 +42,7 @@ The proofs trust Stet's store, which makes changes one at a time, and its sign-i
 
 ## What's checked
 - The compiler checks that only three functions can open a saved wording or answer, that no index does, and that none of the four lists reads a wording. It also lets only three mutations and the rules seal one, since a sealed guess can be compared with what's saved (src/main.stet and listing.stet). It doesn't stop a new query from reading who got which wording, or from running a permitted query on an altered copy of the tables.
+- The compiler checks that no other request disables, enables or removes an account (src/main.stet).
 - Each join and invitation checks, before it's saved, that no other account has that mailbox.
 - Each closing checks, as it runs, that the counts add up to each group's size.
 
@@ -68,7 +70,7 @@ For a hosting service, run `stet release --verify --target x86_64-linux-gnu` and
 - HOST=0.0.0.0 serves other machines, and PORT is 8080 by default. HOSTS lists the names that people call it by, separated by commas, such as notes.example.com or a router's nas.lan or nas.fritz.box. The server refuses any other, apart from an address or a local name such as localhost.
 - STET_BEHIND_PROXY=https says that a proxy in front of it handles TLS. With no proxy, as on a local network, set it to `none`. Passwords and cookies then travel unencrypted.
 - DATA is the folder that it saves in, which has to be on a disk that lasts. After the first start, set DATA_THERE=1, so that it won't start empty if that disk is missing. Back it up with `out/backup --from FOLDER --to NEW_FOLDER`, and never with cp.
-- ADMIN_EMAIL and ADMIN_PASSWORD add an admin. Use an address that's yours, since its mail can reset the password. If no admin can sign in, a new address adds another. Admins can demote or disable each other.
+- ADMIN_EMAIL and ADMIN_PASSWORD add an admin. Use an address that's yours, since its mail can reset the password. If no admin can sign in, a new address adds another. Only admins disable people, and they can demote or disable each other.
 - SMTP is the mail relay's HOST:PORT, and SMTP_LOGIN is user:password@HOST if it needs a login. MAIL_FROM is the sender's address, and SITE_URL is where a mail's links lead.
 
 Anyone can join, once for each mailbox. Two addresses are one mailbox if they match after ignoring case, and everything from the first "+" up to the "@". Any other second address still gets through, even an alias or a spelling with dots that reaches the same inbox. Its owner then has two accounts, and may see both wordings. If that matters to your study, turn off `anyone_may_join` in share/joining.stet, and invite your participants.

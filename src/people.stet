@@ -1,9 +1,10 @@
-// What staff and admins do to other people's accounts. Each can change those of a lower rank, and
-// admins can also demote or disable each other. Nobody can change their own, so an admin is always
-// left.
+// What staff and admins do to other people's accounts. Researchers invite participants, and
+// withdraw those invitations. Only admins give roles, disable and enable, which they can do to each
+// other too. Nobody can change their own account, so an admin is always left.
 //
 // Nothing here sets a password or an address, since whoever can do that can sign in as anyone, and
 // read what's private to them. People choose their own passwords, by a link that's mailed to them.
+import calls
 import fields
 import server/backend { After, Staff, Tx }
 import server/members
@@ -34,10 +35,13 @@ pub data Person {
   role: Role,
   is_invited: Bool,
   is_disabled: Bool,
-  may_change: Bool,
+  may_change: Bool,  // their role, and whether they're disabled
+  may_withdraw: Bool,
 }
 
 pub Person is fields.Fields
+
+fn is_admin(staff: Staff) -> Bool { staff.role >= Role.admin.rank() }
 
 export query list(staff: Staff) -> List<Person> {
   database.members().list().items.map(member => Person {
@@ -47,8 +51,9 @@ export query list(staff: Staff) -> List<Person> {
     role: roles.with_rank(member.role),
     is_invited: member.invited,
     is_disabled: member.disabled,
-    may_change: member.role < staff.role
-      or (member.role == staff.role and staff.role >= Role.admin.rank() and member.id != staff.id),
+    may_change: is_admin(staff) and member.id != staff.id,
+    may_withdraw: member.invited
+      and (is_admin(staff) or (member.role < staff.role and not member.disabled)),
   })
 }
 
@@ -77,6 +82,11 @@ export mutation withdraw(staff: Staff, edit db: State, edit tx: Tx, id: Text) {
     fails and members.withdraw_invitation never called
   }
 
+  // Otherwise a researcher could enable them, by withdrawing this and inviting them afresh.
+  if not is_admin(staff) and tx.members.get(id)?.disabled == true {
+    fail calls.forbidden("They've been disabled, so only an admin can withdraw their invitation.")
+  }
+
   members.withdraw_invitation(edit tx, id, members.as_staff(staff), database)
   db.names.remove(id)
 }
@@ -98,6 +108,7 @@ export mutation set_disabled(
     fails and members.disable never called and members.enable never called
   }
 
+  roles.check_at_least(staff.role, :admin)
   if is_disabled {
     members.disable(edit tx, id, members.as_staff(staff), database)
   } else {
