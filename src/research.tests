@@ -4,7 +4,7 @@ import ../share/question { Choice, Wording }
 import ./account { joined, signed_in }
 import ./main { play }
 import ./people { invited }
-import ./taking_part
+import ./taking_part { make_a_next }
 import ./viewing { progress_shown }
 
 with scenarios
@@ -143,6 +143,25 @@ test "a researcher writes a survey, and is told of their mistakes" with test_tab
     saved = progress_shown(rita, tab.address().replace("/surveys/", ""))
     expect saved.is_draft and saved.question.choices.map(it => it.label) == ["Yes", "No"]
     expect saved.question.wordings == Pair { a: "Should we allow it?", b: "Should we tolerate it?" }
+  })
+}
+
+test "a researcher who takes a colleague's survey doesn't find its other wording in the editor"
+    with test_tabs {
+  play(() => {
+    id = opened(researcher("rita"))
+    make_a_next(id)
+    tab = researcher("ravi").open_tab("/surveys/{id}")
+    tab.click("Start")
+    expect tab.received_text().contains("welfare")
+    tab.visit("/research/new")
+    expect tab.is_visible("Save draft")
+    expect not tab.received_text().contains("assistance to the poor")
+
+    tab.visit("/surveys/{id}")
+    tab.click("Too much")
+    tab.click("Send my answer")
+    expect tab.is_visible("You answered Too much")
   })
 }
 
