@@ -128,6 +128,24 @@ test "nothing tells anyone else what's in a draft" with scenarios {
   })
 }
 
+// The tests above only follow wordings that were saved. Any that came with the app could be copied
+// into a survey, and then looked up by someone who is taking it.
+test "until someone writes a survey, no route has a question to give out" with scenarios {
+  play(() => {
+    paths = scenarios.served_routes()
+      .map(((_, path)) => path)
+      .filter(path => { path.starts_with("/_calls/") and path != "/_calls/sign_out" })
+
+    expect paths.has("/_calls/listing/own_surveys")
+    for person in [anonymous(), joined("ann"), researcher("ravi"), signed_in("admin")] {
+      for path in paths {
+        reply = person.post(path, "\{}")
+        expect reply.status() != 200 or not (reply.contains("?") or reply.contains("wording"))
+      }
+    }
+  })
+}
+
 // `two_worlds` can't make up a question by itself.
 fn try_researchers_calls(outsider: TestClient, id: Str) {
   var guess = spending()

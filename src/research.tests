@@ -165,6 +165,19 @@ test "a researcher who takes a colleague's survey doesn't find its other wording
   })
 }
 
+test "no button in the editor offers a question, or fills one in" with test_tabs {
+  play(() => {
+    tab = researcher("ravi").open_tab("/research/new")
+    labels = tab.texts(css("main button")).filter(label => not label.is_blank())
+    expect labels.has("Add a choice")
+    for label in labels {
+      tab.click(label)
+      expect tab.count(test_tabs.role(:menuitem)) == 0 and not tab.screen().contains("?")
+      expect fields_of(tab).all(field => field.is_empty())
+    }
+  })
+}
+
 test "choices can be added, removed and put in order" with test_tabs {
   play(() => {
     rita = researcher("rita")
