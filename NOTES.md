@@ -1,13 +1,12 @@
 # Notes
 
 ## Open questions
-The first two are ways for a participant to see the other wording, which the spec forbids. Settle them before a study that matters.
-- **May a researcher or an admin take a survey that was copied from a classic?** They may, and the editor's list of classics shows them its other wording. Hiding it then would be too late, so the alternatives are to drop the classics, or to let only participants take part.
+This is a way for a participant to see the other wording, which the spec forbids. Settle it before a study that matters.
 - **Should an open survey's question start out hidden on its researcher's screen?** It shows until they hide it, and that lasts only in that browser, until they sign out. So one who first opens it on a projector shows the room both wordings.
 
 ## Rules that always hold
 1. A participant keeps the same wording on every visit.
-2. Until a survey closes, only its researcher sees both wordings. A participant sees their own, and anyone else sees neither, even an admin.
+2. Until a survey closes, only its researcher sees both wordings. A participant sees their own, and anyone else sees neither, even an admin. So the app has no wordings of its own, not even as examples.
 3. The numbers given the two wordings never differ by more than one, even when people start together. When the groups are level, chance decides.
 4. Once anyone has started a survey, its wordings, choices, title and introduction never change, and it can't be deleted.
 5. People start only for themselves, only while the survey is open, and never in a survey of their own.
@@ -35,6 +34,7 @@ The first two are ways for a participant to see the other wording, which the spe
 - Mail and signing in use an account's whole address. Older accounts that share a mailbox all work, and ADMIN_EMAIL may share one too.
 - An invitation can be sent again to the same address. It holds its mailbox until it's withdrawn. Once it has been disabled, only an admin can withdraw it, since inviting them afresh would undo the disabling.
 - A survey begins as a draft, which only its researcher can see. After it opens they can still edit or delete it, until someone starts.
+- The editor has a tip on each of three kinds of change, with its source: a loaded label, a gain or a loss, and an anchoring number.
 - Unsaved work in the editor stays on the device until it's saved or discarded, or its researcher signs out.
 - The two wordings have to differ. A survey has two to eight choices, all different. Spacing and invisible marks don't count as a difference, and nor does a choice's case. The choices are hidden until Start, as the wording is, and both groups get them in the same order.
 - A participant isn't told whether theirs is wording A or B until the survey closes.

@@ -2,7 +2,7 @@
 
 A survey that gives different people different wordings of the same question, and shows how much the wording moved their answers.
 
-A researcher writes two wordings and their shared choices, or starts from a classic experiment, and passes the link round. Each person who presses Start is given one wording. When the survey closes, everyone sees both, with the answers side by side, the gap for each choice, whether it could be chance, and how many abandoned each version. NOTES.md has the rules, and who may do what.
+A researcher writes two wordings and their shared choices, and passes the link round. Each person who presses Start is given one wording. When the survey closes, everyone sees both, with the answers side by side, the gap for each choice, whether it could be chance, and how many abandoned each version. NOTES.md has the rules, and who may do what.
 
 ## Starting it
 
@@ -52,6 +52,7 @@ The proofs trust Stet's store, which makes changes one at a time, and its sign-i
 - That a researcher succeeds in writing, editing, opening and deleting a survey. Also a question's limits, and refusing text that looks blank or repeated, such as two choices that differ only in case or spacing.
 - The lists of surveys, and the rest of a survey's page, such as its title and the question that its researcher is shown. src/main.tests compares the server with a plain model.
 - The secrets that the proofs leave out. src/access.tests changes a wording, an answer, a draft, or who got which wording, and compares what outsiders are sent. It tries the last of those both before and after closing.
+- That the app has no question of its own to give away. One test calls every route with no arguments, and another presses the editor's buttons.
 - The likely ranges, and the finding that's drawn from them. The ranges are Newcombe's, widened for the number of choices. They're compared with published examples, and for two to eight choices, with their definitions and with simulated surveys. The finding's words are compared with the unrounded counts.
 - Which addresses are one mailbox. src/people.tests compares joining and inviting with a plain model.
 - The rest of accounts, and everything on the page.

@@ -2,14 +2,14 @@ import calls { Edit, Seen }
 import server/access_test { Customer }
 import server/scenarios { Reply, TestClient, anonymous }
 import server/two_worlds
-import ../share/question { Question }
+import ../share/question { Choice, Question }
+import ../share/sides { Pair }
 import ./account { joined, signed_in }
 import ./main { play }
 import ./people { id_of, invited }
 import ./research { OwnSurvey, opened, researcher, rewording, seen, spending, too_little, too_much }
 import ./viewing { ballot_shown }
 import ./taking_part { make_a_next }
-import ./classics
 import ./listing
 
 // This fails if a user can see or change what's another's, or use what's only for staff. It finds
@@ -111,7 +111,13 @@ test "nothing tells anyone else what's in a draft" with scenarios {
   set_time_limit(5m)
   two_worlds.run(play, worlds => {
     (rita, ann, admin) = (researcher("rita"), joined("ann"), signed_in("admin"))
-    another = rita.send(Server.classics.list())[1].question
+    another = Question {
+      title: "Speeches",
+      introduction: "One question about free speech.",
+      wordings: Pair { a: "Should we allow them?", b: "Should we forbid them?" },
+      choices: [Choice { id: 0, label: "Yes" }, Choice { id: 1, label: "No" }],
+    }
+
     _ = worlds.secretly_either(
       owner: rita,
       outsiders: [ann, admin],
@@ -197,7 +203,7 @@ fn set_up_users(name: Str) -> Customer {
   Customer {
     people: [user],
     staff: [copy admin, copy clerk],  // They may see every user's data.
-    staff_only: ["/_calls/classics/*", "/_calls/people/*", "/_calls/research/create"],
+    staff_only: ["/_calls/people/*", "/_calls/research/check_may_write", "/_calls/research/create"],
     refused: [(signed_out, "/_calls/account/me"), (clerk, only_for_admins)],
     leavers: [(leaver, admin.new_call(Server.people.set_disabled(leaver_id, true)))],
   }

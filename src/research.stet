@@ -12,6 +12,9 @@ import ./state { SavedQuestion, State, Survey }
 // A survey as its researcher saw it when they chose to open or delete it.
 pub data OwnSurvey { key id: Text, question: Question }
 
+// The editor awaits this, so that nobody fills in a form that they can't save.
+export query check_may_write(user: User) { access.check_is_researcher(user) }
+
 // Saves a draft, and returns its id.
 export mutation create(user: User, edit db: State, edit tx: Tx, question: Question) -> Text {
   claim if succeeds {

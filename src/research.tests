@@ -165,6 +165,29 @@ test "a researcher who takes a colleague's survey doesn't find its other wording
   })
 }
 
+test "the editor has a tip on each kind of change, with its source" with test_tabs {
+  play(() => {
+    ravi = researcher("ravi")
+    tab = ravi.open_tab(
+      if each(true, false) { "/research/new" } else { "/research/{opened(ravi)}/edit" }
+    )
+    expect tab.texts(css(".tips h3"))
+      == ["A loaded label", "A gain or a loss", "An anchoring number"]
+    expect tab.texts(css(".tips small")) == [
+      "After the General Social Survey, 1984",
+      "After McNeil, Pauker, Sox and Tversky, 1982",
+      "After Jacowitz and Kahneman, 1995",
+    ]
+  })
+}
+
+test "a participant doesn't get the editor" with test_tabs {
+  play(() => {
+    tab = joined("ann").open_tab("/research/new")
+    expect tab.has_text(css("h1"), "Only researchers can write surveys.")
+  })
+}
+
 test "no button in the editor offers a question, or fills one in" with test_tabs {
   play(() => {
     tab = researcher("ravi").open_tab("/research/new")
@@ -247,13 +270,12 @@ fn fields_of(tab: BrowserTab) -> List<Text> {
   (labels + choices).map(label => tab.value(label))
 }
 
-type Interruption = reload | link_and_back | closed_tab | declined_classic
+type Interruption = reload | link_and_back | closed_tab
 
 test "whatever is done in either editor outlasts any interruption" with test_tabs {
   set_time_limit(2m)
   (is_new, work) = (each(true, false), Work.all[each(0..Work.all.size)])
   interruption = Interruption.all[each(0..Interruption.all.size)]
-  if interruption is :declined_classic and not is_new { return }
   play(() => {
     rita = researcher("rita")
     address: Text = if is_new { "/research/new" } else { "/research/{opened(rita)}/edit" }
@@ -270,27 +292,9 @@ test "whatever is done in either editor outlasts any interruption" with test_tab
         tab.close()
         tab = rita.open_tab(address)
       }
-      :declined_classic => {
-        tab.click("Start from a classic")
-        tab.click("A loaded label")
-        tab.click("Cancel")
-      }
     }
 
     expect fields_of(tab) == before
-  })
-}
-
-test "work that a reload brought back isn't replaced by a classic without asking" with test_tabs {
-  play(() => {
-    tab = researcher("rita").open_tab("/research/new")
-    tab.click("Start from a classic")
-    tab.click("A gain or a loss")
-    tab.reload()
-    tab.click("Start from a classic")
-    tab.click("A loaded label")
-    tab.click("Cancel")
-    expect tab.value("Title") == "A medical decision"
   })
 }
 

@@ -3,7 +3,6 @@ import server/backend
 import server/http
 import ./account
 import ./account_mail
-import ./classics
 import ./listing
 import ./people
 import ./research
@@ -22,7 +21,6 @@ pub fn config() -> http.Config {
 // A file's add_routes serves its queries and mutations.
 pub fn add(edit router: backend.Router) {
   account.add_routes(edit router)
-  classics.add_routes(edit router)
   listing.add_routes(edit router)
   people.add_routes(edit router)
   research.add_routes(edit router)

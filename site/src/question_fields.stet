@@ -26,6 +26,7 @@ pub view QuestionFields(edit draft: Draft<Question>) {
       <WordingField side={:a} draft={@draft} value={edit @draft.wordings.a}/>
       <WordingField side={:b} draft={@draft} value={edit @draft.wordings.b}/>
     </div>
+    <Tips/>
   </Part>
   <Part title="Answer choices" hint="Both groups get these, in this order.">
     <ChoiceFields draft={edit @draft}/>
@@ -44,6 +45,26 @@ view WordingField(side: Side, draft: Draft<Question>, ...textarea) {
     <div><label><SideLabel side={side}/> <textarea required ...></textarea></label></div>
     if draft.wordings.value() is some(both) { <MarkedWording wordings={both} side={side}/> }
   </div>
+}
+
+// These give no examples, since anyone taking a survey that copied one could read its other wording
+// here.
+view Tips() {
+  <ul class="columns tips" aria-label="Kinds of change to try">
+    <Tip name="A loaded label" source="After the General Social Survey, 1984">
+      "Call the same thing by two names, one of which stirs stronger feelings."
+    </Tip>
+    <Tip name="A gain or a loss" source="After McNeil, Pauker, Sox and Tversky, 1982">
+      "Describe the same outcome once by what's gained, and once by what's lost."
+    </Tip>
+    <Tip name="An anchoring number" source="After Jacowitz and Kahneman, 1995">
+      "Before asking for an estimate, mention a low number to one group and a high one to the other."
+    </Tip>
+  </ul>
+}
+
+view Tip(name: Str, source: Str, children: view()) {
+  <li><h3>{name}</h3><p>children()</p><small class="muted">{source}</small></li>
 }
 
 data ChoiceRow { id: Int, position: Int, name: Text }
