@@ -1,9 +1,9 @@
-import test_tabs { css }
+import test_tabs { BrowserTab, css }
 import server/scenarios { TestClient, becomes_true }
 import ./account { joined, signed_in }
 import ./main { play }
 import ./people { invited }
-import ./research { opened, researcher, spending, too_little, too_much }
+import ./research { opened, researcher, seen, spending, too_little, too_much }
 import ./taking_part { take_part }
 
 with scenarios, test_tabs
@@ -110,17 +110,6 @@ test "whoever closes a survey is warned about those yet to answer, whenever they
   })
 }
 
-test "a researcher can hide the question, and it stays hidden after a reload" {
-  play(() => {
-    rita = researcher("rita")
-    tab = rita.open_tab("/surveys/{opened(rita)}")
-    tab.click("Hide the question, so that I can show this screen to the room")
-    tab.reload()
-    expect tab.count(css("dd")) == 3
-    expect not tab.screen().contains("How much") and not tab.screen().contains("Too little")
-  })
-}
-
 test "the longest name and texts fit every screen, on a phone and on a desktop" {
   set_time_limit(2m)
   play(() => {
@@ -146,5 +135,75 @@ test "the longest name and texts fit every screen, on a phone and on a desktop" 
         expect not tab.overflows_horizontally(css("html"))
       }
     }
+  })
+}
+
+// ## On a projector
+
+// Fails if only some of the question is on the screen.
+fn shows_question(tab: BrowserTab) -> Bool {
+  Question { introduction, wordings, choices, .. } = spending()
+  parts: List<Text> = [introduction, wordings.a, wordings.b, choices[0].label]
+  screen = tab.screen()
+  shown = parts.count(part => screen.contains(part))
+  expect shown == 0 or shown == parts.size
+  shown > 0
+}
+
+test "an open survey's page shows its researcher everything but the question, until they ask" {
+  play(() => {
+    rita = researcher("rita")
+    tab = rita.open_tab("/surveys/{opened(rita)}")
+    expect not shows_question(tab)
+    expect tab.texts(css("h1")) == ["Public spending"] and tab.texts(css("dd")) == ["0", "0", "0"]
+    expect tab.is_visible("Close the survey")
+    tab.click("Show the question")
+    expect shows_question(tab)
+    tab.click("Hide the question")
+    expect not shows_question(tab)
+  })
+}
+
+test "opening a draft hides its question in every tab, and showing it lasts for one visit" {
+  play(() => {
+    rita = researcher("rita")
+    (id, other_id) = (rita.send(Server.research.create(spending())), opened(rita))
+    (first, second) = (rita.open_tab("/surveys/{id}"), rita.open_tab("/surveys/{id}"))
+    expect shows_question(first) and shows_question(second)
+    first.click("Open the survey")
+    expect not shows_question(first) and becomes_true(2s, () => not shows_question(second))
+    first.click("Show the question")
+
+    joined("ann").send(Server.taking_part.start(id))
+    for tab in [first, second] {
+      expect becomes_true(2s, () => tab.texts(css("dd"))[0] == "1")
+    }
+
+    expect shows_question(first) and not shows_question(second)
+
+    if each(true, false) {
+      first.reload()
+    } else {
+      first.click("My surveys")
+      first.click(css("a[href='/surveys/{other_id}']"))
+    }
+
+    expect first.is_visible("Show the question") and not shows_question(first)
+  })
+}
+
+test "a draft that was opened while its page was out of sight doesn't flash up on returning" {
+  is_by_back = each(true, false)
+  play(() => {
+    rita = researcher("rita")
+    id = rita.send(Server.research.create(spending()))
+    tab = rita.open_tab("/surveys/{id}")
+    if is_by_back { tab.click("Results") } else { tab.hide() }
+    scenarios.wait(1m)
+    rita.send(Server.research.open(seen(id)))
+    tab.set_network(:late_request(3s))
+    if is_by_back { tab.back() } else { tab.show() }
+    expect scenarios.consistently(10s, () => not shows_question(tab))
+    expect tab.is_visible("Close the survey")
   })
 }
