@@ -207,3 +207,59 @@ test "a draft that was opened while its page was out of sight doesn't flash up o
     expect tab.is_visible("Close the survey")
   })
 }
+
+type Move =
+  | toggle
+  | reload
+  | follow_links
+  | leave_and_go_back
+  | look_away
+  | open_draft
+  | new_starter
+
+data Step { move: Move, is_in_first: Bool }
+type Steps = List<Step> where it.size <= 10
+
+test "whatever a researcher does in two tabs, each shows an open survey's question only if asked" (
+  steps: Steps,
+  begins_as_draft: Bool,
+) {
+  set_time_limit(2m)
+  play(() => {
+    rita = researcher("rita")
+    id = if begins_as_draft { rita.send(Server.research.create(spending())) } else { opened(rita) }
+    tabs = [rita.open_tab("/surveys/{id}"), rita.open_tab("/surveys/{id}")]
+    var is_draft = begins_as_draft, has_asked = [false, false]
+    for number, step in steps {
+      at = if step.is_in_first { 0 } else { 1 }
+      tab = tabs[at]
+      match step.move {
+        :toggle => if not is_draft {
+          tab.click(if has_asked[at] { "Hide the question" } else { "Show the question" })
+          has_asked[at] = not has_asked[at]
+        }
+        :reload => tab.reload()
+        :follow_links => for link in ["My surveys", "Public spending"] { tab.click(link) }
+        :leave_and_go_back => {
+          tab.click("Results")
+          tab.back()
+        }
+        :look_away => {
+          tab.hide()
+          tab.show()
+        }
+        :open_draft => if is_draft {
+          tab.click("Open the survey")
+          is_draft = false
+        }
+        :new_starter => if not is_draft {
+          joined("person{number}").send(Server.taking_part.start(id))
+        }
+      }
+
+      if step.move is :reload | :follow_links | :leave_and_go_back { has_asked[at] = false }
+      scenarios.wait(2s)
+      for i, either in tabs { expect shows_question(either) == (is_draft or has_asked[i]) }
+    }
+  })
+}
