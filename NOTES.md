@@ -1,8 +1,7 @@
 # Notes
 
 ## Open questions
-This is a way for a participant to see the other wording, which the spec forbids. Settle it before a study that matters.
-- **Should an open survey's question start out hidden on its researcher's screen?** It shows until they hide it, and that lasts only in that browser, until they sign out. So one who first opens it on a projector shows the room both wordings.
+None.
 
 ## Rules that always hold
 1. A participant keeps the same wording on every visit.
@@ -20,6 +19,7 @@ This is a way for a participant to see the other wording, which the spec forbids
 13. Everyone who is signed in sees a closed survey's results, whether or not they took part. A visitor sees nothing.
 14. Joining or inviting never gives a mailbox a second account, even when two try together, or its account is invited or disabled. Two addresses are one mailbox if they match after ignoring case, and everything from the first "+" up to the "@".
 15. Nobody but an admin disables or enables an account.
+16. An open survey's page shows its researcher neither wording until they ask, on that visit.
 
 ## Who may do what
 | Who | May |
@@ -35,6 +35,8 @@ This is a way for a participant to see the other wording, which the spec forbids
 - An invitation can be sent again to the same address. It holds its mailbox until it's withdrawn. Once it has been disabled, only an admin can withdraw it, since inviting them afresh would undo the disabling.
 - A survey begins as a draft, which only its researcher can see. After it opens they can still edit or delete it, until someone starts.
 - The editor has a tip on each of three kinds of change, with its source: a loaded label, a gain or a loss, and an anchoring number.
+- An open survey's page hides the choices and introduction along with the wordings, from the moment that the draft is opened, in any tab. Its title, totals and buttons stay in view. Showing the question lasts in that tab, for that survey, until it's hidden again or the page is reloaded or left.
+- On coming back to a draft's page or its tab, the question waits for the server to say that it's still a draft.
 - Unsaved work in the editor stays on the device until it's saved or discarded, or its researcher signs out.
 - The two wordings have to differ. A survey has two to eight choices, all different. Spacing and invisible marks don't count as a difference, and nor does a choice's case. The choices are hidden until Start, as the wording is, and both groups get them in the same order.
 - A participant isn't told whether theirs is wording A or B until the survey closes.

@@ -2,7 +2,7 @@
 
 A survey that gives different people different wordings of the same question, and shows how much the wording moved their answers.
 
-A researcher writes two wordings and their shared choices, and passes the link round. Each person who presses Start is given one wording. When the survey closes, everyone sees both, with the answers side by side, the gap for each choice, whether it could be chance, and how many abandoned each version. NOTES.md has the rules, and who may do what.
+A researcher writes two wordings and their shared choices, and passes the link round. While the survey is open, its page hides the question until they ask, so it can go on a projector. Each person who presses Start is given one wording. When the survey closes, everyone sees both, with the answers side by side, the gap for each choice, whether it could be chance, and how many abandoned each version. NOTES.md has the rules, and who may do what.
 
 ## Starting it
 
@@ -55,7 +55,8 @@ The proofs trust Stet's store, which makes changes one at a time, and its sign-i
 - That the app has no question of its own to give away. One test calls every route with no arguments, and another presses the editor's buttons.
 - The likely ranges, and the finding that's drawn from them. The ranges are Newcombe's, widened for the number of choices. They're compared with published examples, and for two to eight choices, with their definitions and with simulated surveys. The finding's words are compared with the unrounded counts.
 - Which addresses are one mailbox. src/people.tests compares joining and inviting with a plain model.
-- The rest of accounts, and everything on the page.
+- That an open survey's page hides the question. A draft's page that's already in view hides it on hearing that the survey has opened, which it can't while it's cut off from the server.
+- The rest of accounts, and everything else on the page.
 
 ## The code
 - src/ is the server. Start with state.stet, rules.stet and access.stet.

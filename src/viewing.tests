@@ -201,10 +201,49 @@ test "a draft that was opened while its page was out of sight doesn't flash up o
     if is_by_back { tab.click("Results") } else { tab.hide() }
     scenarios.wait(1m)
     rita.send(Server.research.open(seen(id)))
-    tab.set_network(:late_request(3s))
+    tab.set_network(:offline)  // so that the first thing to be drawn stays there
     if is_by_back { tab.back() } else { tab.show() }
     expect scenarios.consistently(10s, () => not shows_question(tab))
-    expect tab.is_visible("Close the survey")
+    expect tab.is_visible("Open the survey")
+    tab.set_network(:ok)
+    expect becomes_true(30s, () => tab.is_visible("Close the survey")) and not shows_question(tab)
+  })
+}
+
+test "a page that the browser keeps for Back has its question hidden again" {
+  play(() => {
+    rita = researcher("rita")
+    tab = rita.open_tab("/surveys/{opened(rita)}")
+    tab.click("Show the question")
+    tab.fire_event(css("main"), "pagehide")
+    expect not shows_question(tab)
+  })
+}
+
+test "a draft's question comes back after an outage" {
+  play(() => {
+    rita = researcher("rita")
+    tab = rita.open_tab("/surveys/{rita.send(Server.research.create(spending()))}")
+    tab.hide()
+    scenarios.kill()
+    tab.show()
+    scenarios.wait(2m)
+    scenarios.start([])
+    expect becomes_true(30s, () => shows_question(tab))
+  })
+}
+
+test "coming from the editor, saved or not, shows no wording" {
+  play(() => {
+    rita = researcher("rita")
+    tab = rita.open_tab("/surveys/{opened(rita)}")
+    tab.click("Show the question")
+    tab.click("Edit")
+    tab.type("Wording B", "Charity?")
+    expect tab.screen().contains("Charity")
+    if each(true, false) { tab.click("Save") } else { tab.back() }
+    expect tab.is_visible("Show the question")
+    expect not shows_question(tab) and not tab.screen().contains("Charity")
   })
 }
 

@@ -2,35 +2,19 @@
 import calls
 import icons { Icon }
 import router
-import storage
 import widgets/dialog
 import widgets/toasts
-import ../../share/question { Question }
 import ../../src/research { OwnSurvey }
 import ../../src/viewing { Progress }
-import ./wordings { Wordings }
+import ./own_question { DraftQuestion, OpenQuestion }
 
-// This is kept in the browser, so that a reload in front of a class doesn't show them both
-// wordings.
-live covering = storage.slot("hide-question", false)
-
-pub view ProgressReport(progress: Progress) {
+pub view ProgressReport(id: Text, progress: Progress) {
   <StageNotice progress={progress}/>
-  if not progress.is_draft {
-    <label>
-      <input
-        type="checkbox"
-        role="switch"
-        checked={@covering.value}
-        on.change={@covering.set(checked)}
-      />
-      "Hide the question, so that I can show this screen to the room"
-    </label>
+  if progress.is_draft {
+    <DraftQuestion id={id} question={progress.question}/>
+  } else {
     <Counts started={progress.started} answered={progress.answered}/>
-  }
-  if progress.is_draft or not @covering.value {
-    <Wordings wordings={progress.question.wordings}/>
-    <SharedParts question={progress.question}/>
+    <OpenQuestion question={progress.question}/>
   }
 }
 
@@ -47,20 +31,6 @@ view StageNotice(progress: Progress) {
       "This survey is open. You can still edit it, until the first person presses Start."
     }
   </p>
-}
-
-view SharedParts(question: Question) {
-  <div class="pair details">
-    <div>
-      <h2>"Both groups choose from"</h2>
-      <ol>
-        for choice in question.choices { <li>{choice.label}</li> }
-      </ol>
-    </div>
-    if not question.introduction.is_blank() {
-      <div><h2>"Everyone reads this before Start"</h2><p>{question.introduction}</p></div>
-    }
-  </div>
 }
 
 view Counts(started: Int, answered: Int) {

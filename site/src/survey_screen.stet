@@ -30,7 +30,7 @@ view SurveyScreen(id: Text) at "/surveys/{id}" in Shell {
   match @survey.content {
     :invitation => <Invitation id={id} introduction={@survey.introduction}/>
     :ballot(asked) => <BallotCard id={id} ballot={asked}/>
-    :progress(so_far) => <ProgressReport progress={so_far}/>
+    :progress(so_far) => <ProgressReport id={id} progress={so_far}/>
     :results(found) => <ResultsReport results={found}/>
   }
 }
