@@ -194,6 +194,9 @@ fn set_up_users(name: Str) -> Customer {
   ((clerk, _), (leaver, leaver_id)) =
     (invited("clerk-{name}", :researcher), invited("left-{name}", :researcher))
 
+  // The test can't make up a question, so it needs some from people who are still on the staff.
+  for staff in [clerk, leaver] { _ = staff.send(Server.research.create(spending())) }
+
   // The user is a researcher for a while, so that they end up owning surveys without being staff.
   admin.send(Server.people.set_role(id_of(admin, name), :researcher))
   _ = user.send(Server.research.create(Question { ..spending(), title: "A draft by {name}" }))
