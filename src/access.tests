@@ -82,6 +82,9 @@ test "before and after closing, nothing tells who got which wording or gave whic
     (rita, ann, bo, cy) = (researcher("rita"), joined("ann"), joined("bo"), joined("cy"))
     (admin, id) = (signed_in("admin"), opened(rita))
 
+    // Each query is tried with the ids that the scene has met, so this makes it ask about people.
+    _ = rita.send(Server.people.list())
+
     // Ann and Bo trade places, so all of the totals are the same in both worlds.
     _ = worlds.secretly_either(
       owner: ann,
