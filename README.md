@@ -41,7 +41,8 @@ The proofs trust Stet's store, which makes changes one at a time, and its sign-i
 **The chart's figures** (share/comparison.stet). A choice's share is out of those in the group who answered, and the share that abandoned is out of those who started. Each gap is B's share less A's, to the nearest point, and isn't called clear with fewer than ten people in a group.
 
 ## What's checked
-- The compiler checks that only three functions can open a saved wording or answer, that no index does, and that none of the four lists reads a wording. It also lets only three mutations and the rules seal one, since a sealed guess can be compared with what's saved (src/main.stet and listing.stet). It doesn't stop a new query from reading who got which wording, or from running a permitted query on an altered copy of the tables.
+- The compiler checks that only three functions can open a saved wording or answer, that no index does, and that none of the four lists reads a wording. It also lets only three mutations and the rules seal one, since a sealed guess can be compared with what's saved (src/main.stet and listing.stet). It doesn't stop a new query from running a permitted one on an altered copy of the tables.
+- The compiler checks that a query outside src/state.stet can read only its caller's side. The table of sides is private to that file. Only closing and the rules may read all of it, and only starting and the rules may count a group (src/main.stet).
 - The compiler checks that no other request disables, enables or removes an account (src/main.stet).
 - Each join and invitation checks, before it's saved, that no other account has that mailbox.
 - Each closing checks, as it runs, that the counts add up to each group's size.
@@ -51,7 +52,7 @@ The proofs trust Stet's store, which makes changes one at a time, and its sign-i
 - Races, lost replies and crashes. test/crowd.py has 201 people start together on the built server.
 - That a researcher succeeds in writing, editing, opening and deleting a survey. Also a question's limits, and refusing text that looks blank or repeated, such as two choices that differ only in case or spacing.
 - The lists of surveys, and the rest of a survey's page, such as its title and the question that its researcher is shown. src/main.tests compares the server with a plain model.
-- The secrets that the proofs leave out. src/access.tests changes a wording, an answer, a draft, or who got which wording, and compares what outsiders are sent. It tries the last of those both before and after closing.
+- The secrets that the proofs leave out. src/access.tests changes a wording, an answer, a draft, or who got which wording, and compares what outsiders are sent. It tries the last of those both before and after closing. It finds new queries by itself, and tries them with people's ids.
 - That the app has no question of its own to give away. One test calls every route with no arguments, and another presses the editor's buttons.
 - The likely ranges, and the finding that's drawn from them. The ranges are Newcombe's, widened for the number of choices. They're compared with published examples, and for two to eight choices, with their definitions and with simulated surveys. The finding's words are compared with the unrounded counts.
 - Which addresses are one mailbox. src/people.tests compares joining and inviting with a plain model.

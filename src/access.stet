@@ -75,9 +75,6 @@ pub fn survey_to_take(db: State, user: User, id: Str) -> Survey {
   saved
 }
 
-// This is none until they've started.
-pub fn own_side(db: State, user: User, id: Str) -> Side? { db.assignments.get((id, user.id)) }
-
 pub fn own_answer(db: State, user: User, id: Str) -> Answer? {
   claim if result is not none { db.answers.row((id, user.id))?.owner == user.id }
 
@@ -91,14 +88,14 @@ pub fn wording(db: State, user: User, id: Str, side: Side) -> Wording? {
     == (db.surveys.row(id) is some(row)
       and (row.stage is :closed(_)
         or row.researcher_id == user.id
-        or db.assignments.row((id, user.id)) == side))
+        or db.all_assignments().row((id, user.id)) == side))
   claim if result is some(text) and db.surveys.row(id) is some(row) {
     source = if side is :a { row.question.wordings.a } else { row.question.wordings.b }
     source == Private(source.owner, text)
   }
 
   saved = try db.surveys.get(id)
-  may_see = saved.stage is :closed(_) or owns(user, saved) or own_side(db, user, id) == side
+  may_see = saved.stage is :closed(_) or owns(user, saved) or db.own_side(user, id) == side
   if not may_see { return none }
   sealed = saved.question.wordings.at(side)
   sealed.read(private_rows.read_as(sealed.owner))

@@ -15,7 +15,7 @@ pub fn count_and_close(edit db: State, id: Str, survey: Survey, now: Moment) {
     and saved.at == now
     and rules.agrees_with_recount(saved.tally, survey.question.choices, rules.papers_of(db, id))
 
-  outcomes = db.assignments.all().under(id).to_list().map(((entry, side)) => {
+  outcomes = db.all_assignments().all().under(id).to_list().map(((entry, side)) => {
     sealed = db.answers.get(entry) else return Outcome { side, choice_id: none }
     Outcome { side, choice_id: sealed.read(private_rows.read_as(sealed.owner))?.choice_id }
   })

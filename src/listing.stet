@@ -51,7 +51,7 @@ export query open_surveys(user: User, db: State) -> List<OpenSurvey> {
     title: survey.question.title,
     introduction: survey.question.introduction,
     researcher: account.name_of(db, survey.researcher_id),
-    started: db.assignments.count_under(id),
+    started: db.starter_count(id),
     standing: standing_in(user, db, id, survey),
   })
 
@@ -77,7 +77,7 @@ export query own_surveys(user: User, db: State) -> List<OwnListing> {
     id,
     title: survey.question.title,
     status: status_at(survey.stage),
-    started: db.assignments.count_under(id),
+    started: db.starter_count(id),
     answered: db.answers.count_under(id),
     created_at: survey.created_at,
   })
@@ -91,7 +91,7 @@ table status_at(stage: Stage) -> Status {
 
 fn standing_in(user: User, db: State, id: Str, survey: Survey) -> Standing {
   if access.owns(user, survey) { return :researcher }
-  if access.own_side(db, user, id) is none { return :not_started }
+  if db.own_side(user, id) is none { return :not_started }
   if access.own_answer(db, user, id) is none { :unfinished } else { :answered }
 }
 
@@ -104,7 +104,7 @@ fn closed_surveys(user: User, db: State, limit: Int) -> List<ClosedSurvey> {
       researcher: account.name_of(db, survey.researcher_id),
       closed_at: closing.at,
       tally: closing.tally,
-      took_part: access.own_side(db, user, id) is not none,
+      took_part: db.own_side(user, id) is not none,
     }
   })
 }

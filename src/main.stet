@@ -54,6 +54,12 @@ claim never uses private_rows.Private.new except [
   state.State.rules,
 ]
 
+// No query can learn someone else's side, whether by reading it, by watching a group grow, or by
+// trying each side in a copy of the tables.
+claim never uses state.State.all_assignments except [closing.count_and_close, state.State.rules]
+claim never uses state.State.group_sizes except [taking_part.Start.save, state.State.rules]
+claim never uses state.State.assign except [taking_part.Start.save]
+
 // Whoever can shut someone out can make them abandon a survey. These are the only ways to do that
 // or undo it, and each claims whom it's for.
 claim never uses members.disable except [people.set_disabled]

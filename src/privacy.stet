@@ -82,9 +82,9 @@ pub fn sides_are_hidden(
 ) -> ProofOnly<Bool> fails nothing {
   claim result
 
-  if entry.1 == user.id or not db.assignments.has(entry) { return proof_only(true) }
+  if entry.1 == user.id or not db.all_assignments().has(entry) { return proof_only(true) }
   before = reply_to(query, user, db)
-  db.assignments.put(entry, another)
+  db.assign(entry, another)
   after = reply_to(query, user, db)
   proof_only(identical(before, after))
 }
@@ -108,7 +108,9 @@ pub fn wordings_are_hidden(
 
   var survey = db.surveys.get(id) else return proof_only(true)
   is_public = survey.stage is :closed(_)
-  if is_public or survey.researcher_id == user.id or db.assignments.get((id, user.id)) == side {
+  if is_public
+      or survey.researcher_id == user.id
+      or db.all_assignments().get((id, user.id)) == side {
     return proof_only(true)
   }
 

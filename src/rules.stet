@@ -121,7 +121,7 @@ pub fn Paper.is_marked(self, choice_id: Int) -> Bool {
 }
 
 pub fn papers_of(db: State, survey_id: Str) -> List<Paper> {
-  starters = db.assignments.all().under(survey_id).to_list()
+  starters = db.all_assignments().all().under(survey_id).to_list()
   starters.map(((entry, side)) => Paper { side, answer: db.answers.get(entry) })
 }
 
@@ -148,11 +148,11 @@ fn blank(papers: [Paper], side: Side) -> Int {
 // ## Assignments
 
 pub fn assignments_last(before: State, after: State) -> Bool {
-  after.assignments.all_old_rows(before.assignments, _ => false)
+  after.all_assignments().all_old_rows(before.all_assignments(), _ => false)
 }
 
 pub fn starts_are_proper(before: State, after: State, tx: Tx) -> Bool {
-  after.assignments.all_changes(before.assignments, ((id, person_id), _, _) => {
+  after.all_assignments().all_changes(before.all_assignments(), ((id, person_id), _, _) => {
     survey = after.surveys.get(id) else return false
     person_id == tx.user_id and person_id != survey.researcher_id and survey.stage is :open
   })
@@ -160,7 +160,7 @@ pub fn starts_are_proper(before: State, after: State, tx: Tx) -> Bool {
 
 // Two empty groups are level, so groups that stay level always are.
 pub fn groups_stay_level(before: State, after: State) -> Bool {
-  after.assignments.all_changes(before.assignments, ((id, _), _, _) => {
+  after.all_assignments().all_changes(before.all_assignments(), ((id, _), _, _) => {
     is_level(after, id) or not is_level(before, id)
   })
 }
@@ -176,7 +176,7 @@ pub fn answers_are_proper(before: State, after: State, tx: Tx) -> Bool {
   after.answers.all_changes(before.answers, ((id, person_id), _, answer) => {
     person_id == tx.user_id
       and answer?.owner == person_id
-      and after.assignments.has((id, person_id))
+      and after.all_assignments().has((id, person_id))
       and after.surveys.get(id)?.stage is some(:open)
   })
 }

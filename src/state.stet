@@ -1,5 +1,6 @@
 // What the server saves, and the rules that it follows. Rows are held in memory, and each change is
 // synced to a log on disk before the reply is sent.
+import server/backend { User }
 import server/members
 import server/private_rows { Private }
 import server/saved_state
@@ -73,11 +74,26 @@ pub type State {
   // By user id. Show these to others, and not email addresses.
   pub names: store.Table<Text, UserName> = store.Table(),
   pub surveys: store.Table<Text, Survey, store.InMemory, SurveyIndexes> = store.Table(),  // by id
-  pub assignments: store.Table<Entry, Side, store.InMemory, Groups> = store.Table(),
+  // Who got which wording is secret, so this isn't pub.
+  assignments: store.Table<Entry, Side, store.InMemory, Groups> = store.Table(),
   pub answers: store.Table<Entry, Private<Answer>> = store.Table(),
 }
 
 pub State is store.Tables
+
+// This is none until they've started. Only signing in makes a User, so it can't be someone else.
+pub fn State.own_side(self, user: User, survey_id: Str) -> Side? {
+  @assignments.get((survey_id, user.id))
+}
+
+pub fn State.starter_count(self, survey_id: Str) -> Int { @assignments.count_under(survey_id) }
+
+// This and the next two could give away someone's side, so main.stet says what may call them.
+pub fn State.all_assignments(self) -> read store.Table<Entry, Side, store.InMemory, Groups> {
+  @assignments
+}
+
+pub fn State.assign(edit self, entry: Entry, side: Side) { @assignments.put(entry, side) }
 
 pub fn State.group_sizes(self, survey_id: Str) -> Pair<Int> {
   // The rules and `start` both call this, so only these claims would notice a mistake in it.

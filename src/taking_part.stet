@@ -26,20 +26,20 @@ Start is backend.Change {
     spec entry = (@survey_id, user.id)
     spec sizes = (old db).group_sizes(@survey_id)
     claim succeeds == may_take_part(old db, user, @survey_id)
-    claim if succeeds and (old db).assignments.row(entry) is none {
-      db.assignments.row(entry) is some(given)
+    claim if succeeds and (old db).all_assignments().row(entry) is none {
+      db.all_assignments().row(entry) is some(given)
         and if sizes.a == sizes.b { given == @coin } else { (given is :a) == (sizes.a < sizes.b) }
     }
 
-    claim db.assignments.differs_only_at(old db.assignments, entry)
+    claim db.all_assignments().differs_only_at((old db).all_assignments(), entry)
 
     _ = access.survey_to_take(db, user, @survey_id)
 
     // They may have pressed Start on another device, and they keep the wording that they got there.
-    if db.assignments.has((@survey_id, user.id)) { return }
+    if db.own_side(user, @survey_id) is not none { return }
 
     side = assigning.next_side(db.group_sizes(@survey_id), @coin)
-    db.assignments.insert((@survey_id, user.id), side)
+    db.assign((@survey_id, user.id), side)
   }
 }
 
@@ -52,13 +52,13 @@ export mutation answer(user: User, edit db: State, id: Text, choice_id: Int) {
   claim if (old db).answers.row(entry) is none {
     succeeds
       == (may_take_part(old db, user, id)
-        and (old db).assignments.row(entry) is not none
+        and (old db).all_assignments().row(entry) is not none
         and (old db).surveys.row(id) is some(asked)
         and any choice in asked.question.choices { choice.id == choice_id })
   }
 
   survey = access.survey_to_take(db, user, id)
-  if access.own_side(db, user, id) is none { fail calls.invalid("Press Start before you answer.") }
+  if db.own_side(user, id) is none { fail calls.invalid("Press Start before you answer.") }
   if not survey.question.choices.any(choice => choice.id == choice_id) {
     fail calls.invalid("That isn't one of this survey's choices.")
   }

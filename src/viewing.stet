@@ -61,7 +61,7 @@ export query survey_page(user: User, db: State, id: Text) -> SurveyPage {
 fn content_for(user: User, db: State, id: Str, survey: Survey) -> Content {
   if survey.stage is :closed(closing) { return :results(results_of(user, db, id, closing)) }
   if access.owns(user, survey) { return :progress(progress_of(user, db, id, survey)) }
-  side = access.own_side(db, user, id) else return :invitation
+  side = db.own_side(user, id) else return :invitation
   wording = access.wording(db, user, id, side) else panic("people may read their own wording")
   chosen_id = access.own_answer(db, user, id)?.choice_id
   :ballot(Ballot { wording, choices: survey.question.choices, chosen_id })
@@ -72,7 +72,7 @@ fn progress_of(user: User, db: State, id: Str, survey: Survey) -> Progress {
     question: access.whole_question(db, user, id),
     is_draft: survey.stage is :draft,
     is_frozen: db.has_participants(id),
-    started: db.assignments.count_under(id),
+    started: db.starter_count(id),
     answered: db.answers.count_under(id),
   }
 }
@@ -83,7 +83,7 @@ fn results_of(user: User, db: State, id: Str, closing: Closing) -> Results {
     closed_at: closing.at,
     wordings: access.whole_question(db, user, id).wordings,
     tally: closing.tally,
-    own_part: access.own_side(db, user, id).map(side => OwnPart { side, chosen_id }),
+    own_part: db.own_side(user, id).map(side => OwnPart { side, chosen_id }),
   }
 }
 
@@ -91,7 +91,7 @@ fn results_of(user: User, db: State, id: Str, closing: Closing) -> Results {
 // These read the rows themselves, so that a mistake in access.stet can't change them too.
 
 spec fn is_due(content: Content, user: User, db: State, id: Str, survey: Survey) -> Bool {
-  side = db.assignments.row((id, user.id))
+  side = db.all_assignments().row((id, user.id))
   answer = db.answers.row((id, user.id))
   if survey.stage is :closed(closing) {
     content is :results(results)
@@ -103,7 +103,7 @@ spec fn is_due(content: Content, user: User, db: State, id: Str, survey: Survey)
       and if results.own_part is some(own) { is_own_answer(own.chosen_id, user, answer) }
   } else if survey.researcher_id == user.id {
     content is :progress(progress)
-      and progress.started == db.assignments.count_under(id)
+      and progress.started == db.all_assignments().count_under(id)
       and progress.answered == db.answers.count_under(id)
   } else if side is some(given) {
     content is :ballot(ballot)
