@@ -43,7 +43,7 @@ The proofs trust Stet's store, which makes changes one at a time, and its sign-i
 ## What's checked
 - The compiler checks that only three functions can open a saved wording or answer, that no index does, and that none of the four lists reads a wording. It also lets only three mutations and the rules seal one, since a sealed guess can be compared with what's saved (src/main.stet and listing.stet). It doesn't stop a new query from running a permitted one on an altered copy of the tables.
 - The compiler checks that a query outside src/state.stet can read only its caller's side. The table of sides is private to that file. Only closing and the rules may read all of it, and only starting and the rules may count a group (src/main.stet).
-- The compiler checks that no other request disables, enables or removes an account (src/main.stet).
+- The compiler checks that no other request disables or enables an account, or withdraws an invitation (src/main.stet).
 - Each join and invitation checks, before it's saved, that no other account has that mailbox.
 - Each closing checks, as it runs, that the counts add up to each group's size.
 
