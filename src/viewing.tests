@@ -3,7 +3,7 @@ import server/scenarios { TestClient, becomes_true }
 import ./account { joined, signed_in }
 import ./main { play }
 import ./people { invited }
-import ./research { opened, researcher, seen, spending, too_little, too_much }
+import ./research { opened, researcher, rewording, seen, spending, too_little, too_much }
 import ./taking_part { take_part }
 
 with scenarios, test_tabs
@@ -130,6 +130,7 @@ test "the longest name and texts fit every screen, on a phone and on a desktop" 
     tab = rita.open_tab("/")
     for address in lists + surveys + ["/research/{own}/edit"] {
       tab.visit(address)
+      if address == "/surveys/{own}" { tab.click("Show the question") }
       for width in [360, 1280] {
         tab.resize(width, 800)
         expect not tab.overflows_horizontally(css("html"))
@@ -242,6 +243,38 @@ test "coming from the editor, saved or not, shows no wording" {
     tab.type("Wording B", "Charity?")
     expect tab.screen().contains("Charity")
     if each(true, false) { tab.click("Save") } else { tab.back() }
+    expect tab.is_visible("Show the question")
+    expect not shows_question(tab) and not tab.screen().contains("Charity")
+  })
+}
+
+test "an edit that was refused isn't quoted on the survey's page" {
+  play(() => {
+    rita = researcher("rita")
+    id = opened(rita)
+    tab = rita.open_tab("/surveys/{id}")
+    tab.click("Edit")
+    tab.type("Wording B", "Charity?")
+    joined("ann").send(Server.taking_part.start(id))
+    is_slow = each(false, true)
+    if is_slow { tab.set_network(:late_request(3s)) }
+    tab.click("Save")
+    if is_slow or each(true, false) { tab.back() } else { tab.click("Cancel") }
+    scenarios.wait(10s)
+    expect tab.is_visible("Show the question")
+    expect not shows_question(tab) and not tab.screen().contains("Charity")
+  })
+}
+
+test "a Delete that's refused as out of date doesn't quote the question" {
+  play(() => {
+    rita = researcher("rita")
+    id = opened(rita)
+    tab = rita.open_tab("/surveys/{id}")
+    tab.click("Delete")
+    _ = rita.send(Server.research.rewrite(id, rewording("Charity?")))
+    scenarios.wait(2s)
+    tab.click("Delete it")
     expect tab.is_visible("Show the question")
     expect not shows_question(tab) and not tab.screen().contains("Charity")
   })
