@@ -263,6 +263,15 @@ test "an edit that was refused isn't quoted on the survey's page" {
     scenarios.wait(10s)
     expect tab.is_visible("Show the question")
     expect not shows_question(tab) and not tab.screen().contains("Charity")
+    if is_slow {
+      expect tab.screen().contains("Something that you typed may not have been saved.")
+      tab.click("Show the question")
+      expect tab.screen().contains("Charity")
+      tab.click("Hide the question")
+      expect not tab.screen().contains("Charity")
+      tab.click("Close the survey")  // A dialog can have notices of its own.
+      expect not tab.screen().contains("Charity")
+    }
   })
 }
 

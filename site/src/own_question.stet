@@ -1,6 +1,7 @@
 // A researcher's own question, on its survey's page. That page may be on a projector, so once the
 // survey is open the question shows only if they ask.
 import icons { Icon }
+import notices { Notices }
 import tab
 import ../../share/question { Question }
 import ../../src/viewing
@@ -24,7 +25,21 @@ pub view OpenQuestion(question: Question) {
     </button>
     <span class="muted">"Keep it hidden while participants can see this screen."</span>
   </div>
-  if @is_shown { <WholeQuestion question={question}/> }
+  if @is_shown { <WholeQuestion question={question}/> } else { <UnquotedNotices/> }
+}
+
+// Left to itself, Stet quotes typing that may not have been saved, which here would be a wording.
+view UnquotedNotices() {
+  <Notices status class="alert">
+    view show(notice) {
+      if notice.quote.is_empty() {
+        "{notice.text} "
+      } else {
+        "Something that you typed may not have been saved. Show the question to read it. "
+      }
+      <notices.Buttons notice={notice}/>
+    }
+  </Notices>
 }
 
 var drafts_visited = Set<Text>()
