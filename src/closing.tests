@@ -127,6 +127,20 @@ fn range_points(tab: BrowserTab, extent: F64 = 100.0) -> List<Text> {
   })
 }
 
+// Each number has to be over its own place on the axis, and clear of the next, on a phone too.
+fn expect_scale(tab: BrowserTab, numbers: List<Text>, extent: F64) {
+  marks = css(".scale span")
+  expect tab.texts(marks) == numbers + numbers
+  for width in [320, 860, 1280] {
+    tab.resize(width, 800)
+    boxes = tab.bounding_boxes(marks)
+    expect boxes.map(box => points_at(tab, box.x + box.width / 2.0, extent))
+      == tab.texts(marks).map(number => number.replace("−", "-").replace("+", ""))
+    for i in 1..boxes.size { expect not boxes[i].overlaps(boxes[i - 1]) }
+    expect not tab.overflows_horizontally(css(".chart"))
+  }
+}
+
 fn bar_lengths(tab: BrowserTab) -> List<Text> {
   track = tab.bounding_boxes(css(".track"))[0]
   tab.bounding_boxes(css(".bar")).map(bar => "{(100.0 * bar.width / track.width).to_fixed(0)}%")
@@ -158,6 +172,9 @@ test "the chart and its download show each share, each gap and who abandoned whi
     expect bar_lengths(tab) == tab.texts(css(".percent"))
     expect dot_points(tab) == ["65", "-13", "-52", "-15"]
     expect range_points(tab) == ["14 to 85", "-52 to 27", "-79 to -4", "-43 to 14"]
+    expect tab.texts(css(".ends"))
+      == ["14.2 to 84.8", "−51.5 to 27.3", "−78.8 to −3.9", "−43.3 to 14.3"]
+    expect_scale(tab, ["−100", "−50", "0", "+50", "+100"], 100.0)
     expect tab.count(css(".plot.clear")) == 2 and tab.count(css(".plot.side-a")) == 3
     expect tab.attribute(css(".plot.side-b"), "aria-label")
       == "Unlikely to be chance. The likely range is 14.2 to 84.8 points."
@@ -210,6 +227,7 @@ test "someone in group B reads a five-point scale, on an axis that just fits its
     expect dot_points(tab, extent: 75.0) == ["8", "-4", "0", "-7", "3", "-45"]
     expect range_points(tab, extent: 75.0)
       == ["-22 to 30", "-35 to 20", "-32 to 32", "-36 to 14", "-25 to 22", "-60 to -26"]
+    expect_scale(tab, ["−75", "−50", "−25", "0", "+25", "+50", "+75"], 75.0)
     expect tab.attribute(css(".plot.clear"), "aria-label")
       == "Unlikely to be chance. The likely range is -60.2 to -26.3 points."
     expect tab.attribute(css("li:nth-child(2) .plot"), "aria-label")

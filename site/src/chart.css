@@ -13,11 +13,14 @@ small { color: var(--muted-foreground) }
 .track { width: 100%; height: .9rem; overflow: hidden; border-radius: 3px; background: var(--secondary) }
 .bar { height: 100%; background: var(--side) }
 .abandoned .bar { background: repeating-linear-gradient(135deg, var(--side) 0 2px, var(--side-soft) 2px 5px) }
-.track, .plot { print-color-adjust: exact }
+.track, .plot, .scale { print-color-adjust: exact }
 
-.gap { display: grid; grid-template-columns: 3rem 1fr; align-items: center; gap: .5rem }
+.gap { display: grid; grid-template-columns: 3rem 1fr; align-items: center; gap: 0 .5rem }
 .axis { display: flex; justify-content: space-between; font-size: .75rem }
-.plot { --mark: var(--input); position: relative; height: 2.5rem; background: linear-gradient(var(--input) 0 0) center / 1px 100% no-repeat }
+.scale, .ends { grid-column: 2; font-size: .75rem; font-variant-numeric: tabular-nums; text-align: center }
+.scale { position: relative; height: 1.5rem; margin-bottom: -.5rem }
+.scale span { position: absolute; bottom: 0; padding-bottom: 5px; translate: -50%; background: linear-gradient(var(--input) 0 0) bottom / 1px 5px no-repeat }
+.plot { --mark: var(--input); position: relative; height: 1.5rem; background: linear-gradient(var(--input) 0 0) center / 1px 100% no-repeat }
 .plot.clear { --mark: var(--side) }
 .range { position: absolute; top: 50%; height: 3px; translate: 0 -50%; border-radius: 2px; background: var(--mark) }
 .dot { position: absolute; top: 50%; width: .9rem; height: .9rem; translate: -50% -50%; border: 2px solid var(--mark); border-radius: 50%; background: var(--card) }
@@ -26,5 +29,4 @@ small { color: var(--muted-foreground) }
 @media (width < 52rem) {
   .line { grid-template-columns: 1fr 1fr; column-gap: 1rem }
   .label, .gap { grid-column: 1 / -1 }
-  .plot { height: 1.5rem }
 }

@@ -11,20 +11,20 @@ pub view Chart(counts: Tally, chosen_id: Int?) {
   live extent = axis_extent(@choices + [@abandonment])
 
   <div class="card chart">
-    <Headings title="Answers" wholes={counts.answered()} verb="answered"/>
+    <Headings title="Answers" wholes={counts.answered()} verb="answered" extent={@extent}/>
     <ul aria-label="Answers">
       for i, choice in @choices key i {
         <Line contrast={choice} extent={@extent} is_chosen={chosen_id == counts.choices[i].id}/>
       }
     </ul>
-    <Headings title="No answer" wholes={counts.started()} verb="started"/>
+    <Headings title="No answer" wholes={counts.started()} verb="started" extent={@extent}/>
     <ul class="abandoned" aria-label="No answer">
       <Line contrast={@abandonment} extent={@extent} is_chosen={false}/>
     </ul>
   </div>
 }
 
-view Headings(title: Str, wholes: Pair<Int>, verb: Str) {
+view Headings(title: Str, wholes: Pair<Int>, verb: Str, extent: F64) {
   <div class="line headings">
     <h2 class="label">{title}</h2>
     for side in Side.all key side {
@@ -39,8 +39,17 @@ view Headings(title: Str, wholes: Pair<Int>, verb: Str) {
       <small class="axis" aria-hidden="true">
         <span>"← more with A"</span><span>"more with B →"</span>
       </small>
+      <Scale extent={extent}/>
     </div>
   </div>
+}
+
+view Scale(extent: F64) {
+  <small class="scale" aria-hidden="true">
+    for points in ticks(extent) {
+      <span style.left="{position(F64(points), extent)}%">{signed(points)}</span>
+    }
+  </small>
 }
 
 view Line(contrast: Contrast, extent: F64, is_chosen: Bool) {
@@ -54,6 +63,7 @@ view Line(contrast: Contrast, extent: F64, is_chosen: Bool) {
       if contrast.gap is some(gap) {
         <span class="points">{signed(gap.points)}</span>
         <GapPlot gap={gap} extent={extent}/>
+        <small class="ends">"{to_one_decimal(gap.low)} to {to_one_decimal(gap.high)}"</small>
       } else {
         <span class="points">"–"</span>
       }
@@ -95,6 +105,15 @@ fn axis_extent(contrasts: [Contrast]) -> F64 {
   ((reaches.max() else 100.0) / 25.0).ceil() * 25.0
 }
 
+// The round numbers on that axis. A phone has room for seven.
+fn ticks(extent: F64) -> List<Int> {
+  step = if extent <= 25.0 { 10 } else if extent <= 75.0 { 25 } else { 50 }
+  List.filled_by(7, i => (i - 3) * step).filter(points => F64(points.abs()) <= extent)
+}
+
+expect ticks(25.0) == [-20, -10, 0, 10, 20]
+expect ticks(50.0) == [-50, -25, 0, 25, 50]
+
 // How far along the axis a gap is, as a percentage of its width.
 fn position(points: F64, extent: F64) -> F64 { 50.0 + 50.0 * points / extent }
 
@@ -106,3 +125,5 @@ fn range_text(gap: Gap) -> Text {
 fn signed(points: Int) -> Text {
   if points > 0 { "+{points}" } else if points < 0 { "−{-points}" } else { "0" }
 }
+
+fn to_one_decimal(points: F64) -> Text { points.to_fixed(1).replace("-", "−") }
