@@ -1,5 +1,6 @@
 // What a researcher writes. A form shows the message that follows each `where`.
 import unicode
+import ./plan { Plan }
 import ./sides { Pair }
 
 pub const min_choices = 2
@@ -20,6 +21,7 @@ pub data Question {
   introduction: Introduction = "",
   wordings: Pair<Wording>,
   choices: Choices,
+  plan: Plan = Plan {},
 }
 
 fn is_filled(text: Str, limit: Int) -> Bool {

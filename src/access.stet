@@ -3,6 +3,7 @@
 import calls
 import server/backend { User }
 import server/private_rows { Private }
+import ../share/plan { Plan }
 import ../share/question { Question, Wording }
 import ../share/sides { Pair, Side }
 import ./roles { Role }
@@ -119,5 +120,6 @@ pub fn whole_question(db: State, user: User, id: Str) -> Question {
     introduction: saved.introduction,
     wordings: Pair { a, b },
     choices: saved.choices,
+    plan: Plan { places: saved.plan.places },
   }
 }

@@ -2,13 +2,14 @@
 import fields
 import system
 import server/backend { User }
+import ../share/plan { Uptake }
 import ../share/tally { Tally }
 import ./access
 import ./account
 import ./state { Stage, State, Survey }
 
 // Where the reader stands in an open survey. Those that need them most come first.
-pub type Standing = unfinished | not_started | answered | researcher
+pub type Standing = unfinished | not_started | answered | full | researcher
 
 pub data OpenSurvey {
   key id: Text,
@@ -16,6 +17,7 @@ pub data OpenSurvey {
   introduction: Text,
   researcher: Text,
   started: Int,
+  uptake: Uptake?,
   standing: Standing,
 }
 
@@ -52,6 +54,7 @@ export query open_surveys(user: User, db: State) -> List<OpenSurvey> {
     introduction: survey.question.introduction,
     researcher: account.name_of(db, survey.researcher_id),
     started: db.starter_count(id),
+    uptake: db.uptake(id, survey),
     standing: standing_in(user, db, id, survey),
   })
 
@@ -91,7 +94,10 @@ table status_at(stage: Stage) -> Status {
 
 fn standing_in(user: User, db: State, id: Str, survey: Survey) -> Standing {
   if access.owns(user, survey) { return :researcher }
-  if db.own_side(user, id) is none { return :not_started }
+  if db.own_side(user, id) is none {
+    return if db.uptake(id, survey)?.is_full() == true { :full } else { :not_started }
+  }
+
   if access.own_answer(db, user, id) is none { :unfinished } else { :answered }
 }
 

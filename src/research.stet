@@ -7,7 +7,7 @@ import ../share/sides { Pair }
 import ./access
 import ./closing
 import ./roles { Role }
-import ./state { SavedQuestion, State, Survey }
+import ./state { SavedPlan, SavedQuestion, State, Survey }
 
 // A survey as its researcher saw it when they chose to open or delete it.
 pub data OwnSurvey { key id: Text, question: Question }
@@ -99,12 +99,13 @@ fn check_not_closed(survey: Survey) {
 
 fn to_save(user: User, question: Question) -> SavedQuestion {
   if question.problem() is some(problem) { fail calls.invalid(problem) }
-  Question { title, introduction, wordings, choices } = question
+  Question { title, introduction, wordings, choices, plan } = question
   SavedQuestion {
     title,
     introduction,
     wordings: Pair { a: Private(user.id, wordings.a), b: Private(user.id, wordings.b) },
     choices,
+    plan: SavedPlan { places: plan.places },
   }
 }
 
@@ -116,4 +117,5 @@ spec fn asks(survey: Survey, question: Question) -> Bool {
     and saved.wordings.a == Private(survey.researcher_id, question.wordings.a)
     and saved.wordings.b == Private(survey.researcher_id, question.wordings.b)
     and saved.choices == question.choices
+    and saved.plan.places == question.plan.places
 }

@@ -1,5 +1,6 @@
 import test_tabs { BrowserTab, css }
 import server/scenarios { TestClient, anonymous }
+import ../share/plan { Plan }
 import ../share/question { Choice, Wording }
 import ./account { joined, signed_in }
 import ./main { play }
@@ -40,6 +41,8 @@ pub fn opened(owner: TestClient, question: Question = spending()) -> Text {
   owner.send(Server.research.open(Seen.of(OwnSurvey { id, question })))
   id
 }
+
+pub fn planned(plan: Plan) -> Question { Question { ..spending(), plan } }
 
 // A change to the second wording of `spending`.
 pub fn rewording(wording: Wording) -> Edit<Question> {
@@ -241,6 +244,27 @@ test "an editor that was open when someone started is told that it's too late" w
     tab.click("Save")
     expect tab.has_text(css("form"), "Someone has started this survey, so it's frozen.")
     expect progress_shown(rita, id).question == spending()
+  })
+}
+
+test "the editor takes an even number of places from 20 to 100,000, or none" with test_tabs {
+  play(() => {
+    rita = researcher("rita")
+    id = opened(rita)
+    tab = rita.open_tab("/research/{id}/edit")
+    for refused in ["18", "21", "100002"] {
+      tab.type("Places", refused)
+      tab.click("Save")
+      expect tab.is_visible("Enter an even number from 20 to 100,000.")
+    }
+
+    tab.type("Places", "100,000")
+    tab.click("Save")
+    expect tab.is_visible("0 of 100,000 places taken")
+    tab.click("Edit")
+    tab.type("Places", "")
+    tab.click("Save")
+    expect progress_shown(rita, id).question == spending() and tab.count(css(".plan")) == 0
   })
 }
 

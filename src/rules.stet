@@ -170,6 +170,14 @@ fn is_level(db: State, survey_id: Str) -> Bool {
   -1 <= sizes.a - sizes.b <= 1
 }
 
+// `questions_freeze` keeps the places from shrinking under those who have them.
+pub fn starters_have_places(before: State, after: State) -> Bool {
+  after.all_assignments().all_changes(before.all_assignments(), ((id, _), _, _) => {
+    places = after.surveys.get(id)?.question.plan.places else return true
+    after.all_assignments().count_under(id) <= places
+  })
+}
+
 // ## Answers
 
 pub fn answers_are_proper(before: State, after: State, tx: Tx) -> Bool {

@@ -5,6 +5,7 @@ import server/members
 import server/private_rows { Private }
 import server/saved_state
 import server/store
+import ../share/plan { Places, Uptake }
 import ../share/question { Choices, Introduction, Title, Wording }
 import ../share/sides { Pair, Side }
 import ../share/tally { Tally }
@@ -26,7 +27,10 @@ pub data SavedQuestion {
   introduction: Introduction,
   wordings: Pair<Private<Wording>>,
   choices: Choices,
+  plan: SavedPlan = SavedPlan {},
 }
+
+pub data SavedPlan { places: Places? = none }
 
 pub data Survey {
   researcher_id: Text,
@@ -87,6 +91,11 @@ pub fn State.own_side(self, user: User, survey_id: Str) -> Side? {
 }
 
 pub fn State.starter_count(self, survey_id: Str) -> Int { @assignments.count_under(survey_id) }
+
+// This is none if the survey takes any number of people.
+pub fn State.uptake(self, survey_id: Str, survey: Survey) -> Uptake? {
+  Uptake { places: try survey.question.plan.places, taken: @starter_count(survey_id) }
+}
 
 // This and the next two could give away someone's side, so main.stet says what may call them.
 pub fn State.all_assignments(self) -> read store.Table<Entry, Side, store.InMemory, Groups> {
@@ -205,6 +214,12 @@ pub State is saved_state.Stored {
       rules.groups_stay_level(before, after),
     )
     proved require kept_level
+
+    kept_places = tx.keeps_rule(
+      "a survey never has more starters than places",
+      rules.starters_have_places(before, after),
+    )
+    proved require kept_places
 
     kept_answering = tx.keeps_rule(
       "people answer for themselves, after starting and before closing",

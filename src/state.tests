@@ -54,8 +54,15 @@ fn sample_state() -> State {
 
 // Returns whether the rules let this person make this edit to the sample.
 fn is_allowed(user_id: Str, role: Role, make_edit: fn(edit State)) -> Bool {
-  before = sample_state()
-  var after = copy before, tx = saved_state.fake_tx(user_id, Moment.epoch(), role.rank())
+  is_allowed_from(
+    sample_state(),
+    saved_state.fake_tx(user_id, Moment.epoch(), role.rank()),
+    make_edit,
+  )
+}
+
+fn is_allowed_from(before: State, take tx: saved_state.Tx, make_edit: fn(edit State)) -> Bool {
+  var after = copy before
   make_edit(edit after)
   saved_state.run_rules(before, after, edit tx)
   tx.broken_rule is none
@@ -94,10 +101,11 @@ test "a survey's wordings differ, and so do its choices" {
 
 test "a survey freezes at its first assignment" {
   var changed = survey_by("rita", stage: :open)
-  match each(0..4) {
+  match each(0..5) {
     0 => changed.question.wordings.a = Private("rita", "Permit?")
     1 => changed.question.wordings.b = Private("rita", "Ban?")
     2 => changed.question.choices[0].label = "Always"
+    3 => changed.question.plan.places = 20
     else => changed.question.title = "Censorship"
   }
 
@@ -134,6 +142,18 @@ test "people start for themselves, in someone else's open survey" {
 test "the two groups never differ by more than one" {
   expect is_allowed("bo", :participant, db => db.assignments.put(("started", "bo"), :b))
   expect not is_allowed("bo", :participant, db => db.assignments.put(("started", "bo"), :a))
+}
+
+test "a survey never has more starters than places" {
+  var before = sample_state()
+  _ = before.surveys.update("open", survey => { survey.question.plan.places = 20 })
+  taken = each(19, 20)
+  for i in 0..taken {
+    before.assignments.put(("open", "person{i}"), Side.all[i % 2])
+  }
+
+  tx = saved_state.fake_tx("bo", Moment.epoch())
+  expect is_allowed_from(before, tx, db => db.assignments.put(("open", "bo"), :b)) == (taken == 19)
 }
 
 test "an admin may close a survey, but do nothing else to it" {

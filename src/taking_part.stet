@@ -25,7 +25,9 @@ Start is backend.Change {
   fn save(self, user: User, edit db: State, edit _tx: Tx) {
     spec entry = (@survey_id, user.id)
     spec sizes = (old db).group_sizes(@survey_id)
-    claim succeeds == may_take_part(old db, user, @survey_id)
+    claim succeeds
+      == (may_take_part(old db, user, @survey_id)
+        and ((old db).all_assignments().row(entry) is not none or has_room(old db, @survey_id)))
     claim if succeeds and (old db).all_assignments().row(entry) is none {
       db.all_assignments().row(entry) is some(given)
         and if sizes.a == sizes.b { given == @coin } else { (given is :a) == (sizes.a < sizes.b) }
@@ -33,10 +35,14 @@ Start is backend.Change {
 
     claim db.all_assignments().differs_only_at((old db).all_assignments(), entry)
 
-    _ = access.survey_to_take(db, user, @survey_id)
+    survey = access.survey_to_take(db, user, @survey_id)
 
     // They may have pressed Start on another device, and they keep the wording that they got there.
     if db.own_side(user, @survey_id) is not none { return }
+
+    if db.uptake(@survey_id, survey)?.is_full() == true {
+      fail calls.invalid("This survey is full. All of its places have been taken.")
+    }
 
     side = assigning.next_side(db.group_sizes(@survey_id), @coin)
     db.assign((@survey_id, user.id), side)
@@ -74,4 +80,9 @@ export mutation answer(user: User, edit db: State, id: Text, choice_id: Int) {
 // The rules would allow a server that refused everyone, so the claims above say who gets in.
 spec fn may_take_part(db: State, user: User, id: Str) -> Bool {
   db.surveys.row(id) is some(survey) and survey.stage is :open and survey.researcher_id != user.id
+}
+
+spec fn has_room(db: State, id: Str) -> Bool {
+  places = db.surveys.row(id)?.question.plan.places else return true
+  db.all_assignments().count_under(id) < places
 }

@@ -1,10 +1,11 @@
 import tasks
 import test_tabs { css, open_tab }
 import server/scenarios { TestClient, anonymous }
+import ../share/plan { Plan }
 import ../share/sides { Pair }
 import ./account { join_by_form, joined, signed_in }
 import ./main { play }
-import ./research { opened, researcher, rewording, seen, spending, too_little, too_much }
+import ./research { opened, planned, researcher, rewording, seen, spending, too_little, too_much }
 import ./viewing { ballot_shown, content_shown, progress_shown, results_shown }
 
 with scenarios
@@ -73,6 +74,34 @@ test "seven people who each press Start twice, all at once, are split three and 
     given_a = crowd.count(person => ballot_shown(person, id).wording == spending().wordings.a)
     expect sizes_at_closing(rita, id) == [3, 4]
     expect given_a == results_shown(rita, id).tally.started().a
+  })
+}
+
+test "of thirty who press Start together for nineteen places, eleven are told that it's full" {
+  set_time_limit(2m)
+  play(() => {
+    (rita, ann) = (researcher("rita"), joined("ann"))
+    id = opened(rita, planned(Plan { places: 20 }))
+    ann.send(Server.taking_part.start(id))
+    anns = ballot_shown(ann, id).wording
+    crowd = List.filled_by(30, i => joined("person{i}"))
+    simulate(only: [], () => {
+      replies = tasks.map(crowd, person => person.post_call(Server.taking_part.start(id)))
+      expect replies.count(reply => reply.status() == 200) == 19
+      for i, reply in replies {
+        expect if reply.status() == 200 {
+          content_shown(crowd[i], id) is :ballot(_)
+        } else {
+          reply.contains("This survey is full.") and content_shown(crowd[i], id) is :invitation
+        }
+      }
+    })
+
+    ann.send(Server.taking_part.start(id))
+    expect ballot_shown(ann, id).wording == anns
+    ann.send(Server.taking_part.answer(id, too_much))
+    expect sizes_at_closing(rita, id) == [10, 10]
+    expect sides.total(results_shown(rita, id).tally.abandoned) == 19
   })
 }
 
@@ -260,5 +289,31 @@ test "someone whose answer arrives after closing is told so" with test_tabs {
     refusal = "This survey has closed, so it's too late to take part."
     expect scenarios.becomes_true(10s, () => tab.is_visible(refusal))
     expect tab.is_visible("You got this one, and didn't answer")
+  })
+}
+
+test "a survey's page and card count its places, and a full one offers no Start" with test_tabs {
+  play(() => {
+    (rita, ann, bo) = (researcher("rita"), joined("ann"), joined("bo"))
+    id = opened(rita, planned(Plan { places: 20 }))
+    for i in 0..19 { joined("person{i}").send(Server.taking_part.start(id)) }
+    (page, list) = (bo.open_tab("/surveys/{id}"), bo.open_tab("/"))
+    expect [page, list].all(tab => tab.is_visible("19 of 20 places taken"))
+    expect list.is_visible("Ready to start")
+
+    // Ann takes the last place while Bo's press is on its way.
+    page.set_network(:late_request(2s))
+    page.click("Start")
+    ann.send(Server.taking_part.start(id))
+    scenarios.wait(5s)
+    expect page.is_visible("This survey is full. All of its places have been taken.")
+    expect page.has_text(css(".ballot"), "This survey is full") and not page.is_visible("Start")
+    expect not page.received_text().contains("How much")
+    expect list.texts(css(".badge")) == ["Full"]
+    for tab in [page, list, ann.open_tab("/surveys/{id}"), rita.open_tab("/surveys/{id}")] {
+      expect tab.is_visible("20 of 20 places taken")
+    }
+
+    expect ann.open_tab("/").texts(css(".badge")) == ["Waiting for your answer"]
   })
 }

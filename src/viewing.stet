@@ -1,6 +1,7 @@
 // A survey has one address for everyone. What's there depends on who is asking, and on its stage.
 import server/backend { User }
 import server/private_rows { Private }
+import ../share/plan { Uptake }
 import ../share/question { Choice, Question, Wording }
 import ../share/sides { Pair, Side }
 import ../share/tally { Tally }
@@ -13,6 +14,7 @@ pub data SurveyPage {
   title: Text,
   introduction: Text,
   researcher: Text,
+  uptake: Uptake?,
   deletable: Question?,
   may_close: Bool,
   content: Content,
@@ -52,6 +54,7 @@ export query survey_page(user: User, db: State, id: Text) -> SurveyPage {
     title: survey.question.title,
     introduction: survey.question.introduction,
     researcher: account.name_of(db, survey.researcher_id),
+    uptake: db.uptake(id, survey),
     deletable: if may_delete { access.whole_question(db, user, id) } else { none },
     may_close: survey.stage is :open and access.may_close(user, survey),
     content: content_for(user, db, id, survey),

@@ -4,7 +4,7 @@ import icons { Icon }
 import ../../src/taking_part
 import ../../src/viewing { Ballot }
 
-pub view Invitation(id: Text, introduction: Text) {
+pub view Invitation(id: Text, introduction: Text, is_full: Bool) {
   <div class="card stack ballot">
     if not introduction.is_blank() { <p class="introduction">{introduction}</p> }
     <ul class="terms">
@@ -25,7 +25,13 @@ pub view Invitation(id: Text, introduction: Text) {
         "The totals can give your answer away if few people answer, or a whole group agrees."
       </li>
     </ul>
-    <button class="primary" on.click={await Server.taking_part.start(id)}>"Start"</button>
+    if is_full {
+      <p class="alert" role="status">
+        "This survey is full, so you can't start it. Its results will appear here when it closes."
+      </p>
+    } else {
+      <button class="primary" on.click={await Server.taking_part.start(id)}>"Start"</button>
+    }
   </div>
 }
 

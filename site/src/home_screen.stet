@@ -8,6 +8,7 @@ import ../../src/account
 import ../../src/listing { ClosedSurvey, OpenSurvey, Standing }
 import ./findings
 import ./layout { Shell }
+import ./plan_facts { PlanFacts }
 
 view HomeScreen() at "/" in Shell {
   live me = await Server.account.me()
@@ -47,6 +48,7 @@ view OpenCard(survey: OpenSurvey) {
     <h3><a href="/surveys/{survey.id}">{survey.title}</a></h3>
     <p class="summary">{survey.introduction}</p>
     <small>"{survey.researcher} · {survey.started.with_commas()} started"</small>
+    <PlanFacts uptake={survey.uptake}/>
     <StandingBadge standing={survey.standing}/>
   </li>
 }
@@ -56,6 +58,7 @@ view StandingBadge(standing: Standing) {
     :unfinished => <span class="badge warning">"Waiting for your answer"</span>
     :not_started => <span class="badge primary">"Ready to start"</span>
     :answered => <span class="badge success">"You've answered"</span>
+    :full => <span class="badge">"Full"</span>
     :researcher => <span class="badge">"Your survey"</span>
   }
 }

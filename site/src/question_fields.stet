@@ -4,6 +4,7 @@ import icons { Icon }
 import extra/sortable { Sortable }
 import ../../share/question { max_choices, min_choices, Question }
 import ../../share/sides { Pair, Side }
+import ./plan_fields { PlanFields }
 import ./wordings { MarkedWording, SideLabel }
 
 pub view QuestionFields(edit draft: Draft<Question>) {
@@ -30,6 +31,12 @@ pub view QuestionFields(edit draft: Draft<Question>) {
   </Part>
   <Part title="Answer choices" hint="Both groups get these, in this order.">
     <ChoiceFields draft={edit @draft}/>
+  </Part>
+  <Part
+    title="The plan"
+    hint="Each part is optional. None can be changed once someone has started."
+  >
+    <div class="stack measure"><PlanFields draft={edit @draft}/></div>
   </Part>
 }
 

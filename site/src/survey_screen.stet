@@ -8,6 +8,7 @@ import ../../src/viewing { Progress, SurveyPage }
 import ./ballot { BallotCard, Invitation }
 import ./download { DownloadButton }
 import ./layout { Shell }
+import ./plan_facts { PlanFacts }
 import ./progress { CloseButton, DeleteButton, ProgressReport, UnfrozenButtons }
 import ./results { ResultsReport }
 
@@ -24,11 +25,16 @@ view SurveyScreen(id: Text) at "/surveys/{id}" in Shell {
           " · Closed on {locale.moment_date(found.closed_at)}"
         }
       </p>
+      <PlanFacts uptake={@survey.uptake}/>
     </hgroup>
     <SurveyButtons id={id} survey={@survey}/>
   </header>
   match @survey.content {
-    :invitation => <Invitation id={id} introduction={@survey.introduction}/>
+    :invitation => <Invitation
+      id={id}
+      introduction={@survey.introduction}
+      is_full={@survey.uptake?.is_full() == true}
+    />
     :ballot(asked) => <BallotCard id={id} ballot={asked}/>
     :progress(so_far) => <ProgressReport id={id} progress={so_far}/>
     :results(found) => <ResultsReport results={found}/>
