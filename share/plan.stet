@@ -4,7 +4,7 @@
 pub type Places = Int
   where 20 <= it <= 100_000 and it % 2 == 0, "Enter an even number from 20 to 100,000."
 
-pub data Plan { places: Places? = none }
+pub data Plan { places: Places? = none, deadline: Moment? = none }
 
 // How many of a survey's places have gone.
 pub data Uptake { taken: Int, places: Places }

@@ -63,13 +63,13 @@ pub fn survey_to_close(db: State, user: User, id: Str) -> Survey {
   saved
 }
 
-pub fn survey_to_take(db: State, user: User, id: Str) -> Survey {
+pub fn survey_to_take(db: State, user: User, id: Str, now: Moment) -> Survey {
   saved = survey(db, user, id)
   if owns(user, saved) {
     fail calls.forbidden("You've seen both wordings, so you can't take part in your own survey.")
   }
 
-  if saved.stage is not :open {
+  if saved.has_closed(now) {
     fail calls.invalid("This survey has closed, so it's too late to take part.")
   }
 
@@ -104,9 +104,9 @@ pub fn wording(db: State, user: User, id: Str, side: Side) -> Wording? {
 
 // Whatever someone's role, they can't compare the wordings of a survey that they could still
 // answer.
-pub proof fn nobody_compares_and_answers(db: State, user: User, id: Str) {
+pub proof fn nobody_compares_and_answers(db: State, user: User, id: Str, now: Moment) {
   claim if wording(db, user, id, :a) is not none and wording(db, user, id, :b) is not none {
-    survey_to_take(db, user, id) fails _
+    survey_to_take(db, user, id, now) fails _
   }
 }
 
@@ -120,6 +120,6 @@ pub fn whole_question(db: State, user: User, id: Str) -> Question {
     introduction: saved.introduction,
     wordings: Pair { a, b },
     choices: saved.choices,
-    plan: Plan { places: saved.plan.places },
+    plan: Plan { places: saved.plan.places, deadline: saved.plan.deadline },
   }
 }

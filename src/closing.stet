@@ -1,5 +1,6 @@
 // Closing a survey, which is the one time that its answers are counted.
 import server/private_rows
+import server/saved_state { Tx }
 import ../share/question { Choice }
 import ../share/sides { Pair, Side }
 import ../share/tally { ChoiceCount, Tally }
@@ -9,10 +10,26 @@ import ./state { Closing, State, Survey }
 // What one person did. `choice_id` is none if they never answered.
 data Outcome { side: Side, choice_id: Int? }
 
-// This may read everyone's answers, so main.stet lets only `research.close` call it.
+// A job calls this for each open survey whose deadline has come.
+pub fn close_at_deadline(edit db: State, edit tx: Tx, id: Str) {
+  spec is_due = (old db).surveys.row(id) is some(saved)
+    and saved.stage is :open
+    and saved.question.plan.deadline is some(deadline)
+    and deadline <= (old tx).now
+  claim if is_due { db.surveys.row(id)?.stage is some(:closed(_)) } else { identical(db, old db) }
+  claim db.surveys.differs_only_at(old db.surveys, id)
+
+  if db.surveys.get(id) is some(survey)
+      and survey.stage is :open
+      and survey.is_past_deadline(tx.now) {
+    count_and_close(edit db, id, survey, tx.now)
+  }
+}
+
+// This may read everyone's answers, so main.stet lets only that and `research.close` call it.
 pub fn count_and_close(edit db: State, id: Str, survey: Survey, now: Moment) {
   claim db.surveys.row(id)?.stage is some(:closed(saved))
-    and saved.at == now
+    and saved.at == min(now, survey.question.plan.deadline else now)
     and rules.agrees_with_recount(saved.tally, survey.question.choices, rules.papers_of(db, id))
 
   outcomes = db.all_assignments().all().under(id).to_list().map(((entry, side)) => {
@@ -24,7 +41,8 @@ pub fn count_and_close(edit db: State, id: Str, survey: Survey, now: Moment) {
   spec papers = rules.papers_of(db, id)
   proof recount_agrees(survey.question.choices, outcomes, papers)
 
-  closing = Closing { at: now, tally: tally_of(survey.question.choices, outcomes) }
+  at = min(now, survey.question.plan.deadline else now)
+  closing = Closing { at, tally: tally_of(survey.question.choices, outcomes) }
   db.surveys.put(id, Survey { ..survey, stage: :closed(closing) })
 }
 

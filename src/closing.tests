@@ -1,11 +1,15 @@
+import calls { Edit, Seen }
 import tasks
 import test_tabs { BrowserTab, css }
+import time
 import server/scenarios { anonymous }
+import ../share/plan { Plan }
 import ../share/question { Question }
 import ./account { joined, signed_in }
 import ./main { play }
 import ./research {
-  about_right, opened, researcher, rewording, seen, spending, too_little, too_much,
+  OwnSurvey, about_right, opened, planned, researcher, rewording, seen, spending, too_little,
+  too_much,
 }
 import ./taking_part { make_a_next, take_part }
 import ./viewing { content_shown, progress_shown, results_shown }
@@ -94,6 +98,108 @@ test "an answer that races the closing is counted exactly if it was accepted" {
       expect (answered.a + answered.b, abandoned.a + abandoned.b)
         == if reply.status() == 200 { (1, 0) } else { (0, 1) }
     })
+  })
+}
+
+// ## At a deadline
+
+// It's 5:00 PM in New York, four days after a scene begins.
+pub fn friday() -> Moment {
+  time.parse("2027-03-05T22:00:00Z") else panic("that's a time")
+}
+
+pub fn server_time() -> Moment { Moment.epoch() + Duration.from_ms(scenarios.checkpoint().at) }
+
+// Jobs take a moment to notice this, so the next mutation gets in ahead of them.
+pub fn jump_to(at: Moment) { scenarios.move_clock(at - server_time()) }
+
+test "from its deadline on a survey is closed to everyone, whether or not the server was down" {
+  // Each of the five requests has a turn at being the first.
+  (was_down, first) = (each(false, true), each(0..5))
+  play(() => {
+    (rita, ann, bo) = (researcher("rita"), joined("ann"), joined("bo"))
+    question = planned(Plan { deadline: friday() })
+    (id, unstarted) = (opened(rita, question), opened(rita, question))
+    ann.send(Server.taking_part.start(id))
+    if was_down {
+      scenarios.kill()
+      scenarios.wait(friday() + 24h - server_time())
+      scenarios.start([])
+    } else {
+      jump_to(friday())
+      expect content_shown(rita, id) is :progress(_)
+    }
+
+    extension = Edit.of(question, planned(Plan { deadline: friday() + 48h }))
+    too_late = [
+      bo.new_call(Server.taking_part.start(id)),
+      ann.new_call(Server.taking_part.answer(id, too_much)),
+      rita.new_call(Server.research.rewrite(unstarted, extension)),
+      rita.new_call(Server.research.open(Seen.of(OwnSurvey { id: unstarted, question }))),
+    ]
+    for call in too_late[first..] { expect call.send().contains("This survey has closed") }
+
+    rita.send(Server.research.close(id))
+    results = results_shown(bo, id)
+    expect results.closed_at == friday() and sides.total(results.tally.abandoned) == 1
+    scenarios.wait(59s)
+    expect results_shown(bo, unstarted).closed_at == friday()
+  })
+}
+
+test "a draft outlasts its deadline, and opens only once that's moved ahead or removed" {
+  play(() => {
+    (rita, question) = (researcher("rita"), planned(Plan { deadline: friday() }))
+    id = rita.send(Server.research.create(question))
+    jump_to(friday() + 24h)
+    scenarios.wait(1m)
+    expect rita.send(Server.research.open(Seen.of(OwnSurvey { id, question }))) fails e
+      and e.message.starts_with("The deadline has already passed.")
+    expect progress_shown(rita, id).is_draft
+
+    still_past = planned(Plan { deadline: friday() + 1h })
+    mended = planned(Plan { deadline: each(none, some(friday() + 48h)) })
+    _ = rita.send(Server.research.rewrite(id, Edit.of(question, still_past)))
+    _ = rita.send(Server.research.rewrite(id, Edit.of(still_past, mended)))
+    rita.send(Server.research.open(Seen.of(OwnSurvey { id, question: mended })))
+    expect rita.send(Server.research.rewrite(id, Edit.of(mended, still_past))) fails e
+      and e.message.starts_with("The deadline has already passed.")
+  })
+}
+
+test "a survey closes at the deadline that it has now, and not at one that it had" {
+  play(() => {
+    (rita, question) = (researcher("rita"), planned(Plan { deadline: friday() }))
+    (moved, removed, closed) =
+      (opened(rita, question), opened(rita, question), opened(rita, question))
+    later = friday() + 5m
+    _ = rita.send(Server.research.rewrite(moved, Edit.of(question, planned(Plan {
+      deadline: later,
+    }))))
+
+    _ = rita.send(Server.research.rewrite(removed, Edit.of(question, spending())))
+    rita.send(Server.research.close(closed))
+    by_hand = results_shown(rita, closed)
+
+    jump_to(friday())
+    scenarios.wait(5m - 1s)
+    expect content_shown(rita, moved) is :progress(_)
+    scenarios.wait(1m)
+    expect results_shown(rita, moved).closed_at == later
+    expect content_shown(rita, removed) is :progress(_) and results_shown(rita, closed) == by_hand
+  })
+}
+
+test "a survey closes on time even if the server crashes or its disk fails just then" {
+  play(() => {
+    (rita, ann) = (researcher("rita"), joined("ann"))
+    id = opened(rita, planned(Plan { deadline: friday() }))
+    ann.send(Server.taking_part.start(id))
+    jump_to(friday() - 3s)
+    simulate(() => scenarios.wait(5s))
+    scenarios.wait(1m)
+    results = results_shown(ann, id)
+    expect results.closed_at == friday() and sides.total(results.tally.abandoned) == 1
   })
 }
 

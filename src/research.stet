@@ -33,7 +33,13 @@ export query question_of(user: User, db: State, id: Text) -> Question {
   access.whole_question(db, user, id)
 }
 
-export mutation rewrite(user: User, edit db: State, id: Text, change: Edit<Question>) -> Question {
+export mutation rewrite(
+  user: User,
+  edit db: State,
+  edit tx: Tx,
+  id: Text,
+  change: Edit<Question>,
+) -> Question {
   claim if succeeds {
     db.surveys.row(id) is some(saved)
       and asks(saved, result)
@@ -41,17 +47,20 @@ export mutation rewrite(user: User, edit db: State, id: Text, change: Edit<Quest
   }
 
   survey = unfrozen_survey(db, user, id)
-  check_not_closed(survey)
+  check_not_closed(survey, tx.now)
   question = change.over(access.whole_question(db, user, id))
-  db.surveys.put(id, Survey { ..survey, question: to_save(user, question) })
+  rewritten = Survey { ..survey, question: to_save(user, question) }
+  if rewritten.stage is :open { check_deadline_is_ahead(rewritten, tx.now) }
+  db.surveys.put(id, rewritten)
   question
 }
 
-export mutation open(user: User, edit db: State, seen: Seen<OwnSurvey>) {
+export mutation open(user: User, edit db: State, edit tx: Tx, seen: Seen<OwnSurvey>) {
   id = seen.value.id
   survey = access.own_survey(db, user, id)
-  check_not_closed(survey)
+  check_not_closed(survey, tx.now)
   seen.check_unchanged(OwnSurvey { id, question: access.whole_question(db, user, id) })
+  check_deadline_is_ahead(survey, tx.now)
   db.surveys.put(id, Survey { ..survey, stage: :open })
 }
 
@@ -91,9 +100,15 @@ fn unfrozen_survey(db: State, user: User, id: Str) -> Survey {
   survey
 }
 
-fn check_not_closed(survey: Survey) {
-  if survey.stage is :closed(_) {
+fn check_not_closed(survey: Survey, now: Moment) {
+  if survey.has_closed(now) {
     fail calls.invalid("This survey has closed, and that's final.")
+  }
+}
+
+fn check_deadline_is_ahead(survey: Survey, now: Moment) {
+  if survey.is_past_deadline(now) {
+    fail calls.invalid("The deadline has already passed. Move it ahead, or remove it.")
   }
 }
 
@@ -105,7 +120,7 @@ fn to_save(user: User, question: Question) -> SavedQuestion {
     introduction,
     wordings: Pair { a: Private(user.id, wordings.a), b: Private(user.id, wordings.b) },
     choices,
-    plan: SavedPlan { places: plan.places },
+    plan: SavedPlan { places: plan.places, deadline: plan.deadline },
   }
 }
 
@@ -118,4 +133,5 @@ spec fn asks(survey: Survey, question: Question) -> Bool {
     and saved.wordings.b == Private(survey.researcher_id, question.wordings.b)
     and saved.choices == question.choices
     and saved.plan.places == question.plan.places
+    and saved.plan.deadline == question.plan.deadline
 }

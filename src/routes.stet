@@ -1,8 +1,10 @@
 // The server's routes.
 import server/backend
 import server/http
+import server/jobs
 import ./account
 import ./account_mail
+import ./closing
 import ./listing
 import ./people
 import ./research
@@ -30,6 +32,9 @@ pub fn add(edit router: backend.Router) {
   backend.add_sign_out(edit router, database)
   router.background(() => account_mail.send_codes(database))
   router.background(() => account_mail.send_links(database))
+  router.background(() => {
+    jobs.when_due(database, db => db.surveys.times(it => it.deadline), closing.close_at_deadline)
+  })
 }
 
 // Says who sent each request.

@@ -38,8 +38,8 @@ pub fn researchers_write(before: State, after: State, tx: Tx) -> Bool {
 pub fn owners_change(before: State, after: State, tx: Tx) -> Bool {
   after.surveys.all_changes(before.surveys, (_, was, now) => {
     previous = was else return true
-    previous.researcher_id == tx.user_id
-      or (tx.role >= Role.admin.rank() and is_only_closed(previous, now))
+    may_close = tx.role >= Role.admin.rank() or not has_time_left(previous, tx)
+    previous.researcher_id == tx.user_id or (may_close and is_only_closed(previous, now))
   })
 }
 
@@ -143,6 +143,46 @@ pub fn marked(papers: [Paper], side: Side, choice_id: Int) -> Int {
 
 fn blank(papers: [Paper], side: Side) -> Int {
   papers.count(it => it.side == side and it.answer is none)
+}
+
+// ## Deadlines
+
+// This mustn't call `Survey.is_past_deadline`, or one slip would change the code and its rules.
+fn has_time_left(survey: Survey, tx: Tx) -> Bool {
+  deadline = survey.question.plan.deadline else return true
+  tx.now < deadline
+}
+
+pub fn edits_are_in_time(before: State, after: State, tx: Tx) -> Bool {
+  after.surveys.all_changes(before.surveys, (_, was, now) => {
+    current = now else return true
+    if was is some(previous) and previous.stage is :open and not has_time_left(previous, tx) {
+      return is_only_closed(previous, now)
+    }
+
+    current.stage is not :open or has_time_left(current, tx)
+  })
+}
+
+pub fn closings_are_on_time(before: State, after: State, tx: Tx) -> Bool {
+  after.surveys.all_changes(before.surveys, (_, _, now) => {
+    survey = now else return true
+    :closed(closing) = survey.stage else return true
+    if has_time_left(survey, tx) {
+      closing.at == tx.now
+    } else {
+      survey.question.plan.deadline == closing.at
+    }
+  })
+}
+
+pub fn entries_are_in_time(before: State, after: State, tx: Tx) -> Bool {
+  after.all_assignments().all_changes(before.all_assignments(), ((id, _), _, _) => {
+    after.surveys.get(id) is some(survey) and has_time_left(survey, tx)
+  })
+    and after.answers.all_changes(before.answers, ((id, _), _, _) => {
+      after.surveys.get(id) is some(survey) and has_time_left(survey, tx)
+    })
 }
 
 // ## Assignments

@@ -30,7 +30,7 @@ pub data SavedQuestion {
   plan: SavedPlan = SavedPlan {},
 }
 
-pub data SavedPlan { places: Places? = none }
+pub data SavedPlan { places: Places? = none, deadline: Moment? = none }
 
 pub data Survey {
   researcher_id: Text,
@@ -39,11 +39,21 @@ pub data Survey {
   stage: Stage = :draft,
 }
 
+pub fn Survey.is_past_deadline(self, now: Moment) -> Bool {
+  @question.plan.deadline is some(deadline) and deadline <= now
+}
+
+// It has closed from its deadline on, even if the job that counts its answers hasn't run yet.
+pub fn Survey.has_closed(self, now: Moment) -> Bool {
+  @stage is :closed(_) or (@stage is :open and @is_past_deadline(now))
+}
+
 // `open` goes by when a survey was written, and `closed` by when it closed.
 pub data SurveyIndexes {
   researcher: store.Index<Text>,
   open: store.Index<Moment>,
   closed: store.Index<Moment>,
+  deadline: store.Due,
 }
 
 pub SurveyIndexes is store.Indexes<Text, Survey> {
@@ -51,7 +61,10 @@ pub SurveyIndexes is store.Indexes<Text, Survey> {
     @researcher.add(survey.researcher_id)
     match survey.stage {
       :draft => {}
-      :open => @open.add(survey.created_at)
+      :open => {
+        @open.add(survey.created_at)
+        @deadline.add(survey.question.plan.deadline)
+      }
       :closed(closing) => @closed.add(closing.at)
     }
   }
@@ -173,7 +186,7 @@ pub State is saved_state.Stored {
     proved require kept_author
 
     kept_owner = tx.keeps_rule(
-      "only its researcher changes a survey, though an admin may close it",
+      "only its researcher changes a survey, though an admin or its deadline may close it",
       rules.owners_change(before, after, tx),
     )
     proved require kept_owner
@@ -198,6 +211,24 @@ pub State is saved_state.Stored {
 
     kept_closed = tx.keeps_rule("a closed survey never changes", rules.closings_last(before, after))
     proved require kept_closed
+
+    kept_ahead = tx.keeps_rule(
+      "a survey is opened or edited only while its deadline is ahead",
+      rules.edits_are_in_time(before, after, tx),
+    )
+    proved require kept_ahead
+
+    kept_dates = tx.keeps_rule(
+      "a survey closes at its deadline, unless someone closes it sooner",
+      rules.closings_are_on_time(before, after, tx),
+    )
+    proved require kept_dates
+
+    kept_deadline = tx.keeps_rule(
+      "nobody starts or answers from the deadline on",
+      rules.entries_are_in_time(before, after, tx),
+    )
+    proved require kept_deadline
 
     kept_wording =
       tx.keeps_rule("a participant keeps their wording", rules.assignments_last(before, after))

@@ -101,11 +101,12 @@ test "a survey's wordings differ, and so do its choices" {
 
 test "a survey freezes at its first assignment" {
   var changed = survey_by("rita", stage: :open)
-  match each(0..5) {
+  match each(0..6) {
     0 => changed.question.wordings.a = Private("rita", "Permit?")
     1 => changed.question.wordings.b = Private("rita", "Ban?")
     2 => changed.question.choices[0].label = "Always"
     3 => changed.question.plan.places = 20
+    4 => changed.question.plan.deadline = noon
     else => changed.question.title = "Censorship"
   }
 
@@ -232,4 +233,54 @@ test "an answer is final" {
   another = answer_by("ann", 2)
   expect not is_allowed("ann", :participant, db => db.answers.put(("answered", "ann"), another))
   expect not is_allowed("ann", :participant, db => db.answers.remove(("answered", "ann")))
+}
+
+// ## Deadlines
+
+const noon = Moment.epoch() + 12h
+
+fn due_at(deadline: Moment?, take survey: Survey) -> Survey {
+  survey.question.plan.deadline = deadline
+  survey
+}
+
+// Like `is_allowed`, but each of the sample's surveys has its deadline at noon.
+fn is_allowed_at(now: Moment, user_id: Str, make_edit: fn(edit State)) -> Bool {
+  var before = sample_state()
+  for (id, survey) in before.surveys.all().to_list() {
+    before.surveys.put(id, due_at(noon, survey))
+  }
+
+  is_allowed_from(before, saved_state.fake_tx(user_id, now), make_edit)
+}
+
+test "nobody starts or answers from the deadline on" {
+  (now, answer) = (noon + each(-1ms, 0ms, 24h), answer_by("ann", 1))
+  expect is_allowed_at(now, "bo", db => db.assignments.put(("open", "bo"), :a)) == (now < noon)
+  expect is_allowed_at(now, "ann", db => db.answers.put(("started", "ann"), answer)) == (now < noon)
+}
+
+test "a survey is opened or edited only while its deadline is ahead" {
+  (now, open) = (noon + each(-1ms, 0ms, 24h), survey_by("rita", stage: :open))
+  expect is_allowed_at(now, "rita", db => db.surveys.put("draft", due_at(noon, open)))
+    == (now < noon)
+  for extended in [due_at(noon + 48h, open), due_at(none, open)] {
+    expect is_allowed_at(now, "rita", db => db.surveys.put("open", extended)) == (now < noon)
+  }
+
+  expect not is_allowed_at(noon - 1h, "rita", db => db.surveys.put("open", due_at(noon - 1h, open)))
+  expect is_allowed_at(
+    now,
+    "rita",
+    db => db.surveys.put("draft", due_at(now - 1h, survey_by("rita"))),
+  )
+}
+
+test "a survey closes by itself only once its deadline has come, and is dated then" {
+  (now, at) = (noon + each(-1ms, 0ms, 24h), noon + each(-1ms, 0ms, 24h))
+  var closed = due_at(noon, closed_with(leavers_from_a: 0))
+  if edit closed.stage is :closed(closing) { closing.at = at }
+  expect is_allowed_at(now, "", db => db.surveys.put("open", closed))
+    == (now >= noon and at == noon)
+  expect is_allowed_at(now, "rita", db => db.surveys.put("open", closed)) == (at == min(now, noon))
 }

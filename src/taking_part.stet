@@ -22,11 +22,11 @@ export mutation start(_user: User, id: Text) -> After<Start, ()> {
 data Start { survey_id: Text, coin: Side }
 
 Start is backend.Change {
-  fn save(self, user: User, edit db: State, edit _tx: Tx) {
+  fn save(self, user: User, edit db: State, edit tx: Tx) {
     spec entry = (@survey_id, user.id)
     spec sizes = (old db).group_sizes(@survey_id)
     claim succeeds
-      == (may_take_part(old db, user, @survey_id)
+      == (may_take_part(old db, user, @survey_id, tx.now)
         and ((old db).all_assignments().row(entry) is not none or has_room(old db, @survey_id)))
     claim if succeeds and (old db).all_assignments().row(entry) is none {
       db.all_assignments().row(entry) is some(given)
@@ -35,7 +35,7 @@ Start is backend.Change {
 
     claim db.all_assignments().differs_only_at((old db).all_assignments(), entry)
 
-    survey = access.survey_to_take(db, user, @survey_id)
+    survey = access.survey_to_take(db, user, @survey_id, tx.now)
 
     // They may have pressed Start on another device, and they keep the wording that they got there.
     if db.own_side(user, @survey_id) is not none { return }
@@ -50,20 +50,20 @@ Start is backend.Change {
 }
 
 // The question froze when they started, so the choice still means what it did on their screen.
-export mutation answer(user: User, edit db: State, id: Text, choice_id: Int) {
+export mutation answer(user: User, edit db: State, edit tx: Tx, id: Text, choice_id: Int) {
   spec entry = (id, user.id)
   spec sealed = Private(user.id, Answer { choice_id })
   claim if succeeds { db.answers.row(entry) == sealed }
   claim db.answers.differs_only_at(old db.answers, entry)
   claim if (old db).answers.row(entry) is none {
     succeeds
-      == (may_take_part(old db, user, id)
+      == (may_take_part(old db, user, id, tx.now)
         and (old db).all_assignments().row(entry) is not none
         and (old db).surveys.row(id) is some(asked)
         and any choice in asked.question.choices { choice.id == choice_id })
   }
 
-  survey = access.survey_to_take(db, user, id)
+  survey = access.survey_to_take(db, user, id, tx.now)
   if db.own_side(user, id) is none { fail calls.invalid("Press Start before you answer.") }
   if not survey.question.choices.any(choice => choice.id == choice_id) {
     fail calls.invalid("That isn't one of this survey's choices.")
@@ -78,8 +78,11 @@ export mutation answer(user: User, edit db: State, id: Text, choice_id: Int) {
 }
 
 // The rules would allow a server that refused everyone, so the claims above say who gets in.
-spec fn may_take_part(db: State, user: User, id: Str) -> Bool {
-  db.surveys.row(id) is some(survey) and survey.stage is :open and survey.researcher_id != user.id
+spec fn may_take_part(db: State, user: User, id: Str, now: Moment) -> Bool {
+  db.surveys.row(id) is some(survey)
+    and survey.stage is :open
+    and survey.researcher_id != user.id
+    and if survey.question.plan.deadline is some(deadline) { now < deadline }
 }
 
 spec fn has_room(db: State, id: Str) -> Bool {
