@@ -5,7 +5,7 @@ import time
 import server/scenarios { anonymous }
 import ../share/plan { Plan }
 import ../share/question { Question }
-import ./account { joined, signed_in }
+import ./account { joined, sign_in_by_form, signed_in }
 import ./main { play }
 import ./research {
   OwnSurvey, about_right, opened, planned, researcher, rewording, seen, spending, too_little,
@@ -381,5 +381,70 @@ test "the results warn that one wording drove people away" with test_tabs {
     tab = rita.open_tab("/surveys/{id}")
     expect tab.is_visible("Too few answers to tell")
     expect tab.has_text(css(".warning"), "One wording was clearly abandoned more")
+  })
+}
+
+fn tab_in(zone: Str, name: Str, address: Str) -> BrowserTab {
+  tab = test_tabs.open_blank_tab(browser: zone)
+  tab.set_time_zone(zone)
+  tab.visit(address)
+  sign_in_by_form(tab, name, "a-password")
+  tab
+}
+
+test "a deadline that's set in New York is shown in London, and brings everyone the results"
+    with test_tabs {
+  set_time_limit(2m)
+  play(() => {
+    (rita, ann, bob) = (researcher("rita"), joined("ann"), joined("bob"))
+    id = opened(rita, planned(Plan { places: 200 }))
+    ritas = tab_in("America/New_York", "rita", "/research/{id}/edit")
+    ritas.type("Deadline (America/New_York)", "2027-03-05T17:00")
+    ritas.click("Save")
+    expect ritas.is_visible("Deadline: Mar 5, 2027, 5:00 PM (America/New_York)")
+
+    in_london = "Deadline: Mar 5, 2027, 10:00 PM (Europe/London)"
+    (anns, bobs) = (tab_in("Europe/London", "ann", "/"), bob.open_tab("/surveys/{id}"))
+    for next in ["Public spending", "Start", "Too much"] {
+      expect anns.is_visible(in_london)
+      anns.click(next)
+    }
+
+    bobs.click("Start")
+    jump_to(friday() - 1s)
+    ann.send(Server.taking_part.answer(id, too_much))
+    jump_to(friday())
+    expect bob.send(Server.taking_part.answer(id, too_much)) fails e
+      and e.message.contains("closed")
+
+    tabs = [ritas, anns, bobs]
+    expect scenarios.becomes_true(
+      59s,
+      () => tabs.all(it => it.is_visible("There's nothing to compare")),
+    )
+    expect tabs.all(it => it.is_visible("2 of 200 places taken"))
+    expect anns.is_visible("Your answer") and anns.is_visible(in_london)
+    expect bobs.is_visible("You got this one, and didn't answer")
+  })
+}
+
+test "the editor reads a summer deadline in summer time, refuses a past one, and can remove it"
+    with test_tabs {
+  play(() => {
+    rita = researcher("rita")
+    (id, field) = (opened(rita), "Deadline (America/New_York)")
+    tab = tab_in("America/New_York", "rita", "/research/{id}/edit")
+    tab.type(field, "2027-03-01T03:59")
+    tab.click("Save")
+    expect tab.has_text(css("form"), "The deadline has already passed.")
+    tab.type(field, "2027-07-01T17:00")
+    tab.click("Save")
+    expect progress_shown(rita, id).question.plan.deadline == time.parse("2027-07-01T21:00:00Z")
+
+    tab.click("Edit")
+    expect tab.value(field) == "2027-07-01T17:00"
+    tab.type(field, "")
+    tab.click("Save")
+    expect progress_shown(rita, id).question == spending()
   })
 }

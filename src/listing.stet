@@ -18,6 +18,7 @@ pub data OpenSurvey {
   researcher: Text,
   started: Int,
   uptake: Uptake?,
+  deadline: Moment?,
   standing: Standing,
 }
 
@@ -55,6 +56,7 @@ export query open_surveys(user: User, db: State) -> List<OpenSurvey> {
     researcher: account.name_of(db, survey.researcher_id),
     started: db.starter_count(id),
     uptake: db.uptake(id, survey),
+    deadline: survey.question.plan.deadline,
     standing: standing_in(user, db, id, survey),
   })
 

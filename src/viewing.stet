@@ -15,6 +15,7 @@ pub data SurveyPage {
   introduction: Text,
   researcher: Text,
   uptake: Uptake?,
+  deadline: Moment?,
   deletable: Question?,
   may_close: Bool,
   content: Content,
@@ -55,6 +56,7 @@ export query survey_page(user: User, db: State, id: Text) -> SurveyPage {
     introduction: survey.question.introduction,
     researcher: account.name_of(db, survey.researcher_id),
     uptake: db.uptake(id, survey),
+    deadline: survey.question.plan.deadline,
     deletable: if may_delete { access.whole_question(db, user, id) } else { none },
     may_close: survey.stage is :open and access.may_close(user, survey),
     content: content_for(user, db, id, survey),

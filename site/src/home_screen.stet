@@ -48,7 +48,7 @@ view OpenCard(survey: OpenSurvey) {
     <h3><a href="/surveys/{survey.id}">{survey.title}</a></h3>
     <p class="summary">{survey.introduction}</p>
     <small>"{survey.researcher} · {survey.started.with_commas()} started"</small>
-    <PlanFacts uptake={survey.uptake}/>
+    <PlanFacts uptake={survey.uptake} deadline={survey.deadline}/>
     <StandingBadge standing={survey.standing}/>
   </li>
 }

@@ -1,14 +1,20 @@
 // The parts of a survey's plan, for reading.
 import icons { Icon }
+import locale
 import ../../share/plan { Uptake }
 
-pub view PlanFacts(uptake: Uptake?) {
-  if uptake is none { return }
+pub view PlanFacts(uptake: Uptake?, deadline: Moment?) {
+  if uptake is none and deadline is none { return }
   <div class="plan" role="group" aria-label="The plan">
     if uptake is some(Uptake { taken, places }) {
       <p>
         <Icon name={icons.users}/>"{taken.with_commas()} of {places.with_commas()} places taken"
       </p>
     }
+    if deadline is some(at) {
+      <p><Icon name={icons.calendar_clock}/>"Deadline: {locale.date_time(at)} ({own_zone()})"</p>
+    }
   </div>
 }
+
+pub fn own_zone() -> Text { locale.zone_name() else "this device's time" }

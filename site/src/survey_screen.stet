@@ -25,7 +25,7 @@ view SurveyScreen(id: Text) at "/surveys/{id}" in Shell {
           " · Closed on {locale.moment_date(found.closed_at)}"
         }
       </p>
-      <PlanFacts uptake={@survey.uptake}/>
+      <PlanFacts uptake={@survey.uptake} deadline={@survey.deadline}/>
     </hgroup>
     <SurveyButtons id={id} survey={@survey}/>
   </header>
