@@ -1,10 +1,21 @@
 // What a researcher decides before anyone starts. Each part is optional.
+import ./question { Choice, Label }
+
+pub type OutcomeName = Text where Label.of(it) is not none, "Enter a name of up to 120 characters."
+
+// The choices that count together as the study's one comparison. They're held by id, so it follows
+// them when they're renamed or moved.
+pub data MainOutcome { name: OutcomeName, choice_ids: List<Int> }
+
+pub fn MainOutcome.choices_among(self, choices: [Choice]) -> List<Choice> {
+  choices.filter(choice => @choice_ids.has(choice.id))
+}
 
 // It's even so that the two groups can end up the same size.
 pub type Places = Int
   where 20 <= it <= 100_000 and it % 2 == 0, "Enter an even number from 20 to 100,000."
 
-pub data Plan { places: Places? = none, deadline: Moment? = none }
+pub data Plan { outcome: MainOutcome? = none, places: Places? = none, deadline: Moment? = none }
 
 // How many of a survey's places have gone.
 pub data Uptake { taken: Int, places: Places }

@@ -1,6 +1,6 @@
 // What a researcher writes. A form shows the message that follows each `where`.
 import unicode
-import ./plan { Plan }
+import ./plan { MainOutcome, Plan }
 import ./sides { Pair }
 
 pub const min_choices = 2
@@ -36,6 +36,11 @@ pub fn Question.problem(self) -> Text? {
       and @choices.all_distinct(choice => choice.label)
   }
 
+  claim if result is none and @plan.outcome is some(outcome) {
+    (any choice in @choices { outcome.choice_ids.has(choice.id) })
+      and any choice in @choices { not outcome.choice_ids.has(choice.id) }
+  }
+
   // This isn't in the fields' types, since surveys that are already saved have to fit those.
   if looks_blank(@title) { return "The title looks blank. Type it again." }
   if looks_blank(@wordings.a) or looks_blank(@wordings.b) {
@@ -68,7 +73,24 @@ pub fn Question.problem(self) -> Text? {
     ids.add(choice.id)
   }
 
+  outcome = try @plan.outcome
+  if looks_blank(outcome.name) { return "The main outcome's name looks blank. Type it again." }
+  if not @choices.any(choice => outcome.choice_ids.has(choice.id)) {
+    return "The main outcome takes in none of the choices, so it would count nobody. Tick at least one."
+  }
+
+  if @choices.all(choice => outcome.choice_ids.has(choice.id)) {
+    return "The main outcome takes in all of the choices, so it would always be 100%. Leave at least one out."
+  }
+
   none
+}
+
+// The main outcome then has just those of its choices that are still offered, in their order.
+pub fn Question.without_removed_choices(self) -> Question {
+  outcome = @plan.outcome else return self
+  kept = MainOutcome { ..outcome, choice_ids: outcome.choices_among(@choices).map(it => it.id) }
+  Question { ..self, plan: Plan { ..@plan, outcome: kept } }
 }
 
 // These come with pasted text. Other invisible characters are kept, since they can change a word's

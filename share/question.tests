@@ -100,3 +100,24 @@ test "a title is accepted just if it has words" (words: Words, typing: Typing) {
     and Question { ..speeches(), title }.problem() is none
   expect is_accepted == not words.is_empty()
 }
+
+// ## The main outcome
+
+test "a main outcome's name is held to a choice's limits" {
+  name = Text(each("", " ", "Always", "é".repeat(120), "é".repeat(121)))
+  expect (plan.OutcomeName.of(name) is not none) == (name.char_count() is 6 | 120)
+}
+
+type Id = Int where 0 <= it <= 4
+
+test "a main outcome keeps the choices that are offered, and needs some but not all" (
+  ids: List<Id>,
+) {
+  var question = speeches()
+  question.choices.insert(0, Choice { id: 3, label: "Sometimes" })
+  question.plan.outcome = MainOutcome { name: "Always", choice_ids: ids.map(id => Int(id)) }
+  kept = [3, 1, 2].filter(id => ids.any(it => it == id))
+  saved = question.without_removed_choices()
+  expect saved.plan.outcome?.choice_ids == kept
+  expect (saved.problem() is none) == (kept.size is 1 | 2)
+}

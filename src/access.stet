@@ -3,7 +3,7 @@
 import calls
 import server/backend { User }
 import server/private_rows { Private }
-import ../share/plan { Plan }
+import ../share/plan { MainOutcome, Plan }
 import ../share/question { Question, Wording }
 import ../share/sides { Pair, Side }
 import ./roles { Role }
@@ -110,6 +110,22 @@ pub proof fn nobody_compares_and_answers(db: State, user: User, id: Str, now: Mo
   }
 }
 
+// This is the only way to read a main outcome. If the user may not see it, there seems to be none.
+pub fn main_outcome(db: State, user: User, id: Str) -> MainOutcome? {
+  claim (result is not none)
+    == (db.surveys.row(id) is some(row)
+      and row.question.plan.outcome is not none
+      and (row.stage is :closed(_) or row.researcher_id == user.id))
+  claim if result is some(outcome) and db.surveys.row(id)?.question.plan.outcome is some(source) {
+    source == Private(source.owner, outcome)
+  }
+
+  saved = try db.surveys.get(id)
+  if saved.stage is not :closed(_) and not owns(user, saved) { return none }
+  sealed = try saved.question.plan.outcome
+  sealed.read(private_rows.read_as(sealed.owner))
+}
+
 pub fn whole_question(db: State, user: User, id: Str) -> Question {
   saved = survey(db, user, id).question
   (some(a), some(b)) = (wording(db, user, id, :a), wording(db, user, id, :b))
@@ -120,6 +136,10 @@ pub fn whole_question(db: State, user: User, id: Str) -> Question {
     introduction: saved.introduction,
     wordings: Pair { a, b },
     choices: saved.choices,
-    plan: Plan { places: saved.plan.places, deadline: saved.plan.deadline },
+    plan: Plan {
+      outcome: main_outcome(db, user, id),
+      places: saved.plan.places,
+      deadline: saved.plan.deadline,
+    },
   }
 }

@@ -2,12 +2,15 @@ import calls { Edit, Seen }
 import server/access_test { Customer }
 import server/scenarios { Reply, TestClient, anonymous }
 import server/two_worlds
+import ../share/plan { MainOutcome, Plan }
 import ../share/question { Choice, Question }
 import ../share/sides { Pair }
 import ./account { joined, signed_in }
 import ./main { play }
 import ./people { id_of, invited }
-import ./research { OwnSurvey, opened, researcher, rewording, seen, spending, too_little, too_much }
+import ./research {
+  OwnSurvey, opened, planned, researcher, rewording, seen, spending, too_little, too_much,
+}
 import ./viewing { ballot_shown }
 import ./taking_part { make_a_next }
 import ./listing
@@ -51,6 +54,36 @@ test "nothing tells a participant the other wording, or tells anyone else either
     expect ballot_shown(ann, id).wording == spending().wordings.a
     for outsider in [ann, admin, anonymous()] { try_researchers_calls(outsider, id) }
   }, except: meant_to_tell)
+}
+
+test "before closing, nothing tells anyone else about the main outcome, or that there is one"
+    with scenarios {
+  set_time_limit(5m)
+  one = MainOutcome { name: "Thrifty", choice_ids: [too_much] }
+  another = each(none, some(MainOutcome { name: "Unhappy", choice_ids: [too_little, too_much] }))
+  two_worlds.run(
+    play,
+    worlds => {
+      (rita, ann, admin) = (researcher("rita"), joined("ann"), signed_in("admin"))
+      id = opened(rita)
+      _ = worlds.secretly_either(
+        owner: rita,
+        outsiders: [ann, admin, anonymous()],
+        () => plan_for(rita, id, one),
+        () => plan_for(rita, id, another),
+      )
+
+      ann.send(Server.taking_part.start(id))
+      ann.send(Server.taking_part.answer(id, too_much))
+      for outsider in [ann, admin, anonymous()] { try_researchers_calls(outsider, id) }
+    },
+    except: ["POST /_calls/research/close"],
+  )
+}
+
+fn plan_for(owner: TestClient, id: Str, outcome: MainOutcome?) -> Reply {
+  change = Edit.of(spending(), planned(Plan { outcome, places: 20 }))
+  owner.post_call(Server.research.rewrite(id, change))
 }
 
 test "before closing, nothing tells even the researcher what someone answered" with scenarios {

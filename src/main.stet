@@ -23,9 +23,10 @@ import ./state { database }
 import ./taking_part
 import ./viewing
 
-// With the next claim, no other code can look inside a saved wording or answer.
+// With the next claim, no other code can look inside a saved wording, main outcome or answer.
 claim never uses private_rows.read_as except [
   access.wording,
+  access.main_outcome,
   access.own_answer,
   closing.count_and_close,
 ]

@@ -6,6 +6,7 @@ import calls { CallError }
 import error
 import server/backend { User }
 import server/private_rows { Private }
+import ../share/plan { MainOutcome }
 import ../share/question { Question, Wording }
 import ../share/sides { Side }
 import ./account { Me }
@@ -121,6 +122,30 @@ pub fn wordings_are_hidden(
     survey.question.wordings.b = another
   }
 
+  db.surveys.put(id, survey)
+  after = reply_to(query, user, db)
+  proof_only(identical(before, after))
+}
+
+// Until closing, nobody but the researcher can tell anything about the main outcome, even whether
+// there is one. This leaves out the lists too, and access.tests covers those.
+pub fn outcomes_are_hidden(
+  edit db: State,
+  user: User,
+  query: Query,
+  id: Text,
+  another: Private<MainOutcome>?,
+) -> ProofOnly<Bool> fails nothing {
+  claim result
+
+  if query is :open_surveys | :latest_results | :all_results | :own_surveys {
+    return proof_only(true)
+  }
+
+  var survey = db.surveys.get(id) else return proof_only(true)
+  if survey.stage is :closed(_) or survey.researcher_id == user.id { return proof_only(true) }
+  before = reply_to(query, user, db)
+  survey.question.plan.outcome = another
   db.surveys.put(id, survey)
   after = reply_to(query, user, db)
   proof_only(identical(before, after))

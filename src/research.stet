@@ -18,11 +18,12 @@ export query check_may_write(user: User) { access.check_is_researcher(user) }
 // Saves a draft, and returns its id.
 export mutation create(user: User, edit db: State, edit tx: Tx, question: Question) -> Text {
   claim if succeeds {
-    db.surveys.row(result) is some(saved) and asks(saved, question)
+    db.surveys.row(result) is some(saved) and asks(saved, question.without_removed_choices())
   }
 
   access.check_is_researcher(user)
-  survey = Survey { researcher_id: user.id, created_at: tx.now, question: to_save(user, question) }
+  asked = to_save(user, question.without_removed_choices())
+  survey = Survey { researcher_id: user.id, created_at: tx.now, question: asked }
   id = tx.new_id()
   db.surveys.insert(id, survey)
   id
@@ -48,7 +49,7 @@ export mutation rewrite(
 
   survey = unfrozen_survey(db, user, id)
   check_not_closed(survey, tx.now)
-  question = change.over(access.whole_question(db, user, id))
+  question = change.over(access.whole_question(db, user, id)).without_removed_choices()
   rewritten = Survey { ..survey, question: to_save(user, question) }
   if rewritten.stage is :open { check_deadline_is_ahead(rewritten, tx.now) }
   db.surveys.put(id, rewritten)
@@ -120,7 +121,11 @@ fn to_save(user: User, question: Question) -> SavedQuestion {
     introduction,
     wordings: Pair { a: Private(user.id, wordings.a), b: Private(user.id, wordings.b) },
     choices,
-    plan: SavedPlan { places: plan.places, deadline: plan.deadline },
+    plan: SavedPlan {
+      outcome: plan.outcome.map(it => Private(user.id, it)),
+      places: plan.places,
+      deadline: plan.deadline,
+    },
   }
 }
 
@@ -132,6 +137,7 @@ spec fn asks(survey: Survey, question: Question) -> Bool {
     and saved.wordings.a == Private(survey.researcher_id, question.wordings.a)
     and saved.wordings.b == Private(survey.researcher_id, question.wordings.b)
     and saved.choices == question.choices
+    and saved.plan.outcome == question.plan.outcome.map(it => Private(survey.researcher_id, it))
     and saved.plan.places == question.plan.places
     and saved.plan.deadline == question.plan.deadline
 }

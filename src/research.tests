@@ -1,8 +1,9 @@
 import test_tabs { BrowserTab, css }
 import server/scenarios { TestClient, anonymous }
-import ../share/plan { Plan }
-import ../share/question { Choice, Wording }
+import ../share/plan { MainOutcome, Plan }
+import ../share/question { Choice, Label, Wording }
 import ./account { joined, signed_in }
+import ./closing { friday }
 import ./main { play }
 import ./people { invited }
 import ./taking_part { make_a_next }
@@ -43,6 +44,18 @@ pub fn opened(owner: TestClient, question: Question = spending()) -> Text {
 }
 
 pub fn planned(plan: Plan) -> Question { Question { ..spending(), plan } }
+
+// The choices' ids are 1 to 5, and the main outcome takes in the first two.
+pub fn five_point() -> Question {
+  labels: List<Label> = [
+    "Strongly favor", "Somewhat favor", "Neither", "Somewhat oppose", "Strongly oppose",
+  ]
+  Question {
+    ..spending(),
+    choices: List.filled_by(5, i => Choice { id: i + 1, label: labels[i] }),
+    plan: Plan { outcome: MainOutcome { name: "Favor", choice_ids: [1, 2] } },
+  }
+}
 
 // A change to the second wording of `spending`.
 pub fn rewording(wording: Wording) -> Edit<Question> {
@@ -119,6 +132,29 @@ test "a screen that's out of date can't rewrite, open or delete a survey" {
 
     rita.send(Server.research.delete(Seen.of(OwnSurvey { id, question })))
     expect rita.send(Server.research.question_of(id)) fails e and e.kind is :not_found
+  })
+}
+
+test "each part of a plan can be added, changed or removed, until someone starts" {
+  (one, another) = each(
+    (Plan { places: 20 }, Plan { places: 40 }),
+    (Plan { deadline: friday() }, Plan { deadline: friday() + 1h }),
+    (
+      Plan { outcome: MainOutcome { name: "Too much", choice_ids: [too_much] } },
+      Plan { outcome: MainOutcome { name: "Too much", choice_ids: [about_right, too_much] } },
+    ),
+  )
+  play(() => {
+    (rita, ann) = (researcher("rita"), joined("ann"))
+    for (was, now) in [(Plan {}, one), (one, another), (one, Plan {})] {
+      (unstarted, started) = (opened(rita, planned(was)), opened(rita, planned(was)))
+      ann.send(Server.taking_part.start(started))
+      change = Edit.of(planned(was), planned(now))
+      _ = rita.send(Server.research.rewrite(unstarted, change))
+      expect rita.send(Server.research.rewrite(started, change)) fails e
+        and e.message.contains("frozen")
+      expect [unstarted, started].map(id => progress_shown(rita, id).question.plan) == [now, was]
+    }
   })
 }
 
@@ -268,6 +304,60 @@ test "the editor takes an even number of places from 20 to 100,000, or none" wit
   })
 }
 
+test "a new survey gets a main outcome, unless that has a blank name, or all the choices or none"
+    with test_tabs {
+  play(() => {
+    tab = researcher("rita").open_tab("/research/new")
+    for field in ["Title", "Wording A", "Wording B"] { tab.type(field, "My {field}") }
+    tab.type("Choice 1", "Yes")
+    tab.type("Choice 2", "No")
+    tab.click("Choose a main outcome")
+    for (name, ticked, refusal) in [
+      (" ", "Yes", "Enter a name of up to 120 characters."),
+      ("\u{200b}", "No", "The main outcome's name looks blank."),
+    ] {
+      tab.type("Main outcome's name", name)
+      tab.click(ticked)
+      tab.click("Save draft")
+      expect tab.has_text(css("form"), refusal)
+    }
+
+    tab.type("Main outcome's name", "No")
+    tab.click("Save draft")
+    expect tab.has_text(css("form"), "The main outcome takes in all of the choices")
+    for box in ["Yes", "No", "Save draft"] { tab.click(box) }
+    expect tab.has_text(css("form"), "The main outcome takes in none of the choices")
+    for box in ["No", "Save draft"] { tab.click(box) }
+    expect tab.is_visible("No (“No”)")
+
+    for next in ["Edit", "Choose a main outcome", "Save"] { tab.click(next) }
+    expect tab.is_visible("Both groups choose from") and not tab.is_visible("Main outcome")
+  })
+}
+
+test "a main outcome follows a choice that's renamed and moved, and drops one that's removed"
+    with test_tabs {
+  play(() => {
+    rita = researcher("rita")
+    id = rita.send(Server.research.create(five_point()))
+    tab = rita.open_tab("/research/{id}/edit")
+    tab.type("Choice 2", "Lean toward")
+    tab.press_in("Move Choice 2", "space")
+    for key in ["down", "down", "down", "space"] { tab.press(key) }
+    expect tab.is_checked("Lean toward") and not tab.is_checked("Neither")
+    tab.click("Save")
+    expect tab.texts(css(".details li"))[4] == "Lean toward"
+    expect tab.is_visible("Favor (“Strongly favor” or “Lean toward”)")
+
+    for next in ["Edit", "Remove Choice 1", "Save"] { tab.click(next) }
+    expect tab.is_visible("Favor (“Lean toward”)")
+    for next in ["Edit", "Remove Choice 4", "Save"] { tab.click(next) }
+    expect tab.has_text(css("form"), "The main outcome takes in none of the choices")
+    expect progress_shown(rita, id).question.plan.outcome
+      == MainOutcome { name: "Favor", choice_ids: [2] }
+  })
+}
+
 // ## Work that hasn't been saved
 
 type Work = title | introduction | wording_a | wording_b | label | new_choice | other_choices
@@ -319,6 +409,26 @@ test "whatever is done in either editor outlasts any interruption" with test_tab
     }
 
     expect fields_of(tab) == before
+  })
+}
+
+test "an unsaved plan outlasts a reload, in either editor" with test_tabs {
+  play(() => {
+    rita = researcher("rita")
+    tab = rita.open_tab(
+      if each(true, false) { "/research/new" } else { "/research/{opened(rita)}/edit" }
+    )
+    tab.click("Choose a main outcome")
+    typing: List<(Text, Text)> = [
+      ("Choice 2", "No"),
+      ("Main outcome's name", "Against"),
+      ("Places", "200"),
+      (css("[type=datetime-local]"), "2027-03-05T17:00"),
+    ]
+    for (field, text) in typing { tab.type(field, text) }
+    tab.click("No")
+    tab.reload()
+    expect typing.all(((field, text)) => tab.value(field) == text) and tab.is_checked("No")
   })
 }
 

@@ -5,7 +5,7 @@ import server/members
 import server/private_rows { Private }
 import server/saved_state
 import server/store
-import ../share/plan { Places, Uptake }
+import ../share/plan { MainOutcome, Places, Uptake }
 import ../share/question { Choices, Introduction, Title, Wording }
 import ../share/sides { Pair, Side }
 import ../share/tally { Tally }
@@ -30,7 +30,12 @@ pub data SavedQuestion {
   plan: SavedPlan = SavedPlan {},
 }
 
-pub data SavedPlan { places: Places? = none, deadline: Moment? = none }
+// Only `access.main_outcome` can look inside the outcome.
+pub data SavedPlan {
+  outcome: Private<MainOutcome>? = none,
+  places: Places? = none,
+  deadline: Moment? = none,
+}
 
 pub data Survey {
   researcher_id: Text,

@@ -1,9 +1,12 @@
 import test_tabs { BrowserTab, css }
 import server/scenarios { TestClient, becomes_true }
 import ./account { joined, signed_in }
+import ./closing { friday }
 import ./main { play }
 import ./people { invited }
-import ./research { opened, researcher, rewording, seen, spending, too_little, too_much }
+import ./research {
+  five_point, opened, researcher, rewording, seen, spending, too_little, too_much,
+}
 import ./taking_part { take_part }
 
 with scenarios, test_tabs
@@ -162,6 +165,28 @@ test "an open survey's page shows its researcher everything but the question, un
     expect shows_question(tab)
     tab.click("Hide the question")
     expect not shows_question(tab)
+  })
+}
+
+test "everyone sees the places and the deadline, and the main outcome goes with the question" {
+  play(() => {
+    (rita, ann) = (researcher("rita"), joined("ann"))
+    var question = five_point()
+    question.plan.places = 200
+    question.plan.deadline = friday()
+    id = opened(rita, question)
+    ann.send(Server.taking_part.start(id))
+    tabs = [rita, ann, signed_in("admin")].map(person => person.open_tab("/surveys/{id}"))
+    for tab in tabs {
+      expect tab.is_visible("1 of 200 places taken")
+      expect tab.is_visible("Deadline: Mar 5, 2027, 10:00 PM (UTC)")
+      expect not tab.screen().contains("Favor") and not tab.screen().contains("outcome")
+    }
+
+    tabs[0].click("Show the question")
+    expect tabs[0].is_visible("Favor (“Strongly favor” or “Somewhat favor”)")
+    tabs[0].click("Hide the question")
+    expect not tabs[0].screen().contains("Favor")
   })
 }
 

@@ -5,6 +5,7 @@ import notices { Notices }
 import tab
 import ../../share/question { Question }
 import ../../src/viewing
+import ./plan_facts { outcome_text }
 import ./wordings { Wordings }
 
 pub view OpenQuestion(question: Question) {
@@ -77,6 +78,17 @@ view WholeQuestion(question: Question) {
         for choice in question.choices { <li>{choice.label}</li> }
       </ol>
     </div>
+    if question.plan.outcome is some(outcome) {
+      <div>
+        <h2>"Main outcome"</h2>
+        <p>
+          {outcome_text(
+            outcome.name,
+            outcome.choices_among(question.choices).map(it => Text(it.label)),
+          )}
+        </p>
+      </div>
+    }
     if not question.introduction.is_blank() {
       <div><h2>"Everyone reads this before Start"</h2><p>{question.introduction}</p></div>
     }

@@ -18,3 +18,7 @@ pub view PlanFacts(uptake: Uptake?, deadline: Moment?) {
 }
 
 pub fn own_zone() -> Text { locale.zone_name() else "this device's time" }
+
+pub fn outcome_text(name: Str, labels: [Text]) -> Text { "{name} ({either_of(labels)})" }
+
+pub fn either_of(labels: [Text]) -> Text { locale.list(labels.map(it => "“{it}”"), :disjunction) }

@@ -130,6 +130,6 @@ view ChoiceFields(edit draft: Draft<Question>) {
   </div>
 }
 
-fn id_of(choice: Draft<question.Choice>) -> Int {
+pub fn id_of(choice: Draft<question.Choice>) -> Int {
   choice.id.value() else panic("a choice is given an id when it's added")
 }
