@@ -1,6 +1,7 @@
 // How far the wording moved the answers, and whether chance could have done as much.
+import ./plan { MainOutcome }
 import ./sides { Pair, Side }
-import ./tally { Tally }
+import ./tally { ChoiceCount, Tally }
 
 // With fewer than this in either group, the ranges are too rough to call any gap clear.
 pub const min_group_size = 10
@@ -16,12 +17,15 @@ pub data Gap { points: Int, unrounded: F64, low: F64, high: F64, is_clear: Bool 
 // One line of the chart. There's no gap if either group is empty.
 pub data Contrast { label: Text, shares: Pair<Share>, gap: Gap? }
 
-// What the results come to. The last two hold the choice that moved most, and its gap.
+// What the results come to. A label is the main outcome's name, or if there's none, that of the
+// choice that moved most.
 pub type Finding =
   | no_comparison
   | too_few
   | alike
   | unclear(label: Text, points: Int)
+  | outcome_level(label: Text)
+  | outcome_unclear(label: Text, points: Int)
   | clear(label: Text, points: Int, more_with: Side)
 
 // Each choice's share of those who answered, in the order of the choices.
@@ -35,6 +39,25 @@ pub fn choices(counts: Tally) -> List<Contrast> {
 
   (answered, z) = (counts.answered(), z_score(counts.choices.size))
   counts.choices.map(choice => contrast(choice.label, choice.people, answered, z))
+}
+
+// The share of those who answered that gave any of the outcome's choices. It's one comparison, so
+// its range isn't widened.
+pub fn main_outcome(counts: Tally, outcome: MainOutcome) -> Contrast {
+  spec its_own = counts.choices.filter(it => outcome.choice_ids.has(it.id))
+  spec in_a = counts.choices.sum(it => it.people.a)
+  spec in_b = counts.choices.sum(it => it.people.b)
+  claim result.shares.a.people == its_own.sum(it => it.people.a)
+  claim result.shares.b.people == its_own.sum(it => it.people.b)
+  claim compares(result, Pair { a: result.shares.a.people, b: result.shares.b.people }, in_a, in_b)
+
+  parts = parts_of(counts, outcome)
+  people = sides.pair_by(side => parts.sum(it => it.people.at(side)))
+  contrast(outcome.name, people, counts.answered(), z_score(2))
+}
+
+pub fn parts_of(counts: Tally, outcome: MainOutcome) -> List<ChoiceCount> {
+  counts.choices.filter(it => outcome.choice_ids.has(it.id))
 }
 
 // The share of those who started that never answered.
@@ -62,7 +85,37 @@ spec fn compares(line: Contrast, people: Pair<Int>, in_a: Int, in_b: Int) -> Boo
     }
 }
 
-pub fn finding(counts: Tally) -> Finding {
+pub fn finding(counts: Tally, outcome: MainOutcome?) -> Finding {
+  // However far a single choice moved, it isn't passed off as what the study set out to test.
+  claim if outcome is some(planned) {
+    result is not :alike | :unclear(_, _)
+      and if result is :clear(label, points, _) {
+        label == planned.name
+          and main_outcome(counts, planned).gap is some(gap)
+          and gap.is_clear
+          and gap.points == points
+      }
+  }
+
+  if outcome is some(planned) {
+    finding_on(main_outcome(counts, planned))
+  } else {
+    finding_among_choices(counts)
+  }
+}
+
+fn finding_on(outcome: Contrast) -> Finding {
+  gap = outcome.gap else return :no_comparison
+  if min(outcome.shares.a.whole, outcome.shares.b.whole) < min_group_size { return :too_few }
+  more_with = gap.more_with() else return :outcome_level(outcome.label)
+  if gap.is_clear {
+    :clear(outcome.label, gap.points, more_with)
+  } else {
+    :outcome_unclear(outcome.label, gap.points)
+  }
+}
+
+fn finding_among_choices(counts: Tally) -> Finding {
   answered = counts.answered()
   gaps = choices(counts).filter_map(choice => (choice.label, try choice.gap))
 

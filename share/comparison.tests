@@ -45,7 +45,7 @@ test "a gap is only clear with ten people in each group" {
   counts = tally_of([(in_a, 0), (0, in_b)])
   is_enough = in_a == 10 and in_b == 10
   expect choices(counts)[0].gap?.is_clear == is_enough
-  expect finding(counts) == if is_enough { :clear("1", -100, :a) } else { :too_few }
+  expect finding(counts, none) == if is_enough { :clear("1", -100, :a) } else { :too_few }
 }
 
 test "a choice is out of those who answered, and abandoning is out of those who started" {
@@ -57,17 +57,17 @@ test "a choice is out of those who answered, and abandoning is out of those who 
 }
 
 test "a finding says no more than the numbers do" {
-  expect finding(tally_of([(0, 0), (0, 0)])) == :no_comparison
-  expect finding(tally_of([(30, 0), (5, 0)])) == :no_comparison
-  expect finding(tally_of([(9, 0), (0, 50)])) == :too_few
-  expect finding(tally_of([(10, 0), (0, 10)])) == :clear("1", -100, :a)
-  expect finding(tally_of([(10, 20), (5, 10)])) == :alike
-  expect finding(tally_of([(10, 12), (10, 8)])) == :unclear("1", 10)
-  expect finding(tally_of([(20, 25), (60, 20), (20, 55)])) == :clear("2", -40, :a)
+  expect finding(tally_of([(0, 0), (0, 0)]), none) == :no_comparison
+  expect finding(tally_of([(30, 0), (5, 0)]), none) == :no_comparison
+  expect finding(tally_of([(9, 0), (0, 50)]), none) == :too_few
+  expect finding(tally_of([(10, 0), (0, 10)]), none) == :clear("1", -100, :a)
+  expect finding(tally_of([(10, 20), (5, 10)]), none) == :alike
+  expect finding(tally_of([(10, 12), (10, 8)]), none) == :unclear("1", 10)
+  expect finding(tally_of([(20, 25), (60, 20), (20, 55)]), none) == :clear("2", -40, :a)
 }
 
 test "a clear gap is reported ahead of a larger one that could be chance" {
-  expect finding(tally_of([(56, 44), (44, 46), (0, 10)])) == :clear("3", 10, :b)
+  expect finding(tally_of([(56, 44), (44, 46), (0, 10)]), none) == :clear("3", 10, :b)
 }
 
 test "swapping the wordings only turns each gap round" (first: (u8, u8), second: (u8, u8)) {
@@ -87,7 +87,7 @@ test "when the wording makes no difference, about one survey in twenty says that
       rows[rng.below(choice_count)].1 += 1
     }
 
-    if finding(tally_of(rows)) is :clear(_, _, _) { false_alarms += 1 }
+    if finding(tally_of(rows), none) is :clear(_, _, _) { false_alarms += 1 }
   }
 
   expect 15 <= false_alarms <= 70
@@ -117,7 +117,15 @@ test "every line's range is the one that the definitions give" (rows: Rows, left
     )
   }
 
-  // Abandoning is one comparison, whatever the number of choices.
+  // A main outcome is one comparison, whatever the number of choices. So is abandoning.
+  choice_ids = List.filled_by(rows.size / 2, i => 2 * i + 1)
+  expect_range(
+    main_outcome(counts, MainOutcome { name: "Every other", choice_ids }).gap,
+    Share { people: choice_ids.sum(id => Int(rows[id].0)), whole: in_a },
+    Share { people: choice_ids.sum(id => Int(rows[id].1)), whole: in_b },
+    plain_z(2),
+  )
+
   left_a = Share { people: left.0, whole: in_a + left.0 }
   left_b = Share { people: left.1, whole: in_b + left.1 }
   expect_range(abandonment(counts).gap, left_a, left_b, plain_z(2))

@@ -8,8 +8,8 @@ import ../share/question { Question }
 import ./account { joined, sign_in_by_form, signed_in }
 import ./main { play }
 import ./research {
-  OwnSurvey, about_right, opened, planned, researcher, rewording, seen, spending, too_little,
-  too_much,
+  OwnSurvey, about_right, five_point, opened, planned, researcher, rewording, seen, spending,
+  too_little, too_much,
 }
 import ./taking_part { make_a_next, take_part }
 import ./viewing { content_shown, progress_shown, results_shown }
@@ -338,6 +338,38 @@ test "someone in group B reads a five-point scale, on an axis that just fits its
       == "Unlikely to be chance. The likely range is -60.2 to -26.3 points."
     expect tab.attribute(css("li:nth-child(2) .plot"), "aria-label")
       == "Could be chance. The likely range is -34.6 to 20.1 points."
+  })
+}
+
+test "the chart leads with the main outcome, and the finding rests on it, in the lists too"
+    with test_tabs {
+  set_time_limit(3m)
+  play(() => {
+    rita = researcher("rita")
+    var question = five_point()
+    question.plan.places = 200
+    id = opened(rita, question)
+    take_part("early", id, Pair {
+      a: rating([15, 25, 20, 25, 15], 0),
+      b: rating([23, 33, 16, 18, 10], 0),
+    })
+
+    rita.send(Server.research.close(id))
+    tab = joined("onlooker").open_tab("/")
+    for address in ["/", "/results", "/surveys/{id}"] {
+      tab.visit(address)
+      expect tab.is_visible("The wording moved “Favor” by 16 points")
+    }
+
+    expect tab.texts(css(".name"))[..2] == ["Favor", "Strongly favor"]
+    expect tab.texts(css(".parts")) == ["“Strongly favor” or “Somewhat favor”"]
+    expect tab.texts(css(".percent"))[..4] == ["40%", "56%", "15%", "23%"]
+    expect tab.texts(css(".points")) == ["+16", "+8", "+8", "−4", "−7", "−5", "0"]
+    expect tab.texts(css(".ends"))[..2] == ["2.2 to 29.0", "−6.5 to 22.2"]
+    expect tab.count(css(".plot.clear")) == 1 and tab.count(css(".main .plot.clear")) == 1
+
+    // Only the main outcome's range needs an axis of more than 25 points.
+    expect tab.texts(css(".scale span"))[..5] == ["−50", "−25", "0", "+25", "+50"]
   })
 }
 

@@ -2,7 +2,7 @@
 import fields
 import system
 import server/backend { User }
-import ../share/plan { Uptake }
+import ../share/plan { MainOutcome, Uptake }
 import ../share/tally { Tally }
 import ./access
 import ./account
@@ -28,6 +28,7 @@ pub data ClosedSurvey {
   researcher: Text,
   closed_at: Moment,
   tally: Tally,
+  outcome: MainOutcome?,
   took_part: Bool,
 }
 
@@ -48,6 +49,7 @@ const latest_count = 3
 
 export query open_surveys(user: User, db: State) -> List<OpenSurvey> {
   claim never uses access.wording
+  claim never uses access.main_outcome
 
   newest_first = access.open_surveys(db).map(((id, survey)) => OpenSurvey {
     id,
@@ -112,6 +114,7 @@ fn closed_surveys(user: User, db: State, limit: Int) -> List<ClosedSurvey> {
       researcher: account.name_of(db, survey.researcher_id),
       closed_at: closing.at,
       tally: closing.tally,
+      outcome: access.main_outcome(db, user, id),
       took_part: db.own_side(user, id) is not none,
     }
   })

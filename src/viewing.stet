@@ -1,7 +1,7 @@
 // A survey has one address for everyone. What's there depends on who is asking, and on its stage.
 import server/backend { User }
 import server/private_rows { Private }
-import ../share/plan { Uptake }
+import ../share/plan { MainOutcome, Uptake }
 import ../share/question { Choice, Question, Wording }
 import ../share/sides { Pair, Side }
 import ../share/tally { Tally }
@@ -37,7 +37,13 @@ pub data Progress {
 }
 
 // What everyone sees after closing. `own_part` is none for someone who never started.
-pub data Results { closed_at: Moment, wordings: Pair<Wording>, tally: Tally, own_part: OwnPart? }
+pub data Results {
+  closed_at: Moment,
+  wordings: Pair<Wording>,
+  tally: Tally,
+  outcome: MainOutcome?,
+  own_part: OwnPart?,
+}
 
 pub data OwnPart { side: Side, chosen_id: Int? }
 
@@ -88,6 +94,7 @@ fn results_of(user: User, db: State, id: Str, closing: Closing) -> Results {
     closed_at: closing.at,
     wordings: access.whole_question(db, user, id).wordings,
     tally: closing.tally,
+    outcome: access.main_outcome(db, user, id),
     own_part: db.own_side(user, id).map(side => OwnPart { side, chosen_id }),
   }
 }
@@ -104,6 +111,7 @@ spec fn is_due(content: Content, user: User, db: State, id: Str, survey: Survey)
       and results.closed_at == closing.at
       and is_wording(results.wordings.a, survey, :a)
       and is_wording(results.wordings.b, survey, :b)
+      and is_outcome(results.outcome, survey)
       and results.own_part?.side == side
       and if results.own_part is some(own) { is_own_answer(own.chosen_id, user, answer) }
   } else if survey.researcher_id == user.id {
@@ -125,6 +133,11 @@ spec fn is_due(content: Content, user: User, db: State, id: Str, survey: Survey)
 spec fn is_wording(wording: Wording, survey: Survey, side: Side) -> Bool {
   sealed = if side is :a { survey.question.wordings.a } else { survey.question.wordings.b }
   sealed == Private(sealed.owner, wording)
+}
+
+spec fn is_outcome(outcome: MainOutcome?, survey: Survey) -> Bool {
+  sealed = survey.question.plan.outcome else return outcome is none
+  outcome is some(planned) and sealed == Private(sealed.owner, planned)
 }
 
 spec fn is_own_answer(chosen_id: Int?, user: User, sealed: Private<Answer>?) -> Bool {

@@ -23,7 +23,7 @@ fn row_for(survey: ClosedSurvey) -> ArchiveRow {
   ArchiveRow {
     id: survey.id,
     title: survey.title,
-    finding: findings.headline(comparison.finding(survey.tally)),
+    finding: findings.headline(comparison.finding(survey.tally, survey.outcome)),
     researcher: survey.researcher,
     answers: sides.total(survey.tally.answered()),
     closed_at: survey.closed_at,

@@ -4,7 +4,8 @@ ul { margin: 0; padding: 0; list-style: none }
 .headings { align-items: end; padding-bottom: .5rem; border-top: 0 }
 ul + .headings { margin-top: 1rem }
 small { color: var(--muted-foreground) }
-.whole { display: block }
+.whole, .parts { display: block }
+.main + .line { border-top: 3px double var(--input) }
 .label { margin: 0; overflow-wrap: anywhere }
 .name { margin-inline-end: .5rem; font-weight: 600 }
 

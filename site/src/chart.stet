@@ -1,25 +1,38 @@
 // The two sets of answers side by side, with the gap for each choice.
 import ../../share/comparison { Contrast, Gap }
+import ../../share/plan { MainOutcome }
 import ../../share/sides { Pair, Side }
 import ../../share/tally { Tally }
+import ./plan_facts { either_of }
 import ./wordings { SideLabel }
 
 // `chosen_id` is the reader's own answer.
-pub view Chart(counts: Tally, chosen_id: Int?) {
+pub view Chart(counts: Tally, outcome: MainOutcome?, chosen_id: Int?) {
+  live main = outcome.map(it => comparison.main_outcome(counts, it))
   live choices = comparison.choices(counts)
   live abandonment = comparison.abandonment(counts)
-  live extent = axis_extent(@choices + [@abandonment])
+  live extent = axis_extent(@choices.map(it => it.gap) + [@abandonment.gap, @main?.gap])
 
   <div class="card chart">
     <Headings title="Answers" wholes={counts.answered()} verb="answered" extent={@extent}/>
     <ul aria-label="Answers">
+      if outcome is some(planned) and @main is some(main) {
+        <Line contrast={main} extent={@extent} is_main={true}>
+          <span class="badge primary">"Main outcome"</span>
+          <small class="parts">
+            {either_of(comparison.parts_of(counts, planned).map(it => it.label))}
+          </small>
+        </Line>
+      }
       for i, choice in @choices key i {
-        <Line contrast={choice} extent={@extent} is_chosen={chosen_id == counts.choices[i].id}/>
+        <Line contrast={choice} extent={@extent}>
+          if chosen_id == counts.choices[i].id { <span class="badge">"Your answer"</span> }
+        </Line>
       }
     </ul>
     <Headings title="No answer" wholes={counts.started()} verb="started" extent={@extent}/>
     <ul class="abandoned" aria-label="No answer">
-      <Line contrast={@abandonment} extent={@extent} is_chosen={false}/>
+      <Line contrast={@abandonment} extent={@extent}/>
     </ul>
   </div>
 }
@@ -52,11 +65,11 @@ view Scale(extent: F64) {
   </small>
 }
 
-view Line(contrast: Contrast, extent: F64, is_chosen: Bool) {
-  <li class="line">
+view Line(contrast: Contrast, extent: F64, is_main: Bool = false, children: view() = view() {}) {
+  <li class="line" class.main={is_main}>
     <div class="label">
       <span class="name">{contrast.label}</span>
-      if is_chosen { <span class="badge">"Your answer"</span> }
+      children()
     </div>
     for side in Side.all key side { <Bar share={contrast.shares.at(side)} side={side}/> }
     <div class="gap" role="group" aria-label="Gap">
@@ -100,8 +113,8 @@ view GapPlot(gap: Gap, extent: F64) {
 }
 
 // All the gaps share one axis, which runs this many points each way from zero.
-fn axis_extent(contrasts: [Contrast]) -> F64 {
-  reaches = contrasts.filter_map(it => it.gap).map(gap => max(-gap.low, gap.high))
+fn axis_extent(gaps: [Gap?]) -> F64 {
+  reaches = gaps.filter_map(it => it).map(gap => max(-gap.low, gap.high))
   ((reaches.max() else 100.0) / 25.0).ceil() * 25.0
 }
 

@@ -6,6 +6,8 @@ pub fn headline(finding: Finding) -> Text {
     :no_comparison => "There's nothing to compare"
     :too_few => "Too few answers to tell"
     :alike | :unclear(_, _) => "No clear sign that the wording mattered"
+    :outcome_level(label) | :outcome_unclear(label, _) =>
+      "No clear sign that the wording moved “{label}”"
     :clear(label, points, _) => "The wording moved “{label}” by {size_of(points)}"
   }
 }
@@ -17,6 +19,8 @@ pub fn explanation(finding: Finding) -> Text {
       "It takes at least {min_group_size} answers to each wording to tell a gap from chance."
     :alike => "The two groups answered alike."
     :unclear(label, points) => "The largest gap is {size_of(points)}, for “{label}”. With groups of this size, that could be chance."
+    :outcome_level(_) => "It's the main outcome, and its share was the same with both wordings."
+    :outcome_unclear(_, points) => "It's the main outcome, and its gap is {size_of(points)}. With groups of this size, that could be chance."
     :clear(_, _, more_with) => "It was chosen more often with wording {more_with.letter}, and a gap that large is unlikely to be chance."
   }
 }

@@ -67,7 +67,7 @@ view ClosedCard(survey: ClosedSurvey) {
   <li class="card">
     <h3><a href="/surveys/{survey.id}">{survey.title}</a></h3>
     <Thumbnail counts={survey.tally}/>
-    <p class="summary">{findings.headline(comparison.finding(survey.tally))}</p>
+    <p class="summary">{findings.headline(comparison.finding(survey.tally, survey.outcome))}</p>
     <small>
       "{survey.researcher} · Closed " <RelativeTime at={survey.closed_at} is_past={true}/>
     </small>

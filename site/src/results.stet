@@ -6,7 +6,7 @@ import ./findings
 import ./wordings { Wordings }
 
 pub view ResultsReport(results: Results) {
-  live finding = comparison.finding(results.tally)
+  live finding = comparison.finding(results.tally, results.outcome)
 
   <div class="finding">
     <h2>{findings.headline(@finding)}</h2>
@@ -30,8 +30,11 @@ pub view ResultsReport(results: Results) {
       }
     }
   </Wordings>
-  <Chart counts={results.tally} chosen_id={results.own_part?.chosen_id}/>
+  <Chart counts={results.tally} outcome={results.outcome} chosen_id={results.own_part?.chosen_id}/>
   <p class="muted key">
     "A gap is B's share less A's, in percentage points, worked out before rounding. Its line shows the likely range, at 95% confidence across all the choices. A dot is filled if its line stays clear of zero and each group has at least {comparison.min_group_size} people."
+    if results.outcome is not none {
+      " The main outcome is one comparison, so its range is at 95% by itself, and isn't widened as the choices' are."
+    }
   </p>
 }
