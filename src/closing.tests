@@ -297,10 +297,13 @@ test "the chart and its download show each share, each gap and who abandoned whi
     lines = tab.downloads()[0].text().replace(`"`, "").lines()
     expect lines[0].ends_with(
       "Outcome,People in A,Out of (A),People in B,Out of (B),Gap in points (B less A),"
-        + "Range from,Range to,Wording A,Wording B"
+        + "Range from,Range to,Wording A,Wording B,Kind"
     )
-    expect lines[1..].join("\n")
-      == rows.map(row => "{row},{spending().wordings.a},{spending().wordings.b}").join("\n")
+    kinds = ["Choice", "Choice", "Choice", "No answer"]
+    expect lines.size == 5
+    for i, row in rows {
+      expect lines[i + 1] == "{row},{spending().wordings.a},{spending().wordings.b},{kinds[i]}"
+    }
   })
 }
 
@@ -370,6 +373,14 @@ test "the chart leads with the main outcome, and the finding rests on it, in the
 
     // Only the main outcome's range needs an axis of more than 25 points.
     expect tab.texts(css(".scale span"))[..5] == ["−50", "−25", "0", "+25", "+50"]
+
+    tab.click("Download CSV")
+    rows = tab.downloads()[0].text().replace(`"`, "").lines()[1..].map(row => Text(row))
+    expect rows[0].starts_with("Favor,40,100,56,100,16,2.2,29.0,")
+    expect rows.filter_map(row => Text(try row.cut_last(',').1)) == [
+      "Main outcome", "Choice in main outcome", "Choice in main outcome", "Choice", "Choice",
+      "Choice", "No answer",
+    ]
   })
 }
 

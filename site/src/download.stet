@@ -14,18 +14,31 @@ pub view DownloadButton(results: Results) {
 
 const headings: List<Text> = [
   "Outcome", "People in A", "Out of (A)", "People in B", "Out of (B)", "Gap in points (B less A)",
-  "Range from", "Range to", "Wording A", "Wording B",
+  "Range from", "Range to", "Wording A", "Wording B", "Kind",
 ]
 
 fn sheet_of(results: Results) -> Text {
   var sheet = csv.Writer.for_people(',', [:words])
   sheet.write_row(headings)
-  for line in comparison.choices(results.tally) + [comparison.abandonment(results.tally)] {
-    sheet.write_row(cells_of(line) + [Text(results.wordings.a), Text(results.wordings.b)])
+  for (line, kind) in lines_with_kinds(results) {
+    sheet.write_row(cells_of(line) + [Text(results.wordings.a), Text(results.wordings.b), kind])
   }
 
   // Excel needs this mark to read the file as UTF-8.
   "\u{feff}{sheet.take_text()}"
+}
+
+fn lines_with_kinds(results: Results) -> List<(Contrast, Text)> {
+  Results { tally, outcome, .. } = results
+  var lines = List<(Contrast, Text)>()
+  if outcome is some(planned) { lines.push((comparison.main_outcome(tally, planned), "Main outcome")) }
+  for i, line in comparison.choices(tally) {
+    is_part = outcome?.choice_ids.has(tally.choices[i].id) == true
+    lines.push((line, if is_part { "Choice in main outcome" } else { "Choice" }))
+  }
+
+  lines.push((comparison.abandonment(tally), "No answer"))
+  lines
 }
 
 fn cells_of(line: Contrast) -> List<Text> {
