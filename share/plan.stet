@@ -17,6 +17,13 @@ pub type Places = Int
 
 pub data Plan { outcome: MainOutcome? = none, places: Places? = none, deadline: Moment? = none }
 
+// Whether it said when to stop, and the survey closed before that.
+pub fn Plan.was_cut_short(self, started: Int, closed_at: Moment) -> Bool {
+  is_filled = @places is some(places) and started >= places
+  is_timed_out = @deadline is some(deadline) and closed_at >= deadline
+  (@places is not none or @deadline is not none) and not is_filled and not is_timed_out
+}
+
 // How many of a survey's places have gone.
 pub data Uptake { taken: Int, places: Places }
 

@@ -364,6 +364,9 @@ test "the chart leads with the main outcome, and the finding rests on it, in the
       expect tab.is_visible("The wording moved “Favor” by 16 points")
     }
 
+    expect tab.texts(css(".planned p"))
+      == ["Main outcome: Favor (“Strongly favor” or “Somewhat favor”)", "200 of 200 places taken"]
+    expect not tab.is_visible("Stopped early")
     expect tab.texts(css(".name"))[..2] == ["Favor", "Strongly favor"]
     expect tab.texts(css(".parts")) == ["“Strongly favor” or “Somewhat favor”"]
     expect tab.texts(css(".percent"))[..4] == ["40%", "56%", "15%", "23%"]
@@ -427,6 +430,25 @@ test "the results warn that one wording drove people away" with test_tabs {
   })
 }
 
+test "a survey that's closed a day before its deadline was stopped early, unless it was full"
+    with test_tabs {
+  starters = each(2, 20)
+  play(() => {
+    rita = researcher("rita")
+    id = opened(rita, planned(Plan { places: 20, deadline: friday() }))
+    for i in 0..starters { joined("person{i}").send(Server.taking_part.start(id)) }
+    jump_to(friday() - 24h)
+    rita.send(Server.research.close(id))
+    jump_to(friday())
+    scenarios.wait(1m)
+    tab = rita.open_tab("/surveys/{id}")
+    expect tab.has_text(css(".finding"), "Stopped early") == (starters == 2)
+    expect tab.is_visible("Asked by rita · Closed on Mar 4, 2027")
+    expect tab.texts(css(".planned p"))
+      == ["{starters} of 20 places taken", "Deadline: Mar 5, 2027, 10:00 PM (UTC)"]
+  })
+}
+
 fn tab_in(zone: Str, name: Str, address: Str) -> BrowserTab {
   tab = test_tabs.open_blank_tab(browser: zone)
   tab.set_time_zone(zone)
@@ -465,7 +487,9 @@ test "a deadline that's set in New York is shown in London, and brings everyone 
       59s,
       () => tabs.all(it => it.is_visible("There's nothing to compare")),
     )
-    expect tabs.all(it => it.is_visible("2 of 200 places taken"))
+    expect tabs.all(
+      it => it.is_visible("2 of 200 places taken") and not it.is_visible("Stopped early")
+    )
     expect anns.is_visible("Your answer") and anns.is_visible(in_london)
     expect bobs.is_visible("You got this one, and didn't answer")
   })

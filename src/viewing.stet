@@ -1,7 +1,7 @@
 // A survey has one address for everyone. What's there depends on who is asking, and on its stage.
 import server/backend { User }
 import server/private_rows { Private }
-import ../share/plan { MainOutcome, Uptake }
+import ../share/plan { MainOutcome, Plan, Uptake }
 import ../share/question { Choice, Question, Wording }
 import ../share/sides { Pair, Side }
 import ../share/tally { Tally }
@@ -41,7 +41,7 @@ pub data Results {
   closed_at: Moment,
   wordings: Pair<Wording>,
   tally: Tally,
-  outcome: MainOutcome?,
+  plan: Plan,
   own_part: OwnPart?,
 }
 
@@ -90,11 +90,12 @@ fn progress_of(user: User, db: State, id: Str, survey: Survey) -> Progress {
 
 fn results_of(user: User, db: State, id: Str, closing: Closing) -> Results {
   chosen_id = access.own_answer(db, user, id)?.choice_id
+  question = access.whole_question(db, user, id)
   Results {
     closed_at: closing.at,
-    wordings: access.whole_question(db, user, id).wordings,
+    wordings: question.wordings,
     tally: closing.tally,
-    outcome: access.main_outcome(db, user, id),
+    plan: question.plan,
     own_part: db.own_side(user, id).map(side => OwnPart { side, chosen_id }),
   }
 }
@@ -111,7 +112,9 @@ spec fn is_due(content: Content, user: User, db: State, id: Str, survey: Survey)
       and results.closed_at == closing.at
       and is_wording(results.wordings.a, survey, :a)
       and is_wording(results.wordings.b, survey, :b)
-      and is_outcome(results.outcome, survey)
+      and is_outcome(results.plan.outcome, survey)
+      and results.plan.places == survey.question.plan.places
+      and results.plan.deadline == survey.question.plan.deadline
       and results.own_part?.side == side
       and if results.own_part is some(own) { is_own_answer(own.chosen_id, user, answer) }
   } else if survey.researcher_id == user.id {

@@ -29,7 +29,7 @@ fn sheet_of(results: Results) -> Text {
 }
 
 fn lines_with_kinds(results: Results) -> List<(Contrast, Text)> {
-  Results { tally, outcome, .. } = results
+  (tally, outcome) = (results.tally, results.plan.outcome)
   var lines = List<(Contrast, Text)>()
   if outcome is some(planned) { lines.push((comparison.main_outcome(tally, planned), "Main outcome")) }
   for i, line in comparison.choices(tally) {

@@ -7,15 +7,15 @@ pub view PlanFacts(uptake: Uptake?, deadline: Moment?) {
   if uptake is none and deadline is none { return }
   <div class="plan" role="group" aria-label="The plan">
     if uptake is some(Uptake { taken, places }) {
-      <p>
-        <Icon name={icons.users}/>"{taken.with_commas()} of {places.with_commas()} places taken"
-      </p>
+      <Fact icon={icons.users}>"{taken.with_commas()} of {places.with_commas()} places taken"</Fact>
     }
     if deadline is some(at) {
-      <p><Icon name={icons.calendar_clock}/>"Deadline: {locale.date_time(at)} ({own_zone()})"</p>
+      <Fact icon={icons.calendar_clock}>"Deadline: {locale.date_time(at)} ({own_zone()})"</Fact>
     }
   </div>
 }
+
+pub view Fact(icon: icons.Drawing, children: view()) {<p><Icon name={icon}/>children()</p>}
 
 pub fn own_zone() -> Text { locale.zone_name() else "this device's time" }
 
