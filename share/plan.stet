@@ -28,3 +28,18 @@ pub fn Plan.was_cut_short(self, started: Int, closed_at: Moment) -> Bool {
 pub data Uptake { taken: Int, places: Places }
 
 pub fn Uptake.is_full(self) -> Bool { @taken >= @places }
+
+// The gap, in points, that a study finds about four times in five if everyone answers. That's 280
+// over the root of the places, rounded up, and it's worked out in squares so that it's exact.
+pub fn findable_gap(places: Places) -> Int {
+  claim result >= 1 and (result - 1) * (result - 1) * places < 280 * 280 <= result * result * places
+
+  var points = 1
+  while points * points * places < 280 * 280 {
+    invariant points >= 1 and (points - 1) * (points - 1) * places < 280 * 280
+
+    points += 1
+  }
+
+  points
+}

@@ -16,3 +16,8 @@ test "a survey was cut short if it had places or a deadline, and reached neither
   expect plans.map(it => it.was_cut_short(19, noon)) == [false, true, false, false]
   expect not Plan { outcome: MainOutcome { name: "Yes", choice_ids: [1] } }.was_cut_short(0, noon)
 }
+
+test "the gap that a study would find is rounded up" {
+  sizes: List<Places> = [20, 200, 400, 782, 784, 78_398, 78_400, 100_000]
+  expect sizes.map(findable_gap) == [63, 20, 14, 11, 10, 2, 1, 1]
+}

@@ -358,6 +358,27 @@ test "a main outcome follows a choice that's renamed and moved, and drops one th
   })
 }
 
+test "with places and a main outcome, the editor gives the gap that the study would find"
+    with test_tabs {
+  play(() => {
+    rita = researcher("rita")
+    (tab, gap) =
+      (rita.open_tab("/research/{opened(rita, five_point())}/edit"), css("output strong"))
+    for places in ["", "18", "21"] {
+      tab.type("Places", places)
+      expect tab.count(gap) == 0
+    }
+
+    for (places, points) in [(20, 63), (200, 20), (400, 14), (782, 11), (784, 10)] {
+      tab.type("Places", "{places}")
+      expect tab.texts(gap) == ["{points} points"]
+    }
+
+    tab.click("Choose a main outcome")
+    expect tab.count(gap) == 0
+  })
+}
+
 // ## Work that hasn't been saved
 
 type Work = title | introduction | wording_a | wording_b | label | new_choice | other_choices

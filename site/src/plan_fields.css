@@ -1,2 +1,2 @@
 .outcome { overflow-wrap: anywhere }
-small { display: block; margin-top: .35rem }
+small, output { display: block; margin-top: .35rem }

@@ -1,5 +1,6 @@
 // The fields of a survey's plan.
 import editing { Draft }
+import ../../share/plan { findable_gap }
 import ../../share/question { Question }
 import ./layout { Field }
 import ./plan_facts { own_zone }
@@ -20,6 +21,13 @@ pub view PlanFields(edit draft: Draft<Question>) {
     <small class="muted">
       "An even number from 20 to 100,000. Pressing Start takes one for good."
     </small>
+    <output>
+      if @draft.plan.outcome.is_on() and @draft.plan.places.value() is some(places) {
+        "If everyone answers, the study would find a gap of "
+        <strong>{findable_gap(places).with_noun("point", "points")}</strong>
+        " in the main outcome about four times in five."
+      }
+    </output>
   </div>
   <div>
     <Field label="Deadline ({own_zone()})" type="datetime-local" value={edit @draft.plan.deadline}/>
