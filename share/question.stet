@@ -36,10 +36,7 @@ pub fn Question.problem(self) -> Text? {
       and @choices.all_distinct(choice => choice.label)
   }
 
-  claim if result is none and @plan.outcome is some(outcome) {
-    (any choice in @choices { outcome.choice_ids.has(choice.id) })
-      and any choice in @choices { not outcome.choice_ids.has(choice.id) }
-  }
+  claim if result is none { @outcome_splits_choices() }
 
   // This isn't in the fields' types, since surveys that are already saved have to fit those.
   if looks_blank(@title) { return "The title looks blank. Type it again." }
@@ -86,8 +83,23 @@ pub fn Question.problem(self) -> Text? {
   none
 }
 
+pub spec fn Question.outcome_splits_choices(self) -> Bool {
+  outcome = @plan.outcome else return true
+  (any choice in @choices { outcome.choice_ids.has(choice.id) })
+    and any choice in @choices { not outcome.choice_ids.has(choice.id) }
+}
+
 // The main outcome then has just those of its choices that are still offered, in their order.
 pub fn Question.without_removed_choices(self) -> Question {
+  claim identical(result, Question { ..self, plan: Plan { ..@plan, outcome: result.plan.outcome } })
+  claim result.plan.outcome?.name == @plan.outcome?.name
+  claim if @plan.outcome is some(written) and result.plan.outcome is some(left) {
+    every id: Int {
+      left.choice_ids.has(id)
+        == (written.choice_ids.has(id) and any choice in @choices { choice.id == id })
+    }
+  }
+
   outcome = @plan.outcome else return self
   kept = MainOutcome { ..outcome, choice_ids: outcome.choices_among(@choices).map(it => it.id) }
   Question { ..self, plan: Plan { ..@plan, outcome: kept } }

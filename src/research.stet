@@ -114,6 +114,12 @@ fn check_deadline_is_ahead(survey: Survey, now: Moment) {
 }
 
 fn to_save(user: User, question: Question) -> SavedQuestion {
+  claim if succeeds {
+    result.wordings.a != result.wordings.b
+      and result.choices.all_distinct(it => it.id)
+      and result.choices.all_distinct(it => it.label)
+  }
+
   if question.problem() is some(problem) { fail calls.invalid(problem) }
   Question { title, introduction, wordings, choices, plan } = question
   SavedQuestion {
@@ -129,7 +135,8 @@ fn to_save(user: User, question: Question) -> SavedQuestion {
   }
 }
 
-// Whether the survey holds just this question, with each wording on its own side.
+// Whether the survey holds just this question, with each wording on its own side, and any main
+// outcome is worth comparing.
 spec fn asks(survey: Survey, question: Question) -> Bool {
   saved = survey.question
   saved.title == question.title
@@ -138,6 +145,7 @@ spec fn asks(survey: Survey, question: Question) -> Bool {
     and saved.wordings.b == Private(survey.researcher_id, question.wordings.b)
     and saved.choices == question.choices
     and saved.plan.outcome == question.plan.outcome.map(it => Private(survey.researcher_id, it))
+    and question.outcome_splits_choices()
     and saved.plan.places == question.plan.places
     and saved.plan.deadline == question.plan.deadline
 }

@@ -31,7 +31,10 @@ fn sheet_of(results: Results) -> Text {
 fn lines_with_kinds(results: Results) -> List<(Contrast, Text)> {
   (tally, outcome) = (results.tally, results.plan.outcome)
   var lines = List<(Contrast, Text)>()
-  if outcome is some(planned) { lines.push((comparison.main_outcome(tally, planned), "Main outcome")) }
+  if outcome is some(planned) {
+    lines.push((comparison.main_outcome(tally, planned), "Main outcome"))
+  }
+
   for i, line in comparison.choices(tally) {
     is_part = outcome?.choice_ids.has(tally.choices[i].id) == true
     lines.push((line, if is_part { "Choice in main outcome" } else { "Choice" }))

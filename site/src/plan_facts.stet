@@ -15,7 +15,7 @@ pub view PlanFacts(uptake: Uptake?, deadline: Moment?) {
   </div>
 }
 
-pub view Fact(icon: icons.Drawing, children: view()) {<p><Icon name={icon}/>children()</p>}
+pub view Fact(icon: icons.Drawing, children: view()) { <p><Icon name={icon}/>children()</p> }
 
 pub fn own_zone() -> Text { locale.zone_name() else "this device's time" }
 

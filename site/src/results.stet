@@ -53,7 +53,11 @@ pub view ResultsReport(results: Results) {
       }
     }
   </Wordings>
-  <Chart counts={results.tally} outcome={results.plan.outcome} chosen_id={results.own_part?.chosen_id}/>
+  <Chart
+    counts={results.tally}
+    outcome={results.plan.outcome}
+    chosen_id={results.own_part?.chosen_id}
+  />
   <p class="muted key">
     "A gap is B's share less A's, in percentage points, worked out before rounding. Its line shows the likely range, at 95% confidence across all the choices. A dot is filled if its line stays clear of zero and each group has at least {comparison.min_group_size} people."
     if results.plan.outcome is not none {
