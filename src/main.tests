@@ -1,9 +1,12 @@
 // Scenes run the real main on a simulated network, disk and clock.
+import calls { Edit, Seen }
 import server/scenarios { TestClient }
+import ../share/plan { Plan }
 import ../share/sides { Pair, Side }
 import ./account { joined }  // so that stet eval has it
+import ./closing { friday, jump_to }
 import ./listing { Standing, Status }
-import ./research { researcher, seen, spending }
+import ./research { OwnSurvey, planned, researcher, spending }
 import ./viewing { OwnPart, ballot_shown, content_shown, progress_shown, results_shown }
 
 // Starts the server and runs a scene. Put any settings that the server needs here, as in "LIMIT=5".
@@ -23,14 +26,31 @@ pub fn play(scene: fn()) {
 
 type Person = rita | ann | bo | cy  // Rita wrote the surveys.
 type Position = Int where 0 <= it < 3
-type Deed = open | start | answer(Position) | start_and_answer(Position) | close | delete | crash
+type DaysAhead = Int where -1 <= it <= 2
+
+type Deed =
+  | open
+  | start
+  | answer(Position)
+  | start_and_answer(Position)
+  | close
+  | delete
+  | crash
+  | set_deadline(DaysAhead?)
+  | next_day
+
 data Step { person: Person, deed: Deed, is_in_first: Bool }
 type Steps = List<Step> where it.size <= 24
 
 data Starter { person: Person, side: Side, choice_id: Int? = none }
 
 // The status is none once it's been deleted.
-data ModelSurvey { id: Text, status: Status?, starters: List<Starter> = [] }
+data ModelSurvey {
+  id: Text,
+  status: Status?,
+  starters: List<Starter> = [],
+  deadline: Moment? = none,
+}
 
 test "whatever people do in two surveys, each is shown what a plain model says" (steps: Steps)
     with scenarios {
@@ -46,6 +66,16 @@ test "the model agrees about a survey that runs its whole course" with scenarios
   follow(deeds.map(((person, deed)) => Step { person, deed, is_in_first: true }))
 }
 
+test "the model agrees about a survey that meets its deadline" with scenarios {
+  deeds: List<(Person, Deed)> = [
+    (:rita, :set_deadline(0)), (:rita, :open), (:rita, :set_deadline(2)), (:rita, :open),
+    (:ann, :start), (:rita, :set_deadline(none)), (:bo, :next_day), (:bo, :start_and_answer(1)),
+    (:bo, :next_day), (:ann, :answer(0)), (:cy, :start), (:rita, :close),
+  ]
+  is_in_first = each(true, false)
+  follow(deeds.map(((person, deed)) => Step { person, deed, is_in_first }))
+}
+
 fn follow(steps: [Step]) {
   play(() => {
     clients = [researcher("rita"), joined("ann"), joined("bo"), joined("cy")]
@@ -53,9 +83,17 @@ fn follow(steps: [Step]) {
       ModelSurvey { id: research.opened(clients[0]), status: :open },
       ModelSurvey { id: clients[0].send(Server.research.create(spending())), status: :draft },
     ]
+    var today = friday()
+    jump_to(today)
     for step in steps {
       edit survey = surveys[if step.is_in_first { 0 } else { 1 }]
-      take_step(edit survey, clients[Int(step.person)], step.person, step.deed)
+      take_step(edit survey, clients[Int(step.person)], step.person, step.deed, edit today)
+      for edit either in surveys {
+        if either.status is some(:open) and has_passed(either.deadline, today) {
+          either.status = :closed
+        }
+      }
+
       for person in Person.all {
         for shown in surveys {
           expect_page(shown, clients[Int(person)], person)
@@ -66,12 +104,23 @@ fn follow(steps: [Step]) {
   })
 }
 
-fn take_step(edit survey: ModelSurvey, client: TestClient, person: Person, deed: Deed) {
-  id = copy survey.id
+fn has_passed(deadline: Moment?, today: Moment) -> Bool { deadline is some(at) and at <= today }
+
+fn take_step(
+  edit survey: ModelSurvey,
+  client: TestClient,
+  person: Person,
+  deed: Deed,
+  edit today: Moment,
+) {
+  (id, question) = (copy survey.id, planned(Plan { deadline: survey.deadline }))
+  seen = Seen.of(OwnSurvey { id, question })
   match deed {
     :open => {
-      is_due = person is :rita and survey.status is some(:draft | :open)
-      expect_reply(client.post_call(Server.research.open(seen(id))), is_due)
+      is_due = person is :rita
+        and survey.status is some(:draft | :open)
+        and not has_passed(survey.deadline, today)
+      expect_reply(client.post_call(Server.research.open(seen)), is_due)
       if is_due { survey.status = :open }
     }
     :start => start_in(edit survey, client, person)
@@ -87,8 +136,23 @@ fn take_step(edit survey: ModelSurvey, client: TestClient, person: Person, deed:
     }
     :delete => {
       is_due = person is :rita and survey.status is not none and survey.starters.is_empty()
-      expect_reply(client.post_call(Server.research.delete(seen(id))), is_due)
+      expect_reply(client.post_call(Server.research.delete(seen)), is_due)
       if is_due { survey.status = none }
+    }
+    :set_deadline(days_ahead) => {
+      deadline = days_ahead.map(days => today + 24h * days)
+      is_due = person is :rita
+        and survey.starters.is_empty()
+        and (survey.status is some(:draft)
+          or (survey.status is some(:open) and not has_passed(deadline, today)))
+      change = Edit.of(question, planned(Plan { deadline }))
+      expect_reply(client.post_call(Server.research.rewrite(id, change)), is_due)
+      if is_due { survey.deadline = deadline }
+    }
+    :next_day => {
+      today += 24h
+      jump_to(today)
+      scenarios.wait(3s)
     }
     :crash => {
       scenarios.kill()

@@ -122,6 +122,8 @@ test "the longest name and texts fit every screen, on a phone and on a desktop" 
     longest.introduction = "W".repeat(500)
     longest.wordings = Pair { a: "W".repeat(600), b: "M".repeat(600) }
     longest.choices[0].label = "W".repeat(120)
+    outcome = MainOutcome { name: "M".repeat(120), choice_ids: [too_little, too_much] }
+    longest.plan = Plan { outcome, places: 100_000, deadline: friday() }
     admin = signed_in("admin")
     (own, closed) = (opened(rita, longest), opened(rita, longest))
     (offered, started) = (opened(admin, longest), opened(admin, longest))
