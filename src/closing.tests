@@ -366,7 +366,7 @@ test "the chart leads with the main outcome, and the finding rests on it, in the
 
     expect tab.texts(css(".planned p"))
       == ["Main outcome: Favor (“Strongly favor” or “Somewhat favor”)", "200 of 200 places taken"]
-    expect not tab.is_visible("Stopped early")
+    expect not tab.is_visible("Stopped early") and tab.count(css(".plan")) == 1
     expect tab.texts(css(".name"))[..2] == ["Favor", "Strongly favor"]
     expect tab.texts(css(".parts")) == ["“Strongly favor” or “Somewhat favor”"]
     expect tab.texts(css(".percent"))[..4] == ["40%", "56%", "15%", "23%"]

@@ -308,6 +308,7 @@ test "a survey's page and card count its places, and a full one offers no Start"
     scenarios.wait(5s)
     expect page.is_visible("This survey is full. All of its places have been taken.")
     expect page.has_text(css(".ballot"), "This survey is full") and not page.is_visible("Start")
+    expect not page.screen().contains("You'll be given one")
     expect not page.received_text().contains("How much")
     expect list.texts(css(".badge")) == ["Full"]
     for tab in [page, list, ann.open_tab("/surveys/{id}"), rita.open_tab("/surveys/{id}")] {

@@ -7,32 +7,36 @@ import ../../src/viewing { Ballot }
 pub view Invitation(id: Text, introduction: Text, is_full: Bool) {
   <div class="card stack ballot">
     if not introduction.is_blank() { <p class="introduction">{introduction}</p> }
-    <ul class="terms">
-      <li>
-        <Icon name={icons.shuffle}/>
-        "There's one question, written in two ways. You'll be given one of them."
-      </li>
-      <li>
-        <Icon name={icons.clock}/>
-        "You can leave and come back to the same wording. If you haven't answered by closing, you're counted as having abandoned it."
-      </li>
-      <li>
-        <Icon name={icons.chart_bar}/>
-        "After closing you'll see both wordings and the totals. No names are shown with them."
-      </li>
-      <li>
-        <Icon name={icons.eye}/>
-        "The totals can give your answer away if few people answer, or a whole group agrees."
-      </li>
-    </ul>
     if is_full {
       <p class="alert" role="status">
         "This survey is full, so you can't start it. Its results will appear here when it closes."
       </p>
     } else {
+      <Terms/>
       <button class="primary" on.click={await Server.taking_part.start(id)}>"Start"</button>
     }
   </div>
+}
+
+view Terms() {
+  <ul class="terms">
+    <li>
+      <Icon name={icons.shuffle}/>
+      "There's one question, written in two ways. You'll be given one of them."
+    </li>
+    <li>
+      <Icon name={icons.clock}/>
+      "You can leave and come back to the same wording. If you haven't answered by closing, you're counted as having abandoned it."
+    </li>
+    <li>
+      <Icon name={icons.chart_bar}/>
+      "After closing you'll see both wordings and the totals. No names are shown with them."
+    </li>
+    <li>
+      <Icon name={icons.eye}/>
+      "The totals can give your answer away if few people answer, or a whole group agrees."
+    </li>
+  </ul>
 }
 
 pub view BallotCard(id: Text, ballot: Ballot) {

@@ -25,7 +25,7 @@ view StageNotice(progress: Progress) {
       "This is a draft, and only you can see it. Open it when you're ready for people to take part."
     } else if progress.is_frozen {
       <Icon name={icons.snowflake}/>
-      "People have started, so the survey is frozen. Their answers are sealed, even from you, until you close it."
+      "People have started, so the survey is frozen. Their answers are sealed, even from you, until it closes."
     } else {
       <Icon name={icons.door_open}/>
       "This survey is open. You can still edit it, until the first person presses Start."

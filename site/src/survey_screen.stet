@@ -25,7 +25,9 @@ view SurveyScreen(id: Text) at "/surveys/{id}" in Shell {
           " · Closed on {locale.moment_date(found.closed_at)}"
         }
       </p>
-      <PlanFacts uptake={@survey.uptake} deadline={@survey.deadline}/>
+      if @survey.content is not :results(_) {
+        <PlanFacts uptake={@survey.uptake} deadline={@survey.deadline}/>
+      }
     </hgroup>
     <SurveyButtons id={id} survey={@survey}/>
   </header>
