@@ -302,6 +302,36 @@ test "an edit that was refused isn't quoted on the survey's page" {
   })
 }
 
+test "a late refusal says nothing of the main outcome or a choice until the question is shown" {
+  play(() => {
+    rita = researcher("rita")
+    tab = rita.open_tab("/surveys/{opened(rita, five_point())}")
+    tab.click("Edit")
+    mistake = each(0..4)
+    match mistake {
+      0 => tab.type("Main outcome's name", "\u{200b}")
+      1 => for box in ["Strongly favor", "Somewhat favor"] { tab.click(box) }
+      2 => tab.type("Choice 1", "Neither")
+      else => {
+        tab.type("Main outcome's name", "Favorable")
+        for box in ["Neither", "Somewhat oppose", "Strongly oppose"] { tab.click(box) }
+      }
+    }
+
+    tab.set_network(:late_request(3s))
+    tab.click("Save")
+    tab.back()
+    scenarios.wait(10s)
+    expect tab.screen().contains("Your edit wasn't saved.")
+    expect ["outcome", "Favor", "Neither"].all(secret => not tab.screen().contains(secret))
+    tab.click("Show the question")
+    expect tab.screen().contains(if mistake == 2 { "is offered twice" } else { "The main outcome" })
+    tab.click("Hide the question")
+    tab.click("Close the survey")  // A dialog can have notices of its own.
+    expect ["outcome", "Favor", "Neither"].all(secret => not tab.screen().contains(secret))
+  })
+}
+
 test "a Delete that's refused as out of date doesn't quote the question" {
   play(() => {
     rita = researcher("rita")

@@ -30,17 +30,25 @@ pub view OpenQuestion(question: Question) {
 }
 
 // Left to itself, Stet quotes typing that may not have been saved, which here would be a wording.
+// A late refusal from the editor could also tell the room about the main outcome, or a choice.
 view UnquotedNotices() {
   <Notices status class="alert">
-    view show(notice) {
-      if notice.quote.is_empty() {
-        "{notice.text} "
-      } else {
-        "Something that you typed may not have been saved. Show the question to read it. "
-      }
-      <notices.Buttons notice={notice}/>
-    }
+    view show(notice) { <UnquotedNotice notice={notice}/> }
   </Notices>
+  <Notices class="alert danger">
+    view show(notice) { <UnquotedNotice notice={notice}/> }
+  </Notices>
+}
+
+view UnquotedNotice(notice: notices.Notice) {
+  if not notice.quote.is_empty() {
+    "Something that you typed may not have been saved. Show the question to read it. "
+  } else if notice.text.contains("main outcome") or notice.text.contains("is offered twice") {
+    "Your edit wasn't saved. Show the question to see why. "
+  } else {
+    "{notice.text} "
+  }
+  <notices.Buttons notice={notice}/>
 }
 
 var drafts_visited = Set<Text>()
