@@ -379,6 +379,30 @@ test "with places and a main outcome, the editor gives the gap that the study wo
   })
 }
 
+test "a deadline that's half typed stops the form, and one that's rubbed out is removed"
+    with test_tabs {
+  play(() => {
+    rita = researcher("rita")
+    (id, field) = (opened(rita, planned(Plan { deadline: friday() })), "Deadline (UTC)")
+    tab = rita.open_tab("/research/{id}/edit")
+    _ = tab.bounding_box(field)  // This moves the test to Chromium, whose field has parts.
+    tab.focus(field)
+    for _ in 0..6 {
+      tab.press("backspace")
+      tab.press("right")
+    }
+
+    tab.click("Save")
+    expect progress_shown(rita, id).question == spending()
+
+    tab.click("Edit")
+    tab.focus(field)
+    for digit in "03052027".chars { tab.press("{digit}") }
+    tab.click("Save")
+    expect tab.count(css(".field-error")) == 1 and tab.address().ends_with("/edit")
+  })
+}
+
 // ## Work that hasn't been saved
 
 type Work = title | introduction | wording_a | wording_b | label | new_choice | other_choices
