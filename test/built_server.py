@@ -27,6 +27,12 @@ class Person:
             return json.load(reply)
 
 
+def signed_in(email):
+    person = Person()
+    person.call("account/sign_in", email=email, password=PASSWORD)
+    return person
+
+
 def wait_for_log(pattern):
     deadline = time.monotonic() + 60
     while not (found := re.search(pattern, LOG.read_text(), re.DOTALL)):

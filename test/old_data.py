@@ -8,13 +8,7 @@ from pathlib import Path
 from urllib.error import HTTPError
 from zipfile import ZipFile
 
-from built_server import PASSWORD, Person, mailed_code, running_server
-
-
-def signed_in(email):
-    person = Person()
-    person.call("account/sign_in", email=email, password=PASSWORD)
-    return person
+from built_server import PASSWORD, Person, mailed_code, running_server, signed_in
 
 
 def check_survey_goes_on():
