@@ -2,8 +2,9 @@
 """A lecture hall presses Start together on the built server, whose cores really do run at once."""
 import threading
 from concurrent.futures import ThreadPoolExecutor
+from urllib.error import HTTPError
 
-from built_server import PASSWORD, Person, mailed_code, running_server
+from built_server import PASSWORD, Person, mailed_code, running_server, signed_in
 
 CROWD = 201
 
@@ -13,6 +14,11 @@ QUESTION = {
     "introduction": "i" * 500,
     "wordings": {"a": "𝐚" * 600, "b": "𝐛" * 600},
     "choices": [{"id": number, "label": str(number) * 120} for number in range(8)],
+    "plan": {
+        "outcome": {"name": "𝐨" * 120, "choice_ids": list(range(7))},
+        "places": 100_000,
+        "deadline": "9999-12-31T23:59:00Z",
+    },
 }
 
 
@@ -26,11 +32,14 @@ def join_crowd():
     return people
 
 
-def run_survey():
-    admin = Person()
-    admin.call("account/sign_in", email="admin@example.com", password=PASSWORD)
-    survey = admin.call("research/create", question=QUESTION)
-    admin.call("research/open", seen={"id": survey, "question": QUESTION})
+def opened(admin, question):
+    survey = admin.call("research/create", question=question)
+    admin.call("research/open", seen={"id": survey, "question": question})
+    return survey
+
+
+def run_survey(admin, crowd):
+    survey = opened(admin, QUESTION)
     everyone_is_ready = threading.Barrier(CROWD, timeout=60)
 
     # Those who read A pick the first choice, and those who read B pick the second.
@@ -43,7 +52,7 @@ def run_survey():
         return choice
 
     with ThreadPoolExecutor(CROWD) as pool:
-        choices = list(pool.map(take_part, join_crowd()))
+        choices = list(pool.map(take_part, crowd))
     read_a, read_b = choices.count(0), choices.count(1)
     assert abs(read_a - read_b) == 1, (read_a, read_b)
 
@@ -53,5 +62,28 @@ def run_survey():
     assert counts == [(read_a, 0), (0, read_b)] + [(0, 0)] * 6, counts
 
 
+def race_for_places(admin, crowd):
+    survey = opened(admin, dict(QUESTION, plan={"places": 100}))
+    everyone_is_ready = threading.Barrier(CROWD, timeout=60)
+
+    def gets_a_place(person):
+        everyone_is_ready.wait()
+        try:
+            person.call("taking_part/start", id=survey)
+        except HTTPError as refusal:
+            assert b"This survey is full" in refusal.read()
+            return False
+        return True
+
+    with ThreadPoolExecutor(CROWD) as pool:
+        assert sum(pool.map(gets_a_place, crowd)) == 100
+
+    admin.call("research/close", id=survey)
+    tally = admin.call("viewing/survey_page", id=survey)["content"]["results"]["tally"]
+    assert tally["abandoned"] == {"a": 50, "b": 50}, tally
+
+
 with running_server():
-    run_survey()
+    admin, crowd = signed_in("admin@example.com"), join_crowd()
+    run_survey(admin, crowd)
+    race_for_places(admin, crowd)
