@@ -1,16 +1,21 @@
 // Closing a survey, which is the one time that its answers are counted.
+import server/jobs
 import server/private_rows
 import server/saved_state { Tx }
 import ../share/question { Choice }
 import ../share/sides { Pair, Side }
 import ../share/tally { ChoiceCount, Tally }
 import ./rules { Paper }
-import ./state { Closing, State, Survey }
+import ./state { Closing, database, State, Survey }
 
 // What one person did. `choice_id` is none if they never answered.
 data Outcome { side: Side, choice_id: Int? }
 
-// A job calls this for each open survey whose deadline has come.
+// This runs until the server stops, and begins with the deadlines that passed while it was down.
+pub fn watch_deadlines() {
+  jobs.when_due(database, db => db.surveys.times(it => it.deadline), close_at_deadline)
+}
+
 pub fn close_at_deadline(edit db: State, edit tx: Tx, id: Str) {
   spec is_due = (old db).surveys.row(id) is some(saved)
     and saved.stage is :open

@@ -47,6 +47,7 @@ claim never uses access.wording except [
 // Otherwise a query could learn the answers by closing a copy of the tables, or by sealing each
 // choice and comparing it with a saved one.
 claim never uses closing.count_and_close except [research.close, closing.close_at_deadline]
+claim never uses closing.close_at_deadline except [closing.watch_deadlines]
 
 claim never uses private_rows.Private.new except [
   research.create,

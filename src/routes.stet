@@ -1,7 +1,6 @@
 // The server's routes.
 import server/backend
 import server/http
-import server/jobs
 import ./account
 import ./account_mail
 import ./closing
@@ -32,9 +31,7 @@ pub fn add(edit router: backend.Router) {
   backend.add_sign_out(edit router, database)
   router.background(() => account_mail.send_codes(database))
   router.background(() => account_mail.send_links(database))
-  router.background(() => {
-    jobs.when_due(database, db => db.surveys.times(it => it.deadline), closing.close_at_deadline)
-  })
+  router.background(() => closing.watch_deadlines())
 }
 
 // Says who sent each request.
