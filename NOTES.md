@@ -42,11 +42,11 @@ None.
 - A main outcome's name has a choice's limits, and may be a choice's too. It follows its choices when they're renamed or moved, and a removed choice drops out.
 - Places are an even number from 20 to 100,000. A full survey stays open. It offers a newcomer no Start, and comes after those that they've answered in their list.
 - With places and a main outcome, the editor gives the gap that the study would find about four times in five: 280 divided by the square root of the places, rounded up.
-- A deadline is entered and shown in the device's time zone, which is named. A draft may hold one that has passed, and never closes. Opening it, or saving an edit to an open survey, takes a deadline that's still ahead, or none.
+- A deadline is entered and shown in the device's time zone, which is named. A time that the clocks skip in spring is taken as an hour later. A draft may hold one that has passed, and never closes. Opening it, or saving an edit to an open survey, takes a deadline that's still ahead, or none.
 - The results are up within a minute of the deadline, or of the server's coming back.
 - The editor has a tip on each of three kinds of change, with its source: a loaded label, a gain or a loss, and an anchoring number.
 - An open survey's page hides the choices and introduction along with the wordings, from the moment that the draft is opened, in any tab. Its title, totals and buttons stay in view. Showing the question lasts in that tab, for that survey, until it's hidden again or the page is reloaded or left.
-- While the question is hidden, so is any typing that a notice would quote.
+- While the question is hidden, so is any typing that a notice would quote, and any reason for refusing an edit that mentions a choice or the main outcome.
 - On coming back to a draft's page or its tab, the question waits for the server to say that it's still a draft.
 - Unsaved work in the editor stays on the device until it's saved or discarded, or its researcher signs out.
 - The two wordings have to differ. A survey has two to eight choices, all different. Spacing and invisible marks don't count as a difference, and nor does a choice's case. The choices are hidden until Start, as the wording is, and both groups get them in the same order.

@@ -4,6 +4,8 @@ A survey that gives different people different wordings of the same question, an
 
 A researcher writes two wordings and their shared choices, and passes the link round. While the survey is open, its page hides the question until they ask, so it can go on a projector. Each person who presses Start is given one wording. When the survey closes, everyone sees both, with the answers side by side, the gap for each choice, whether it could be chance, and how many abandoned each version. NOTES.md has the rules, and who may do what.
 
+A survey can have a plan, which is fixed once anyone starts. Its three parts are optional: a *main outcome*, which adds up some of the choices and is then all that the finding rests on; a number of *places*; and a *deadline*, at which it closes by itself. The results state the plan, and say if the survey was stopped early.
+
 ## Starting it
 
     ADMIN_EMAIL=you@example.com ADMIN_PASSWORD=… stet run --watch
@@ -19,29 +21,35 @@ The proofs trust Stet's store, which makes changes one at a time, and its sign-i
 - The numbers given the two wordings never differ by more than one.
 - Nobody's assignment is ever changed or removed, and nor is their answer.
 - A survey goes from draft to open to closed, and never back.
-- Once anyone has started a survey, its wordings, choices, title and introduction don't change, and it isn't deleted.
+- Once anyone has started a survey, its wordings, choices, title, introduction and plan don't change, and it isn't deleted.
+- No start takes a survey past its places.
+- From a survey's deadline on, by the server's clock, nobody starts or answers it, and it isn't opened or, if it's open, edited. Its closing time is its deadline, unless it's closed sooner.
 - A survey's two wordings aren't identical, and no two of its choices have the same label or id.
 - People start only for themselves, and only in someone else's open survey. They answer only for themselves, after starting and before closing, with one of the survey's choices.
-- Only a researcher or an admin writes a new survey. Only its author changes it, except that an admin may close it.
+- Only a researcher or an admin writes a new survey. Only its author changes it, except that an admin may close it, and so may the server once its deadline has come.
 - At closing, each choice's count in each group is the number who had that wording and gave that answer. The number who abandoned it is the number who had it and gave none.
 - A closed survey and its counts never change, though one that nobody started can be deleted.
 
 **What a request does** (src/taking_part.stet, research.stet, viewing.stet and people.stet).
 - A newcomer joins the smaller group. A tie is decided by one random draw from two values, one for each wording.
-- Whoever may start, give a first answer or close isn't refused. The answer that's saved is the one that they sent, and a new question is saved as it was written.
-- A survey's page sends a participant the wording that they were assigned, its choices and their own answer. After closing it sends everyone both wordings and the saved counts.
+- Whoever may start, give a first answer or close isn't refused. The answer that's saved is the one that they sent, and a new question is saved as it was written, with its plan. A main outcome loses just the choices that have been removed, and is never saved with none of them or all.
+- Someone who has started isn't refused for want of a place.
+- When the deadlines' job is given a survey, it closes it just if it's open and its deadline has come (src/closing.stet). That the job is given it in time is only tested.
+- A survey's page sends a participant the wording that they were assigned, its choices and their own answer. After closing it sends everyone both wordings, the plan and the saved counts.
 - A request to disable or enable an account, or to withdraw a disabled invitation, is refused unless it's an admin's.
 
 **What's hidden** (src/privacy.stet). These cover the replies and refusals of the seven queries that are listed there, which are all that read surveys today. They don't cover mutations' replies, or timing.
 - No reply depends on which answer someone else gave, apart from the totals that are saved at closing.
 - Apart from those totals, no reply depends on which wording someone else got.
-- Until closing, a survey's page and its editor tell nobody but its researcher anything about a wording that they weren't given. This leaves out the four lists of surveys.
+- Until closing, a survey's page and its editor tell nobody but its researcher anything about a wording that they weren't given, or about the main outcome, even whether there is one. This leaves out the four lists of surveys.
 - The function that reads wordings never gives both to someone who could still answer (src/access.stet).
 
-**The chart's figures** (share/comparison.stet). A choice's share is out of those in the group who answered, and the share that abandoned is out of those who started. Each gap is B's share less A's, to the nearest point, and isn't called clear with fewer than ten people in a group.
+**The chart's figures** (share/comparison.stet). A choice's share is out of those in the group who answered, and the share that abandoned is out of those who started. Each gap is B's share less A's, to the nearest point, and isn't called clear with fewer than ten people in a group. A main outcome's people are the sum of its choices', out of those who answered. If there is one, a finding that the wording moved something names it, gives its gap, and is made only if that gap is clear.
+
+**The gap that a study would find** (share/plan.stet) is 280 over the square root of its places, rounded up. Showing it in the editor is only tested.
 
 ## What's checked
-- The compiler checks that only three functions can open a saved wording or answer, that no index does, and that none of the four lists reads a wording. It also lets only three mutations and the rules seal one, since a sealed guess can be compared with what's saved (src/main.stet and listing.stet). It doesn't stop a new query from running a permitted one on an altered copy of the tables.
+- The compiler checks that only four functions can open a saved wording, main outcome or answer, that no index does, that none of the four lists reads a wording, and that the list of open surveys opens no main outcome. It also lets only three mutations and the rules seal one, since a sealed guess can be compared with what's saved (src/main.stet and listing.stet). It doesn't stop a new query from running a permitted one on an altered copy of the tables.
 - The compiler checks that a query outside src/state.stet can read only its caller's side. The table of sides is private to that file. Only closing and the rules may read all of it, and only starting and the rules may count a group (src/main.stet).
 - The compiler checks that no other request disables or enables an account, or withdraws an invitation (src/main.stet).
 - Each join and invitation checks, before it's saved, that no other account has that mailbox.
@@ -49,14 +57,16 @@ The proofs trust Stet's store, which makes changes one at a time, and its sign-i
 
 ## What's only tested
 - That ties really fall evenly, over 1,000 of them.
-- Races, lost replies and crashes. test/crowd.py has 201 people start together on the built server.
+- Races, lost replies and crashes. test/crowd.py has 201 people start together on the built server, and then race for 100 places.
+- That the results are up within a minute of the deadline, or of the server's coming back, and that open pages follow. Also time zones, the places and deadline that an open survey shows, and "Stopped early".
+- That surveys which were saved before there were plans still open (test/old_surveys.py).
 - That a researcher succeeds in writing, editing, opening and deleting a survey. Also a question's limits, and refusing text that looks blank or repeated, such as two choices that differ only in case or spacing.
 - The lists of surveys, and the rest of a survey's page, such as its title and the question that its researcher is shown. src/main.tests compares the server with a plain model.
-- The secrets that the proofs leave out. src/access.tests changes a wording, an answer, a draft, or who got which wording, and compares what outsiders are sent. It tries the last of those both before and after closing. It finds new queries by itself, and tries them with people's ids.
+- The secrets that the proofs leave out. src/access.tests changes a wording, a main outcome, an answer, a draft, or who got which wording, and compares what outsiders are sent. It tries the last of those both before and after closing. It finds new queries by itself, and tries them with people's ids.
 - That the app has no question of its own to give away. One test calls every route with no arguments, and another presses the editor's buttons.
-- The likely ranges, and the finding that's drawn from them. The ranges are Newcombe's, widened for the number of choices. They're compared with published examples, and for two to eight choices, with their definitions and with simulated surveys. The finding's words are compared with the unrounded counts.
+- The likely ranges, and the finding that's drawn from them. The ranges are Newcombe's, and a choice's is widened for the number of choices. They're compared with published examples, and for two to eight choices, with their definitions and with simulated surveys. The finding's words are compared with the unrounded counts.
 - Which addresses are one mailbox. src/people.tests compares joining and inviting with a plain model.
-- That an open survey's page hides the question. A draft's page that's already in view hides it on hearing that the survey has opened, which it can't while it's cut off from the server.
+- That an open survey's page hides the question and the main outcome. A draft's page that's already in view hides it on hearing that the survey has opened, which it can't while it's cut off from the server.
 - The rest of accounts, and everything else on the page.
 
 ## The code
@@ -64,7 +74,7 @@ The proofs trust Stet's store, which makes changes one at a time, and its sign-i
 - share/ has what both sides use, including the statistics in comparison.stet.
 - site/ is the page, which starts in site/src/app.stet.
 
-The page uses Stet's look, data tables, sortable list, drafts, dialogs, menus, toasts and tooltips. It leaves out extra/diff_view, which would strike out wording A as though B had replaced it, and marks the differing words with `diff.words` instead. The results chart isn't an extra/data_table, since it's a drawing whose rows have to stay in the researcher's order.
+The page uses Stet's look, data tables, sortable list, drafts, dialogs, menus, toasts and tooltips. It leaves out extra/diff_view, which would strike out wording A as though B had replaced it, and marks the differing words with `diff.words` instead. The results chart isn't an extra/data_table, since it's a drawing whose rows have to stay in the researcher's order. A main outcome's choices are plain checkboxes and not a MultiSelect, since there are at most eight and it matters as much which are left out.
 
 ## Putting it online
 Stet's pages are experimental.
