@@ -1,17 +1,19 @@
 # Notes
 
 ## Open questions
-None.
+The ticket on handovers doesn't mention these two cases. In both, a participant would know both wordings before closing, which SPEC.md rules out.
+- May a survey go to a colleague who has started it? For now that's refused. The refusal says why, so the giver learns that they've started, though not their wording or whether they've answered.
+- May someone take part in a survey that they've handed over? For now they never can, even if it was a draft and has since been reworded.
 
 ## Rules that always hold
 1. A participant keeps the same wording on every visit.
 2. Until a survey closes, only its researcher sees both wordings. A participant sees their own, and anyone else sees neither, even an admin. So the app has no wordings of its own, not even as examples.
 3. The numbers given the two wordings never differ by more than one, even when people start together. When the groups are level, chance decides.
 4. Once anyone has started a survey, its wordings, choices, title and introduction never change, no part of its plan is added, changed or removed, and it can't be deleted.
-5. People start only for themselves, only while the survey is open, and never in a survey of their own.
+5. People start only for themselves, only while the survey is open, and never in a survey that is or ever was their own. Nobody who has started a survey becomes its researcher.
 6. People answer only for themselves, after starting, while the survey is open, and with one of its choices.
 7. An answer is final.
-8. Only researchers write surveys, and only its own researcher edits, opens or deletes one. They or an admin may close it, and otherwise only its deadline does.
+8. Only researchers write surveys, and only its own researcher edits, opens, deletes or hands over one. They or an admin may close it, and otherwise only its deadline does.
 9. A survey goes from draft to open to closed, and never back. Once it has closed, its results never change.
 10. Nobody sees how the answers are going before closing, not even the researcher. Until then the researcher gets only the totals who have started and answered, and never each group's.
 11. Nobody is shown who got which wording, or who gave which answer, except their own. But results are never held back, so the totals can give an answer away if few people answer, or a whole group agrees. People are told that before Start.
@@ -23,7 +25,10 @@ None.
 17. Until a survey closes, nobody but its researcher learns anything of its main outcome, even whether it has one.
 18. A main outcome takes in at least one of its survey's choices, and never all of them. If there is one, the finding rests on it alone.
 19. A survey never has more starters than places, even when people start together. A place is never given back, and whoever has one can still answer when the survey is full.
-20. From an open survey's deadline on, nobody starts, answers or edits it, even if the server was down. It closes by itself then, and never sooner, and its closing time is the deadline.
+20. From an open survey's deadline on, nobody starts, answers, edits or hands it over, even if the server was down. It closes by itself then, and never sooner, and its closing time is the deadline.
+21. A survey has exactly one researcher at any moment, even when two handovers are sent together. Wherever these rules say "its researcher", they mean the one that it has now.
+22. A handover leaves the survey's link, stage, question and plan as they were, and loses no answer. One that's refused changes nothing.
+23. A survey is handed only to another researcher or admin, whose account is neither disabled nor still only invited, and never once it has closed.
 
 ## Who may do what
 | Who | May |
@@ -51,10 +56,14 @@ None.
 - Unsaved work in the editor stays on the device until it's saved or discarded, or its researcher signs out.
 - The two wordings have to differ. A survey has two to eight choices, all different. Spacing and invisible marks don't count as a difference, and nor does a choice's case. The choices are hidden until Start, as the wording is, and both groups get them in the same order.
 - A participant isn't told whether theirs is wording A or B until the survey closes.
-- Someone who stops being a researcher can't write new surveys, but still runs those that they have.
+- Someone who stops being a researcher can't write new surveys, but still runs those that they have, and may hand them over.
+- A handover takes the colleague's whole address, in any case, and needs no acceptance. Every address that isn't a colleague's gets the same refusal. The giver is taken to My surveys and told who has it. The colleague may hand it on, or back.
+- To someone who has handed it over, a draft doesn't exist. An open survey's page and card say that they handed it over, and offer no Start. It comes just before their own surveys in their list.
 - A choice's share is out of those in the group who answered, and the share that abandoned is out of those who started. A gap is worked out before rounding, so it can be a point away from the difference of the shares that are shown.
-- The chart leads with the main outcome, whose people are the sum of its choices'. Its range is at 95%, and isn't widened as the choices' are. Every chart has a numbered scale for its gaps, and prints each range's ends to one decimal.
+- The chart leads with the main outcome, whose people are the sum of its choices'. Its range is at 95%, and isn't widened as the choices' are. Every chart has a numbered scale for its gaps, and prints each range's ends to one decimal, beside the gap's number.
 - The results state the parts of the plan that there were. They say "Stopped early" beside the finding if there were places or a deadline, and the survey closed without reaching either. Places are reached when all are taken, whether or not everyone answered. The lists give just the finding.
+- The confirmation of Close warns of "Stopped early", going by the survey as it was shown when Close was pressed. It takes an open survey's deadline to be still ahead, whatever the device's clock says.
+- An open survey's card gives the places taken if it has places, and otherwise the number who have started.
 - The CSV has a row for each line of the chart, in its order, and its last column is the line's kind.
 - No gap is called clear unless each group has at least ten people.
 - Answers aren't anonymous to whoever runs the server.
