@@ -1,12 +1,13 @@
 import test_tabs { css }
 import server/scenarios { becomes_true, TestClient, wait }
+import ../share/plan { Plan }
 import ../share/question { Question, Title }
 import ../share/sides { Pair }
 import ./account { joined, signed_in }
 import ./closing { group }
 import ./main { play }
 import ./people { invited }
-import ./research { opened, researcher, spending, too_much }
+import ./research { opened, planned, researcher, spending, too_much }
 import ./taking_part { take_part }
 
 with scenarios, test_tabs
@@ -34,6 +35,22 @@ test "the first screen lists the open surveys, with those that need the reader f
       == ["Waiting for your answer", "Ready to start", "Ready to start", "You've answered"]
     expect tab.texts(css(".card small")) == [1, 0, 0, 3].map(count => "rita · {count} started")
     expect rita.open_tab("/").texts(css(".badge")) == List.filled(4, "Your survey")
+  })
+}
+
+test "a card counts its starters once, as places taken if it has places" {
+  set_time_limit(2m)
+  play(() => {
+    rita = researcher("rita")
+    ids = [opened(rita), opened(rita, planned(Plan { places: 200 }))]
+    for i in 0..66 {
+      person = joined("person{i}")
+      for id in ids { person.send(Server.taking_part.start(id)) }
+    }
+
+    tab = joined("ann").open_tab("/")
+    expect tab.texts(css(".card small")) == ["rita", "rita · 66 started"]
+    expect tab.texts(css(".card .plan")) == ["66 of 200 places taken"]
   })
 }
 

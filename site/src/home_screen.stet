@@ -47,7 +47,10 @@ view OpenCard(survey: OpenSurvey) {
   <li class="card">
     <h3><a href="/surveys/{survey.id}">{survey.title}</a></h3>
     <p class="summary">{survey.introduction}</p>
-    <small>"{survey.researcher} · {survey.started.with_commas()} started"</small>
+    <small>
+      {survey.researcher}
+      if survey.uptake is none { " · {survey.started.with_commas()} started" }
+    </small>
     <PlanFacts uptake={survey.uptake} deadline={survey.deadline}/>
     <StandingBadge standing={survey.standing}/>
   </li>
