@@ -19,9 +19,14 @@ pub data Plan { outcome: MainOutcome? = none, places: Places? = none, deadline: 
 
 // Whether it said when to stop, and the survey closed before that.
 pub fn Plan.was_cut_short(self, started: Int, closed_at: Moment) -> Bool {
-  is_filled = @places is some(places) and started >= places
   is_timed_out = @deadline is some(deadline) and closed_at >= deadline
-  (@places is not none or @deadline is not none) and not is_filled and not is_timed_out
+  @would_be_cut_short(started) and not is_timed_out
+}
+
+// The same, for a survey that's still open, so that any deadline is ahead.
+pub fn Plan.would_be_cut_short(self, started: Int) -> Bool {
+  is_filled = @places is some(places) and started >= places
+  (@places is not none or @deadline is not none) and not is_filled
 }
 
 // How many of a survey's places have gone.

@@ -18,6 +18,7 @@ pub data SurveyPage {
   deadline: Moment?,
   deletable: Question?,
   may_close: Bool,
+  would_stop_early: Bool,
   content: Content,
 }
 
@@ -57,6 +58,7 @@ export query survey_page(user: User, db: State, id: Text) -> SurveyPage {
 
   survey = access.survey(db, user, id)
   may_delete = access.owns(user, survey) and not db.has_participants(id)
+  stops = Plan { places: survey.question.plan.places, deadline: survey.question.plan.deadline }
   SurveyPage {
     title: survey.question.title,
     introduction: survey.question.introduction,
@@ -65,6 +67,7 @@ export query survey_page(user: User, db: State, id: Text) -> SurveyPage {
     deadline: survey.question.plan.deadline,
     deletable: if may_delete { access.whole_question(db, user, id) } else { none },
     may_close: survey.stage is :open and access.may_close(user, survey),
+    would_stop_early: survey.stage is :open and stops.would_be_cut_short(db.starter_count(id)),
     content: content_for(user, db, id, survey),
   }
 }

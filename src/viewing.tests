@@ -5,7 +5,7 @@ import ./closing { friday }
 import ./main { play }
 import ./people { invited }
 import ./research {
-  five_point, opened, researcher, rewording, seen, spending, too_little, too_much,
+  five_point, opened, planned, researcher, rewording, seen, spending, too_little, too_much,
 }
 import ./taking_part { take_part }
 
@@ -110,6 +110,32 @@ test "whoever closes a survey is warned about those yet to answer, whenever they
     tab.click("Close the survey")
     if not starts_first { ann.send(Server.taking_part.start(id)) }
     expect becomes_true(10s, () => tab.has_text(css("dialog"), "count as having abandoned it"))
+  })
+}
+
+test "whoever closes a survey is warned of “Stopped early” just if its results will say that" {
+  set_time_limit(2m)
+  (question, starters, is_early) = each(
+    (planned(Plan { places: 200 }), 67, true),
+    (planned(Plan { places: 20 }), 19, true),
+    (planned(Plan { deadline: friday() }), 1, true),
+    (planned(Plan { places: 20 }), 20, false),
+    (planned(Plan { places: 20, deadline: friday() }), 20, false),
+    (five_point(), 1, false),
+    (spending(), 1, false),
+  )
+  play(() => {
+    rita = researcher("rita")
+    crowd = List.filled_by(starters, i => joined("person{i}"))
+    for closer in [rita, signed_in("admin")] {
+      id = opened(rita, question)
+      for person in crowd { person.send(Server.taking_part.start(id)) }
+      tab = closer.open_tab("/surveys/{id}")
+      tab.click("Close the survey")
+      expect tab.has_text(css("dialog"), "Stopped early") == is_early
+      tab.click("Close it")
+      expect tab.has_text(css(".finding"), "Stopped early") == is_early
+    }
   })
 }
 

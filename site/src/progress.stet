@@ -75,13 +75,13 @@ pub view DeleteButton(survey: OwnSurvey) {
 }
 
 // `progress` is none for an admin who is closing someone else's survey.
-pub view CloseButton(id: Text, progress: Progress?) {
+pub view CloseButton(id: Text, progress: Progress?, is_early: Bool) {
   <button
     class.primary={progress is not none}
     on.click={
       if await dialog.confirm(
         "Close this survey?",
-        detail: closing_warning(progress),
+        detail: closing_warning(progress, is_early),
         accept: "Close it",
       ) {
         await Server.research.close(id)
@@ -93,8 +93,12 @@ pub view CloseButton(id: Text, progress: Progress?) {
 }
 
 // People may start while this is being read, so it warns about them even if nobody is waiting yet.
-fn closing_warning(progress: Progress?) -> Text {
-  outcome = "Anyone who has started and not answered will count as having abandoned it. Everyone will see both wordings and the results, and it can't be reopened."
+fn closing_warning(progress: Progress?, is_early: Bool) -> Text {
+  var outcome = "Anyone who has started and not answered will count as having abandoned it. Everyone will see both wordings and the results, and it can't be reopened."
+  if is_early {
+    outcome += " Its plan hasn't been reached, so the results will be marked “Stopped early” for good."
+  }
+
   counts = progress else return "This is another researcher's survey. {outcome}"
   waiting = counts.started - counts.answered
   if waiting == 0 { return outcome }
