@@ -387,6 +387,31 @@ test "the chart leads with the main outcome, and the finding rests on it, in the
   })
 }
 
+test "each range's ends are beside its gap's number, and overlap nothing" with test_tabs {
+  set_time_limit(2m)
+  play(() => {
+    rita = researcher("rita")
+    id = opened(rita, five_point())
+    take_part("early", id, Pair { a: rating([3, 4, 8, 8, 7], 2), b: rating([9, 11, 5, 4, 3], 0) })
+    rita.send(Server.research.close(id))
+    tab = rita.open_tab("/surveys/{id}")
+    expect tab.texts(css(".main .gap > span, .main .gap > small")) == ["+39", "14.5 to 57.8"]
+    for width in [320, 860, 1280] {
+      tab.resize(width, 800)
+      numbers = tab.bounding_boxes(css(".points"))
+      others = tab.bounding_boxes(css(".points, .plot, .dot, .share, .label, .scale"))
+      for i, ends in tab.bounding_boxes(css(".ends")) {
+        number = numbers[i]
+        expect 0.0 < ends.x - (number.x + number.width) < 12.0 and ends.width < 120.0
+        expect number.y <= ends.y and ends.y + ends.height <= number.y + number.height
+        expect not others.any(other => other.overlaps(ends))
+      }
+
+      expect not tab.overflows_horizontally(css(".chart"))
+    }
+  })
+}
+
 // The answers of a group in which this many gave each rating from 1 up, and this many left.
 fn rating(people: [Int], leavers: Int) -> List<Int?> {
   var answers = List<Int?>()

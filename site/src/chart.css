@@ -16,9 +16,11 @@ small { color: var(--muted-foreground) }
 .abandoned .bar { background: repeating-linear-gradient(135deg, var(--side) 0 2px, var(--side-soft) 2px 5px) }
 .track, .plot, .scale { print-color-adjust: exact }
 
-.gap { display: grid; grid-template-columns: 3rem 1fr; align-items: center; gap: 0 .5rem }
+.gap { display: grid; grid-template-columns: auto 1fr; align-items: baseline; gap: 0 .5rem }
+.axis, .scale, .plot { grid-column: 1 / -1 }
 .axis { display: flex; justify-content: space-between; font-size: .75rem }
-.scale, .ends { grid-column: 2; font-size: .75rem; font-variant-numeric: tabular-nums; text-align: center }
+.scale, .ends { font-size: .75rem; font-variant-numeric: tabular-nums }
+.ends { justify-self: start }
 .scale { position: relative; height: 1.5rem; margin-bottom: -.5rem }
 .scale span { position: absolute; bottom: 0; padding-bottom: 5px; translate: -50%; background: linear-gradient(var(--input) 0 0) bottom / 1px 5px no-repeat }
 .plot { --mark: var(--input); position: relative; height: 1.5rem; background: linear-gradient(var(--input) 0 0) center / 1px 100% no-repeat }

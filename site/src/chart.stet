@@ -75,8 +75,8 @@ view Line(contrast: Contrast, extent: F64, is_main: Bool = false, children: view
     <div class="gap" role="group" aria-label="Gap">
       if contrast.gap is some(gap) {
         <span class="points">{signed(gap.points)}</span>
-        <GapPlot gap={gap} extent={extent}/>
         <small class="ends">"{to_one_decimal(gap.low)} to {to_one_decimal(gap.high)}"</small>
+        <GapPlot gap={gap} extent={extent}/>
       } else {
         <span class="points">"–"</span>
       }
