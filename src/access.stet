@@ -2,6 +2,7 @@
 // test the user themselves.
 import calls
 import server/backend { User }
+import server/members { Members }
 import server/private_rows { Private }
 import ../share/plan { MainOutcome, Plan }
 import ../share/question { Question, Wording }
@@ -63,10 +64,31 @@ pub fn survey_to_close(db: State, user: User, id: Str) -> Survey {
   saved
 }
 
+// Every other address gets the same refusal, since the giver may no longer see the list of people.
+pub fn colleague_id(accounts: Members, user: User, email: Str) -> Text {
+  if accounts.by_name(email.trim()) is some(member)
+      and member.id != user.id
+      and member.role >= Role.researcher.rank()
+      and not (member.disabled or member.invited) {
+    return member.id
+  }
+
+  fail calls.invalid(
+    "That isn't the address of another researcher or admin who can sign in.",
+    field: "email",
+  )
+}
+
+pub fn has_handed_over(user: User, saved: Survey) -> Bool { saved.giver_ids.has(user.id) }
+
 pub fn survey_to_take(db: State, user: User, id: Str, now: Moment) -> Survey {
   saved = survey(db, user, id)
   if owns(user, saved) {
     fail calls.forbidden("You've seen both wordings, so you can't take part in your own survey.")
+  }
+
+  if has_handed_over(user, saved) {
+    fail calls.forbidden("This survey used to be yours, so you can't take part in it.")
   }
 
   if saved.has_closed(now) {

@@ -165,6 +165,7 @@ test "nothing tells anyone else what's in a draft" with scenarios {
     admin.send(Server.research.close(opened(rita)))
     for outsider in [ann, admin] {
       try_researchers_calls(outsider, id)
+      _ = outsider.post_call(Server.taking_part.start(id))
       _ = outsider.post_call(Server.taking_part.answer(id, too_much))
     }
   })
@@ -197,6 +198,7 @@ fn try_researchers_calls(outsider: TestClient, id: Str) {
   _ = outsider.post_call(Server.research.rewrite(id, Edit.of(guess, spending())))
   _ = outsider.post_call(Server.research.open(guessed))
   _ = outsider.post_call(Server.research.delete(guessed))
+  _ = outsider.post_call(Server.research.hand_over(id, "admin@example.com"))
 }
 
 test "only staff can tell what a member's email address is" with scenarios {
@@ -256,4 +258,5 @@ fn run_surveys(owner: TestClient, participant: TestClient) {
   _ = owner.send(Server.research.rewrite(rewritten, rewording("Aid?")))
   owner.send(Server.research.delete(seen(deleted)))
   owner.send(Server.research.close(closed))
+  _ = owner.send(Server.research.hand_over(opened(owner), "admin@example.com"))
 }

@@ -62,6 +62,9 @@ claim never uses state.State.all_assignments except [closing.count_and_close, st
 claim never uses state.State.group_sizes except [taking_part.Start.save, state.State.rules]
 claim never uses state.State.assign except [taking_part.Start.save]
 
+// Only a refused handover tells anyone that someone else has started.
+claim never uses state.State.has_started except [research.hand_over]
+
 // Whoever can shut someone out can make them abandon a survey. These are the only ways to do that
 // or undo it, and each claims whom it's for.
 claim never uses members.disable except [people.set_disabled]

@@ -5,6 +5,7 @@ import server/private_rows { Private }
 import ../share/question { Question }
 import ../share/sides { Pair }
 import ./access
+import ./account
 import ./closing
 import ./roles { Role }
 import ./state { SavedPlan, SavedQuestion, State, Survey }
@@ -88,6 +89,24 @@ export mutation delete(user: User, edit db: State, seen: Seen<OwnSurvey>) {
   _ = unfrozen_survey(db, user, id)
   seen.check_unchanged(OwnSurvey { id, question: access.whole_question(db, user, id) })
   db.surveys.remove(id)
+}
+
+// Returns the name of the colleague who now has it.
+export mutation hand_over(user: User, edit db: State, edit tx: Tx, id: Text, email: Text) -> Text {
+  var survey = access.own_survey(db, user, id)
+  check_not_closed(survey, tx.now)
+  colleague_id = access.colleague_id(tx.members, user, email)
+  if db.has_started((id, colleague_id)) {
+    fail calls.invalid(
+      "They've started this survey, so they mustn't see its other wording. Choose someone else.",
+      field: "email",
+    )
+  }
+
+  survey.researcher_id = colleague_id
+  if not survey.giver_ids.has(user.id) { survey.giver_ids.push(user.id) }
+  db.surveys.put(id, survey)
+  account.name_of(db, colleague_id)
 }
 
 fn unfrozen_survey(db: State, user: User, id: Str) -> Survey {

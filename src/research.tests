@@ -1,13 +1,15 @@
+import tasks
 import test_tabs { BrowserTab, css }
 import server/scenarios { TestClient, anonymous }
 import ../share/plan { MainOutcome, Plan }
 import ../share/question { Choice, Label, Wording }
 import ./account { joined, signed_in }
-import ./closing { friday }
+import ./closing { friday, jump_to }
 import ./main { play }
-import ./people { invited }
+import ./people { id_of, invited }
 import ./taking_part { make_a_next }
-import ./viewing { progress_shown }
+import ./viewing { ballot_shown, content_shown, progress_shown, results_shown }
+import ./listing
 
 with scenarios
 
@@ -495,5 +497,173 @@ test "an unsaved edit is erased by Cancel, and by signing out" with test_tabs {
 
     tab.visit(address)
     expect tab.value("Wording B") == spending().wordings.b and not tab.screen().contains("Charity")
+  })
+}
+
+// ## Handing over
+
+pub fn hand(giver: TestClient, id: Str, name: Str) {
+  _ = giver.send(Server.research.hand_over(id, "{name}@example.com"))
+}
+
+fn own_ids(person: TestClient) -> List<Text> {
+  person.send(Server.listing.own_surveys()).map(it => it.id)
+}
+
+test "every address that isn't a colleague's gets the same refusal" {
+  play(() => {
+    (rita, admin, _, _) =
+      (researcher("rita"), signed_in("admin"), joined("ann"), researcher("ravi"))
+    admin.send(Server.people.set_disabled(invited("dee", :researcher).1, true))
+    admin.send(Server.people.invite("Ivy", "ivy@example.com", :researcher))
+    id = opened(rita)
+    before = rita.send(Server.viewing.survey_page(id))
+    addresses =
+      ["ann", "nobody", "dee", "ivy", "rita", "RITA", "ravi+2"].map(it => Text("{it}@example.com"))
+    for email in addresses + ["", "ravi", "@", "r".repeat(10_000)] {
+      expect rita.send(Server.research.hand_over(id, email)) fails e
+        and e.kind is :invalid
+        and e.message == "That isn't the address of another researcher or admin who can sign in."
+    }
+
+    expect rita.send(Server.viewing.survey_page(id)) == before
+    expect rita.send(Server.research.hand_over(id, " Admin@Example.com ")) == "Admin"
+  })
+}
+
+test "nobody but its researcher hands a survey over, or learns of an address by trying" {
+  play(() => {
+    (rita, _) = (researcher("rita"), researcher("rosa"))
+    (draft_id, open_id) = (rita.send(Server.research.create(spending())), opened(rita))
+    for other in [researcher("ravi"), joined("ann"), signed_in("admin")] {
+      for name in ["rosa", "ravi", "nobody"] {
+        expect hand(other, draft_id, name) fails e and e.kind is :not_found
+        expect hand(other, open_id, name) fails e and e.kind is :forbidden
+      }
+    }
+
+    expect own_ids(rita).size == 2
+  })
+}
+
+test "of two handovers that are sent together, just one succeeds" {
+  play(() => {
+    (rita, names) = (researcher("rita"), ["ravi", "rosa"])
+    colleagues = names.map(name => researcher(name))
+    id = rita.send(Server.research.create(spending()))
+    simulate(only: [], () => {
+      replies = tasks.map(
+        names,
+        name => rita.post_call(Server.research.hand_over(id, "{name}@example.com")),
+      )
+      expect replies.map(it => Int(it.status())).sorted() == [200, 404]
+      for i, reply in replies {
+        expect own_ids(colleagues[i]).has(id) == (reply.status() == 200)
+      }
+    })
+
+    editing = Server.research.rewrite(id, rewording("Aid?"))
+    expect own_ids(rita).is_empty()
+    expect rita.send(editing) fails e and e.kind is :not_found
+    for colleague in colleagues {
+      if own_ids(colleague).has(id) { hand(colleague, id, "rita") }
+    }
+
+    expect rita.send(editing).wordings.b == "Aid?"
+  })
+}
+
+test "someone who has lost the role can hand a survey over, but not be handed it back" {
+  play(() => {
+    (rita, ravi, admin) = (researcher("rita"), researcher("ravi"), signed_in("admin"))
+    id = rita.send(Server.research.create(spending()))
+    admin.send(Server.people.set_role(id_of(admin, "rita"), :participant))
+    hand(rita, id, "ravi")
+    expect hand(ravi, id, "rita") fails e and e.message.starts_with("That isn't the address")
+    expect own_ids(ravi) == [id]
+  })
+}
+
+test "an admin who has handed a survey over can close it, but not edit it" {
+  play(() => {
+    (admin, rosa) = (signed_in("admin"), researcher("rosa"))
+    id = opened(admin)
+    hand(admin, id, "rosa")
+    expect admin.send(Server.research.rewrite(id, rewording("Aid?"))) fails e
+      and e.kind is :forbidden
+    admin.send(Server.research.close(id))
+    expect content_shown(rosa, id) is :results(_)
+  })
+}
+
+test "a survey is handed over until it closes, and still closes at its deadline" {
+  play(() => {
+    (rita, ravi) = (researcher("rita"), researcher("ravi"))
+    question = planned(Plan { deadline: friday() })
+    (closed, in_time, too_late) = (opened(rita), opened(rita, question), opened(rita, question))
+    draft = rita.send(Server.research.create(question))
+    rita.send(Server.research.close(closed))
+    jump_to(friday() - 1s)
+    hand(rita, in_time, "ravi")
+    jump_to(friday())
+    expect content_shown(rita, too_late) is :progress(_)
+    for id in [too_late, closed] {
+      expect hand(rita, id, "ravi") fails e and e.message.starts_with("This survey has closed")
+    }
+
+    scenarios.wait(59s)
+    expect results_shown(ravi, in_time).closed_at == friday()
+    hand(rita, draft, "ravi")
+    expect own_ids(ravi) == [in_time, draft] and progress_shown(ravi, draft).is_draft
+  })
+}
+
+test "a survey doesn't go to a colleague who has started it" {
+  play(() => {
+    (rita, ravi) = (researcher("rita"), researcher("ravi"))
+    id = opened(rita)
+    ravi.send(Server.taking_part.start(id))
+    if each(false, true) { ravi.send(Server.taking_part.answer(id, too_much)) }
+    ballot = ballot_shown(ravi, id)
+    expect hand(rita, id, "ravi") fails e and e.message.starts_with("They've started this survey")
+    expect ballot_shown(ravi, id) == ballot and own_ids(rita) == [id]
+    hand(rita, opened(rita), "ravi")
+  })
+}
+
+test "a colleague who starts just as it's handed to them gets a wording or the survey, never both" {
+  play(() => {
+    (rita, ravi) = (researcher("rita"), researcher("ravi"))
+    id = opened(rita)
+    simulate(only: [], () => {
+      (started, handed) = tasks.all(
+        () => ravi.post_call(Server.taking_part.start(id)),
+        () => rita.post_call(Server.research.hand_over(id, "ravi@example.com")),
+      )
+      expect if started.status() == 200 {
+        handed.contains("started this survey") and content_shown(ravi, id) is :ballot(_)
+      } else {
+        handed.status() == 200 and progress_shown(ravi, id).started == 0
+      }
+    })
+  })
+}
+
+test "nobody who has had a survey can take part in it, however many hands it has been through" {
+  play(() => {
+    (rita, ravi, rosa) = (researcher("rita"), researcher("ravi"), researcher("rosa"))
+    id = rita.send(Server.research.create(spending()))
+    hand(rita, id, "ravi")
+    ravi.send(Server.research.open(seen(id)))
+    hand(ravi, id, "rosa")
+    scenarios.kill()
+    scenarios.start([])
+    for giver in [rita, ravi] {
+      expect giver.send(Server.taking_part.start(id)) fails e
+        and e.message.starts_with("This survey used to be yours")
+      expect_refusals(giver, id, :forbidden)
+    }
+
+    expect progress_shown(rosa, id).started == 0
   })
 }

@@ -28,11 +28,10 @@ pub fn mailboxes_are_free(before: State, after: State, tx: Tx) -> Bool {
 // ## Surveys
 
 pub fn researchers_write(before: State, after: State, tx: Tx) -> Bool {
-  after.surveys.all_new_values(
-    before.surveys,
-    survey => survey.researcher_id,
-    id => id == tx.user_id and tx.role >= Role.researcher.rank(),
-  )
+  after.surveys.all_changes(before.surveys, (_, was, now) => {
+    (none, some(written)) = (was, now) else return true
+    written.researcher_id == tx.user_id and tx.role >= Role.researcher.rank()
+  })
 }
 
 pub fn owners_change(before: State, after: State, tx: Tx) -> Bool {
@@ -145,6 +144,40 @@ fn blank(papers: [Paper], side: Side) -> Int {
   papers.count(it => it.side == side and it.answer is none)
 }
 
+// ## Handovers
+
+pub fn handovers_change_nothing_else(before: State, after: State, tx: Tx) -> Bool {
+  after.surveys.all_changes(before.surveys, (_, was, now) => {
+    (some(previous), some(current)) = (was, now) else return true
+    if current.researcher_id == previous.researcher_id { return true }
+    previous == Survey { ..current, researcher_id: tx.user_id, giver_ids: previous.giver_ids }
+  })
+}
+
+pub fn colleagues_take_over(before: State, after: State, tx: Tx) -> Bool {
+  after.surveys.all_changes(before.surveys, (id, was, now) => {
+    (some(previous), some(current)) = (was, now) else return true
+    if current.researcher_id == previous.researcher_id { return true }
+    colleague = tx.members.get(current.researcher_id) else return false
+    colleague.role >= Role.researcher.rank()
+      and not colleague.disabled
+      and not colleague.invited
+      and not after.all_assignments().has((id, current.researcher_id))
+  })
+}
+
+pub fn givers_are_remembered(before: State, after: State) -> Bool {
+  after.surveys.all_changes(before.surveys, (_, was, now) => {
+    (some(previous), some(current)) = (was, now) else return true
+    if current.researcher_id == previous.researcher_id {
+      return current.giver_ids == previous.giver_ids
+    }
+
+    current.giver_ids.has(previous.researcher_id)
+      and previous.giver_ids.all(id => current.giver_ids.has(id))
+  })
+}
+
 // ## Deadlines
 
 // This mustn't call `Survey.is_past_deadline`, or one slip would change the code and its rules.
@@ -194,7 +227,7 @@ pub fn assignments_last(before: State, after: State) -> Bool {
 pub fn starts_are_proper(before: State, after: State, tx: Tx) -> Bool {
   after.all_assignments().all_changes(before.all_assignments(), ((id, person_id), _, _) => {
     survey = after.surveys.get(id) else return false
-    person_id == tx.user_id and person_id != survey.researcher_id and survey.stage is :open
+    person_id == tx.user_id and person_id != survey.researcher_id and not survey.giver_ids.has(person_id) and survey.stage is :open
   })
 }
 

@@ -37,11 +37,14 @@ pub data SavedPlan {
   deadline: Moment? = none,
 }
 
+// `giver_ids` has everyone who has ever handed it over. They know both wordings, so they can't take
+// part. A handover doesn't seal the question afresh, so its seals may name one of them.
 pub data Survey {
   researcher_id: Text,
   created_at: Moment,
   question: SavedQuestion,
   stage: Stage = :draft,
+  giver_ids: List<Text> = [],
 }
 
 pub fn Survey.is_past_deadline(self, now: Moment) -> Bool {
@@ -107,6 +110,8 @@ pub State is store.Tables
 pub fn State.own_side(self, user: User, survey_id: Str) -> Side? {
   @assignments.get((survey_id, user.id))
 }
+
+pub fn State.has_started(self, entry: Entry) -> Bool { @assignments.has(entry) }
 
 pub fn State.starter_count(self, survey_id: Str) -> Int { @assignments.count_under(survey_id) }
 
@@ -195,6 +200,24 @@ pub State is saved_state.Stored {
       rules.owners_change(before, after, tx),
     )
     proved require kept_owner
+
+    kept_handover = tx.keeps_rule(
+      "a handover is its researcher's doing, and leaves the survey as it was",
+      rules.handovers_change_nothing_else(before, after, tx),
+    )
+    proved require kept_handover
+
+    kept_colleague = tx.keeps_rule(
+      "a survey goes only to a researcher who can sign in, and hasn't started it",
+      rules.colleagues_take_over(before, after, tx),
+    )
+    proved require kept_colleague
+
+    kept_givers = tx.keeps_rule(
+      "a survey remembers everyone who has handed it over",
+      rules.givers_are_remembered(before, after),
+    )
+    proved require kept_givers
 
     kept_different = tx.keeps_rule(
       "a survey's wordings differ, and so do its choices",

@@ -1,5 +1,6 @@
 // These tests break each rule on purpose. The mutations never do, so nothing else would notice if a
 // rule were weakened or removed.
+import system
 import ../share/question { Choice }
 import ../share/tally { ChoiceCount }
 
@@ -283,4 +284,81 @@ test "a survey closes by itself only once its deadline has come, and is dated th
   expect is_allowed_at(now, "", db => db.surveys.put("open", closed))
     == (now >= noon and at == noon)
   expect is_allowed_at(now, "rita", db => db.surveys.put("open", closed)) == (at == min(now, noon))
+}
+
+// ## Handovers
+
+type Colleague = able | participant | disabled | invited | unknown
+
+// Adds such an account, and returns its id.
+fn add_colleague(edit tx: saved_state.Tx, colleague: Colleague) -> Text {
+  if colleague is :unknown { return "nobody" }
+  password = if colleague is :invited {
+    members.no_password()
+  } else {
+    members.hash_password("a-password", database)
+  }
+
+  id = members.add_account(edit tx, "ravi@example.com", password, database).id
+  role: Role = if colleague is :participant { :participant } else { :researcher }
+  members.set_role(edit tx, id, role.rank(), members.allowed_by_app(), database)
+  if colleague is :disabled {
+    members.disable(edit tx, id, members.allowed_by_app(), database)
+  }
+
+  id
+}
+
+type Slip = by_admin | reworded | opened | closed | to_starter | forgets_rita | forgets_rosa
+
+// Whether Rita may hand on a survey that she had from Rosa.
+fn may_hand_over(colleague: Colleague, slip: Slip?) -> Bool {
+  giver_id: Str = if slip is some(:by_admin) { "sam" } else { "rita" }
+  var tx = saved_state.fake_tx(giver_id, Moment.epoch(), Role.admin.rank())
+  var before = sample_state(), colleague_id = ""
+  with Fs, Disk, FileInfo, FileControl = system.FakeDisk.new() {
+    with saved_state.Store = database.open(store_options) {
+      colleague_id = add_colleague(edit tx, colleague)
+    }
+  }
+
+  id: Str = match slip {
+    some(:reworded | :opened) => "draft"
+    some(:closed) => "closed"
+    else => "answered"
+  }
+
+  _ = before.surveys.update(id, survey => { survey.giver_ids = ["rosa"] })
+  var handed = before.surveys.get(id) else panic("it's in the sample")
+  handed.researcher_id = colleague_id
+  handed.giver_ids.push("rita")
+  match slip {
+    some(:reworded) => handed.question.wordings.a = Private("rita", "Permit?")
+    some(:opened) => handed.stage = :open
+    some(:to_starter) => before.assignments.put((id, colleague_id), :b)
+    some(:forgets_rita) => handed.giver_ids = ["rosa"]
+    some(:forgets_rosa) => handed.giver_ids = ["rita"]
+    else => {}
+  }
+
+  is_allowed_from(before, tx, db => db.surveys.put(id, handed))
+}
+
+test "a survey goes only to a researcher who can sign in" {
+  colleague = each(Colleague.all)
+  expect may_hand_over(colleague, none) == (colleague is :able)
+}
+
+test "a handover is its researcher's doing, changes nothing else, and is remembered" {
+  expect not may_hand_over(:able, each(Slip.all))
+}
+
+test "someone who has handed a survey over isn't forgotten, and doesn't start it" {
+  var before = sample_state()
+  _ = before.surveys.update("open", survey => { survey.giver_ids = ["rosa"] })
+  ritas = saved_state.fake_tx("rita", Moment.epoch())
+  rosas = saved_state.fake_tx("rosa", Moment.epoch())
+  forgetful = survey_by("rita", stage: :open)
+  expect not is_allowed_from(before, ritas, db => db.surveys.put("open", forgetful))
+  expect not is_allowed_from(before, rosas, db => db.assignments.put(("open", "rosa"), :a))
 }

@@ -82,6 +82,7 @@ spec fn may_take_part(db: State, user: User, id: Str, now: Moment) -> Bool {
   db.surveys.row(id) is some(survey)
     and survey.stage is :open
     and survey.researcher_id != user.id
+    and not survey.giver_ids.has(user.id)
     and if survey.question.plan.deadline is some(deadline) { now < deadline }
 }
 
