@@ -9,7 +9,7 @@ import ./account
 import ./state { Stage, State, Survey }
 
 // Where the reader stands in an open survey. Those that need them most come first.
-pub type Standing = unfinished | not_started | answered | full | researcher
+pub type Standing = unfinished | not_started | answered | full | handed_over | researcher
 
 pub data OpenSurvey {
   key id: Text,
@@ -98,6 +98,7 @@ table status_at(stage: Stage) -> Status {
 
 fn standing_in(user: User, db: State, id: Str, survey: Survey) -> Standing {
   if access.owns(user, survey) { return :researcher }
+  if access.has_handed_over(user, survey) { return :handed_over }
   if db.own_side(user, id) is none {
     return if db.uptake(id, survey)?.is_full() == true { :full } else { :not_started }
   }

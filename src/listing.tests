@@ -7,7 +7,7 @@ import ./account { joined, signed_in }
 import ./closing { group }
 import ./main { play }
 import ./people { invited }
-import ./research { opened, planned, researcher, spending, too_much }
+import ./research { hand, opened, planned, researcher, spending, too_much }
 import ./taking_part { take_part }
 
 with scenarios, test_tabs
@@ -122,5 +122,22 @@ test "someone who is no longer a researcher still runs the surveys that they hav
     tab.click("Close the survey")
     tab.click("Close it")
     expect tab.is_visible("There's nothing to compare")
+  })
+}
+
+test "whoever handed a survey over is told so, and offered no Start, until it's handed back" {
+  play(() => {
+    (rita, ravi) = (researcher("rita"), researcher("ravi"))
+    (_, id, _) = (opened_as(ravi, "His"), opened_as(rita, "Given"), opened_as(rita, "Hers"))
+    tab = rita.open_tab("/")
+    hand(rita, id, "ravi")
+    expect becomes_true(10s, () => tab.is_visible("You handed it over"))
+    expect tab.texts(css("h3")) == ["His", "Given", "Hers"]
+    expect tab.texts(css(".card small"))[1] == "ravi · 0 started"
+    tab.click("Given")
+    expect tab.has_text(css("main"), "You handed this survey over.")
+    expect tab.texts(css("main button")) == ["Copy link"]
+    hand(ravi, id, "rita")
+    expect becomes_true(10s, () => tab.is_visible("Show the question"))
   })
 }

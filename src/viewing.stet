@@ -22,7 +22,7 @@ pub data SurveyPage {
   content: Content,
 }
 
-pub type Content = invitation | ballot(Ballot) | progress(Progress) | results(Results)
+pub type Content = invitation | handed_over | ballot(Ballot) | progress(Progress) | results(Results)
 
 // What a participant is asked. It doesn't say which side they're on. `chosen_id` is their answer.
 pub data Ballot { wording: Text, choices: List<Choice>, chosen_id: Int? }
@@ -75,6 +75,7 @@ export query survey_page(user: User, db: State, id: Text) -> SurveyPage {
 fn content_for(user: User, db: State, id: Str, survey: Survey) -> Content {
   if survey.stage is :closed(closing) { return :results(results_of(user, db, id, closing)) }
   if access.owns(user, survey) { return :progress(progress_of(user, db, id, survey)) }
+  if access.has_handed_over(user, survey) { return :handed_over }
   side = db.own_side(user, id) else return :invitation
   wording = access.wording(db, user, id, side) else panic("people may read their own wording")
   chosen_id = access.own_answer(db, user, id)?.choice_id
@@ -124,6 +125,8 @@ spec fn is_due(content: Content, user: User, db: State, id: Str, survey: Survey)
     content is :progress(progress)
       and progress.started == db.all_assignments().count_under(id)
       and progress.answered == db.answers.count_under(id)
+  } else if survey.giver_ids.has(user.id) {
+    content is :handed_over
   } else if side is some(given) {
     content is :ballot(ballot)
       and (any wording: Wording {

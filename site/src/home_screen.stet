@@ -62,6 +62,7 @@ view StandingBadge(standing: Standing) {
     :not_started => <span class="badge primary">"Ready to start"</span>
     :answered => <span class="badge success">"You've answered"</span>
     :full => <span class="badge">"Full"</span>
+    :handed_over => <span class="badge">"You handed it over"</span>
     :researcher => <span class="badge">"Your survey"</span>
   }
 }

@@ -16,7 +16,7 @@ view SurveyScreen(id: Text) at "/surveys/{id}" in Shell {
   live survey = await Server.viewing.survey_page(id)
 
   <title>{@survey.title}</title>
-  <header class.centered={@survey.content is :invitation | :ballot(_)}>
+  <header class.centered={@survey.content is :invitation | :handed_over | :ballot(_)}>
     <hgroup>
       <h1>{@survey.title}</h1>
       <p>
@@ -37,6 +37,9 @@ view SurveyScreen(id: Text) at "/surveys/{id}" in Shell {
       introduction={@survey.introduction}
       is_full={@survey.uptake?.is_full() == true}
     />
+    :handed_over => <p class="alert centered" role="status">
+      "You handed this survey over. You can't take part in one that has been yours, but its results will appear here when it closes."
+    </p>
     :ballot(asked) => <BallotCard id={id} ballot={asked}/>
     :progress(so_far) => <ProgressReport id={id} progress={so_far}/>
     :results(found) => <ResultsReport results={found}/>
