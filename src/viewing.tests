@@ -1,11 +1,11 @@
 import test_tabs { BrowserTab, css }
 import server/scenarios { TestClient, becomes_true }
 import ./account { joined, signed_in }
-import ./closing { friday }
+import ./closing { friday, jump_to }
 import ./main { play }
 import ./people { invited }
 import ./research {
-  five_point, opened, planned, researcher, rewording, seen, spending, too_little, too_much,
+  five_point, hand, opened, planned, researcher, rewording, seen, spending, too_little, too_much,
 }
 import ./taking_part { take_part }
 
@@ -35,10 +35,10 @@ test "a researcher opens a draft, watches people arrive, and closes it" {
     rita = researcher("rita")
     id = rita.send(Server.research.create(spending()))
     (tab, buttons) = (rita.open_tab("/surveys/{id}"), css("main header .row > *"))
-    expect tab.texts(buttons) == ["Delete", "Edit", "Open the survey"]
+    expect tab.texts(buttons) == ["Delete", "Hand over", "Edit", "Open the survey"]
     expect tab.texts(css("blockquote")) == [spending().wordings.a, spending().wordings.b]
     tab.click("Open the survey")
-    expect tab.texts(buttons) == ["Copy link", "Delete", "Edit", "Close the survey"]
+    expect tab.texts(buttons) == ["Copy link", "Delete", "Hand over", "Edit", "Close the survey"]
     tab.click("Copy link")
     expect tab.copied() is some(link)
       and link.starts_with("http")
@@ -47,7 +47,7 @@ test "a researcher opens a draft, watches people arrive, and closes it" {
     take_part("early", id, Pair { a: [too_much, none, none], b: [too_little, too_much, too_much] })
     counts: List<Text> = ["6", "4", "2"]
     expect becomes_true(10s, () => tab.texts(css("dd")) == counts)
-    expect tab.texts(buttons) == ["Copy link", "Close the survey"]
+    expect tab.texts(buttons) == ["Copy link", "Hand over", "Close the survey"]
 
     tab.click("Close the survey")
     expect tab.has_text(css("dialog"), "2 people have yet to answer")
@@ -425,5 +425,146 @@ test "whatever a researcher does in two tabs, each shows an open survey's questi
       scenarios.wait(2s)
       for i, either in tabs { expect shows_question(either) == (is_draft or has_asked[i]) }
     }
+  })
+}
+
+// ## Handing over
+
+const colleague_field = "The email your colleague signs in with"
+
+fn fill_in_handover(tab: BrowserTab, name: Str) {
+  tab.click("Hand over")
+  tab.type(colleague_field, "{name}@example.com")
+}
+
+test "a colleague who is handed a draft finds it as it was, edits it and opens it" {
+  play(() => {
+    (rita, (ravi, _)) = (researcher("rita"), invited("ravi", role: :researcher, shown_as: "Ravi"))
+    var question = five_point()
+    question.plan = Plan { ..question.plan, places: 200, deadline: friday() }
+    id = rita.send(Server.research.create(question))
+    (ritas, ravis) = (rita.open_tab("/surveys/{id}"), ravi.open_tab("/research"))
+    fill_in_handover(ritas, "ravi")
+    ritas.click("Hand it over")
+    expect ritas.address() == "/research" and ritas.is_visible("Ravi now has the survey.")
+    expect ritas.is_visible("You have no surveys.")
+    ritas.visit("/surveys/{id}")
+    expect ritas.has_text(css("h1"), "There's no such survey.")
+
+    expect becomes_true(10s, () => ravis.is_visible("Public spending"))
+    expect progress_shown(ravi, id).question == question
+    ravis.click("Public spending")
+    ravis.click("Edit")
+    ravis.type("Wording B", "Aid?")
+    ravis.click("Save")
+    ravis.click("Open the survey")
+    expect progress_shown(ravi, id).question.wordings.b == "Aid?"
+    expect joined("ann").open_tab("/surveys/{id}").is_visible("Asked by Ravi")
+  })
+}
+
+test "an open survey keeps its people through a handover and a restart" {
+  play(() => {
+    (rita, ravi, ann, bob) = (researcher("rita"), researcher("ravi"), joined("ann"), joined("bob"))
+    id = opened(rita)
+    for person in [ann, bob] { person.send(Server.taking_part.start(id)) }
+    ann.send(Server.taking_part.answer(id, too_little))
+    ballots = [ann, bob].map(person => ballot_shown(person, id))
+    address: Text = "/surveys/{id}"
+    (ritas, ravis, bobs) = (rita.open_tab(address), ravi.open_tab(address), bob.open_tab(address))
+    for other in [ravis, bobs, signed_in("admin").open_tab(address)] {
+      expect other.is_visible("Asked by rita") and not other.is_visible("Hand over")
+    }
+
+    fill_in_handover(ritas, "ravi")
+    ritas.click("Hand it over")
+    expect becomes_true(10s, () => [bobs, ravis].all(it => it.is_visible("Asked by ravi")))
+    expect [ann, bob].map(person => ballot_shown(person, id)) == ballots
+    expect ravis.texts(css("dd")) == ["2", "1", "1"] and not shows_question(ravis)
+    ravis.click("Show the question")
+    expect shows_question(ravis)
+    expect rita.send(Server.research.close(id)) fails e and e.kind is :forbidden
+
+    bobs.click("Too much")
+    bobs.click("Send my answer")
+    joined("cy").send(Server.taking_part.start(id))
+    scenarios.kill()
+    scenarios.start([])
+    ravi.send(Server.research.close(id))
+    counts = results_shown(rita, id).tally
+    expect counts.choices.map(it => it.people.a + it.people.b) == [1, 0, 1]
+    expect counts.abandoned.a + counts.abandoned.b == 1
+    anns = ann.open_tab("/results")
+    expect anns.texts(css("tbody td")).has("ravi")
+    anns.click("Public spending")
+    expect anns.is_visible("Asked by ravi · Closed on Mar 1, 2027")
+    expect not ravi.open_tab(address).is_visible("Hand over")
+  })
+}
+
+test "the giver is told who has the survey, and it's handed over once, on a bad network" {
+  is_draft = each(true, false)
+  play(() => {
+    (rita, ravi) = (researcher("rita"), researcher("ravi"))
+    id = if is_draft { rita.send(Server.research.create(spending())) } else { opened(rita) }
+    tab = rita.open_tab("/surveys/{id}")
+    fill_in_handover(tab, "ravi")
+    tab.set_network(each(:lost_reply(3), :late_reply(5s), :late_request(20s)), only: "hand_over")
+    tab.click("Hand it over")
+    expect becomes_true(30s, () => tab.is_visible("ravi now has the survey."))
+    expect tab.address() == "/research"
+    hand(ravi, id, "rita")
+    scenarios.wait(30s)
+    expect content_shown(rita, id) is :progress(_)
+  })
+}
+
+test "a handover that's refused says why, even if the survey has just closed or gone" {
+  cause = each(0..4)
+  play(() => {
+    (rita, _, _) = (researcher("rita"), researcher("ravi"), researcher("rosa"))
+    question = planned(Plan { deadline: friday() })
+    id = if cause == 3 {
+      rita.send(Server.research.create(question))
+    } else {
+      opened(rita, question)
+    }
+
+    tab = rita.open_tab("/surveys/{id}")
+    fill_in_handover(tab, if cause == 0 { "nobody" } else { "ravi" })
+    if cause == 1 { jump_to(friday()) }
+    if cause >= 2 { tab.set_network(:late_request(5s), only: "hand_over") }
+    tab.click("Hand it over")
+    if cause >= 2 { hand(rita, id, "rosa") }
+    scenarios.wait(10s)
+    reasons = [
+      "That isn't the address",
+      "This survey has closed",
+      "Only this survey's researcher",
+      "There's no such survey",
+    ]
+    expect tab.screen().contains(reasons[cause]) and tab.address() == "/surveys/{id}"
+  })
+}
+
+test "an editor that was left open saves nothing after a handover, until it's handed back" {
+  play(() => {
+    (rita, ravi) = (researcher("rita"), researcher("ravi"))
+    id = rita.send(Server.research.create(spending()))
+    tab = rita.open_tab("/research/{id}/edit")
+    tab.type("Wording B", "Aid?")
+    tab.set_network(:late_request(5s), only: "rewrite")
+    tab.click("Save")
+    hand(rita, id, "ravi")
+    scenarios.wait(10s)
+    expect tab.has_text(css("h1"), "There's no such survey.")
+    expect progress_shown(ravi, id).question == spending()
+
+    hand(ravi, id, "rita")
+    tab.set_network(:ok)
+    tab.reload()
+    tab.type("Wording B", "Charity?")
+    tab.click("Save")
+    expect progress_shown(rita, id).question.wordings.b == "Charity?"
   })
 }

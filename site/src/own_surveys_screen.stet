@@ -28,7 +28,7 @@ view OwnSurveysScreen() at "/research" in Shell {
       <a class="button primary" href="/research/new"><Icon name={icons.plus}/>"New survey"</a>
     }
   </header>
-  <DataTable table={@table} label="My surveys" empty="You haven't written a survey yet.">
+  <DataTable table={@table} label="My surveys" empty="You have no surveys.">
     view cell(row, field) {
       match field {
         "title" => <a class="row-link" href="/surveys/{row.id}">{row.title}</a>

@@ -7,6 +7,7 @@ import ../../src/research { OwnSurvey }
 import ../../src/viewing { Progress, SurveyPage }
 import ./ballot { BallotCard, Invitation }
 import ./download { DownloadButton }
+import ./handover { HandOverButton }
 import ./layout { Shell }
 import ./plan_facts { PlanFacts }
 import ./progress { CloseButton, DeleteButton, ProgressReport, UnfrozenButtons }
@@ -52,6 +53,7 @@ view SurveyButtons(id: Text, survey: SurveyPage) {
   <div class="row">
     if @own?.is_draft != true { <CopyLinkButton/> }
     if survey.deletable is some(question) { <DeleteButton survey={OwnSurvey { id, question }}/> }
+    if @own is not none { <HandOverButton id={id}/> }
     if @own is some(own) and not own.is_frozen {
       <UnfrozenButtons survey={OwnSurvey { id, question: own.question }} is_draft={own.is_draft}/>
     }
