@@ -24,7 +24,7 @@ pub fn play(scene: fn()) {
 
 // ## Against a plain model, which is written from NOTES.md
 
-type Person = rita | ann | bo | cy  // Rita wrote the surveys.
+type Person = rita | ann | bo | cy  // Rita wrote the surveys, and only Ann isn't a researcher.
 type Position = Int where 0 <= it < 3
 type DaysAhead = Int where -1 <= it <= 2
 
@@ -35,6 +35,7 @@ type Deed =
   | start_and_answer(Position)
   | close
   | delete
+  | hand_to(Person)
   | crash
   | set_deadline(DaysAhead?)
   | next_day
@@ -48,6 +49,8 @@ data Starter { person: Person, side: Side, choice_id: Int? = none }
 data ModelSurvey {
   id: Text,
   status: Status?,
+  researcher: Person = :rita,
+  givers: List<Person> = [],
   starters: List<Starter> = [],
   deadline: Moment? = none,
 }
@@ -76,9 +79,20 @@ test "the model agrees about a survey that meets its deadline" with scenarios {
   follow(deeds.map(((person, deed)) => Step { person, deed, is_in_first }))
 }
 
+test "the model agrees about a survey that changes hands" with scenarios {
+  deeds: List<(Person, Deed)> = [
+    (:rita, :hand_to(:ann)), (:rita, :hand_to(:bo)), (:rita, :hand_to(:cy)), (:rita, :delete),
+    (:bo, :set_deadline(1)), (:bo, :open), (:rita, :start), (:cy, :start), (:bo, :hand_to(:cy)),
+    (:bo, :hand_to(:rita)), (:bo, :start_and_answer(0)), (:cy, :answer(1)), (:rita, :hand_to(:bo)),
+    (:ann, :crash), (:rita, :close), (:ann, :next_day), (:bo, :hand_to(:rita)),
+  ]
+  is_in_first = each(true, false)
+  follow(deeds.map(((person, deed)) => Step { person, deed, is_in_first }))
+}
+
 fn follow(steps: [Step]) {
   play(() => {
-    clients = [researcher("rita"), joined("ann"), joined("bo"), joined("cy")]
+    clients = [researcher("rita"), joined("ann"), researcher("bo"), researcher("cy")]
     var surveys = [
       ModelSurvey { id: research.opened(clients[0]), status: :open },
       ModelSurvey { id: clients[0].send(Server.research.create(spending())), status: :draft },
@@ -117,7 +131,7 @@ fn take_step(
   seen = Seen.of(OwnSurvey { id, question })
   match deed {
     :open => {
-      is_due = person is :rita
+      is_due = person == survey.researcher
         and survey.status is some(:draft | :open)
         and not has_passed(survey.deadline, today)
       expect_reply(client.post_call(Server.research.open(seen)), is_due)
@@ -130,24 +144,38 @@ fn take_step(
       answer_in(edit survey, client, person, position)
     }
     :close => {
-      is_due = person is :rita and survey.status is some(:open | :closed)
+      is_due = person == survey.researcher and survey.status is some(:open | :closed)
       expect_reply(client.post_call(Server.research.close(id)), is_due)
       if is_due { survey.status = :closed }
     }
     :delete => {
-      is_due = person is :rita and survey.status is not none and survey.starters.is_empty()
+      is_due =
+        person == survey.researcher and survey.status is not none and survey.starters.is_empty()
       expect_reply(client.post_call(Server.research.delete(seen)), is_due)
       if is_due { survey.status = none }
     }
     :set_deadline(days_ahead) => {
       deadline = days_ahead.map(days => today + 24h * days)
-      is_due = person is :rita
+      is_due = person == survey.researcher
         and survey.starters.is_empty()
         and (survey.status is some(:draft)
           or (survey.status is some(:open) and not has_passed(deadline, today)))
       change = Edit.of(question, planned(Plan { deadline }))
       expect_reply(client.post_call(Server.research.rewrite(id, change)), is_due)
       if is_due { survey.deadline = deadline }
+    }
+    :hand_to(colleague) => {
+      is_due = person == survey.researcher
+        and survey.status is some(:draft | :open)
+        and colleague != person
+        and colleague is not :ann
+        and not survey.starters.any(it => it.person == colleague)
+      handing = Server.research.hand_over(id, "{colleague.name}@example.com")
+      expect_reply(client.post_call(handing), is_due)
+      if is_due {
+        survey.researcher = colleague
+        survey.givers.push(person)
+      }
     }
     :next_day => {
       today += 24h
@@ -162,7 +190,8 @@ fn take_step(
 }
 
 fn start_in(edit survey: ModelSurvey, client: TestClient, person: Person) {
-  is_due = person is not :rita and survey.status is some(:open)
+  is_due =
+    person != survey.researcher and not survey.givers.has(person) and survey.status is some(:open)
   expect_reply(client.post_call(Server.taking_part.start(survey.id)), is_due)
   if not is_due or survey.starters.any(it => it.person == person) { return }
   has_a = ballot_shown(client, survey.id).wording == spending().wordings.a
@@ -197,7 +226,7 @@ fn ModelSurvey.count(self, counts: fn(Starter) -> Bool) -> Pair<Int> {
 
 fn expect_page(survey: ModelSurvey, client: TestClient, person: Person) {
   own = survey.starters.first_where(it => it.person == person)
-  if survey.status is none or (survey.status is some(:draft) and person is not :rita) {
+  if survey.status is none or (survey.status is some(:draft) and person != survey.researcher) {
     expect content_shown(client, survey.id) fails e and e.kind is :not_found
   } else if survey.status is some(:closed) {
     results = results_shown(client, survey.id)
@@ -205,7 +234,7 @@ fn expect_page(survey: ModelSurvey, client: TestClient, person: Person) {
       == spending().choices.map(choice => survey.count(it => it.choice_id == choice.id))
     expect results.tally.abandoned == survey.count(it => it.choice_id is none)
     expect results.own_part == own.map(it => OwnPart { side: it.side, chosen_id: it.choice_id })
-  } else if person is :rita {
+  } else if person == survey.researcher {
     progress = progress_shown(client, survey.id)
     expect progress.started == survey.starters.size
     expect progress.answered == survey.starters.count(it => it.choice_id is not none)
@@ -214,6 +243,8 @@ fn expect_page(survey: ModelSurvey, client: TestClient, person: Person) {
     ballot = ballot_shown(client, survey.id)
     expect ballot.wording == spending().wordings.at(starter.side)
     expect ballot.chosen_id == starter.choice_id
+  } else if survey.givers.has(person) {
+    expect content_shown(client, survey.id) is :handed_over
   } else {
     expect content_shown(client, survey.id) is :invitation
   }
@@ -222,7 +253,8 @@ fn expect_page(survey: ModelSurvey, client: TestClient, person: Person) {
 fn expect_lists(survey: ModelSurvey, client: TestClient, person: Person) {
   own = survey.starters.first_where(it => it.person == person)
   standing: Standing = match own {
-    none => if person is :rita { :researcher } else { :not_started }
+    none if person == survey.researcher => :researcher
+    none => if survey.givers.has(person) { :handed_over } else { :not_started }
     some(starter) => if starter.choice_id is none { :unfinished } else { :answered }
   }
 
@@ -230,15 +262,16 @@ fn expect_lists(survey: ModelSurvey, client: TestClient, person: Person) {
   expect (open is not none) == (survey.status is some(:open))
   if open is some(row) {
     expect row.standing == standing and row.started == survey.starters.size
+    expect row.researcher == survey.researcher.name
   }
 
   closed = client.send(Server.listing.all_results()).first_where(it => it.id == survey.id)
   expect (closed is not none) == (survey.status is some(:closed))
   if closed is some(row) {
-    expect row.took_part == (own is not none)
+    expect row.took_part == (own is not none) and row.researcher == survey.researcher.name
     expect row.tally == results_shown(client, survey.id).tally
   }
 
   owned = client.send(Server.listing.own_surveys()).first_where(it => it.id == survey.id)
-  expect owned?.status == if person is :rita { survey.status } else { none }
+  expect owned?.status == if person == survey.researcher { survey.status } else { none }
 }
