@@ -1,6 +1,7 @@
 // What a researcher does with their own surveys.
 import calls { Edit, Seen }
 import server/backend { Tx, User }
+import server/members { Member }
 import server/private_rows { Private }
 import ../share/question { Question }
 import ../share/sides { Pair }
@@ -93,6 +94,26 @@ export mutation delete(user: User, edit db: State, seen: Seen<OwnSurvey>) {
 
 // Returns the name of the colleague who now has it.
 export mutation hand_over(user: User, edit db: State, edit tx: Tx, id: Text, email: Text) -> Text {
+  spec was = (old db).surveys.row(id)
+  spec addressee = (old tx).members.by_name(email.trim())
+  claim succeeds
+    == (was is some(saved)
+      and addressee is some(member)
+      and may_give(saved, user, (old tx).now)
+      and may_receive(old db, id, user, member))
+  claim if succeeds and was is some(saved) and addressee is some(member) {
+    db.surveys.row(id) is some(handed)
+      and handed == Survey { ..saved, researcher_id: member.id, giver_ids: handed.giver_ids }
+  }
+
+  claim if fails { identical(db, old db) }
+  claim db.surveys.differs_only_at(old db.surveys, id)
+  claim identical(db.answers, old db.answers)
+    and identical(db.all_assignments(), (old db).all_assignments())
+
+  // The giver knows both wordings, so an answer of theirs would spoil the study.
+  claim if succeeds { access.survey_to_take(db, user, id, tx.now) fails _ }
+
   var survey = access.own_survey(db, user, id)
   check_not_closed(survey, tx.now)
   colleague_id = access.colleague_id(tx.members, user, email)
@@ -167,4 +188,18 @@ spec fn asks(survey: Survey, question: Question) -> Bool {
     and question.outcome_splits_choices()
     and saved.plan.places == question.plan.places
     and saved.plan.deadline == question.plan.deadline
+}
+
+spec fn may_give(survey: Survey, giver: User, now: Moment) -> Bool {
+  has_time_left = survey.question.plan.deadline.map(deadline => now < deadline) else true
+  survey.researcher_id == giver.id
+    and (survey.stage is :draft or (survey.stage is :open and has_time_left))
+}
+
+spec fn may_receive(db: State, id: Str, giver: User, member: Member) -> Bool {
+  member.id != giver.id
+    and member.role >= Role.researcher.rank()
+    and not member.disabled
+    and not member.invited
+    and db.all_assignments().row((id, member.id)) is none
 }

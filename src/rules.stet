@@ -227,7 +227,10 @@ pub fn assignments_last(before: State, after: State) -> Bool {
 pub fn starts_are_proper(before: State, after: State, tx: Tx) -> Bool {
   after.all_assignments().all_changes(before.all_assignments(), ((id, person_id), _, _) => {
     survey = after.surveys.get(id) else return false
-    person_id == tx.user_id and person_id != survey.researcher_id and not survey.giver_ids.has(person_id) and survey.stage is :open
+    person_id == tx.user_id
+      and person_id != survey.researcher_id
+      and not survey.giver_ids.has(person_id)
+      and survey.stage is :open
   })
 }
 

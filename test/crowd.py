@@ -83,7 +83,36 @@ def race_for_places(admin, crowd):
     assert tally["abandoned"] == {"a": 50, "b": 50}, tally
 
 
+def race_to_hand_over(admin, crowd):
+    survey = opened(admin, QUESTION)
+    colleagues, starters = crowd[:20], crowd[20:]
+    emails = [f"p{n}@example.com" for n in range(len(colleagues))]
+    for account in admin.call("people/list"):
+        if account["email"] in emails:
+            admin.call("people/set_role", id=account["id"], role="researcher")
+    for person in starters:
+        person.call("taking_part/start", id=survey)
+    everyone_is_ready = threading.Barrier(len(emails), timeout=60)
+
+    def is_handed_to(email):
+        everyone_is_ready.wait()
+        try:
+            admin.call("research/hand_over", id=survey, email=email)
+        except HTTPError as refusal:
+            assert b"Only this survey's researcher" in refusal.read()
+            return False
+        return True
+
+    with ThreadPoolExecutor(len(emails)) as pool:
+        handed = list(pool.map(is_handed_to, emails))
+    assert sum(handed) == 1, handed
+    for colleague, has_it in zip(colleagues, handed):
+        started = [listed["started"] for listed in colleague.call("listing/own_surveys")]
+        assert started == ([len(starters)] if has_it else []), started
+
+
 with running_server():
     admin, crowd = signed_in("admin@example.com"), join_crowd()
     run_survey(admin, crowd)
     race_for_places(admin, crowd)
+    race_to_hand_over(admin, crowd)

@@ -22,7 +22,13 @@ view HandOverDialog(id: Text, on.close) {
       }
     >
       <h2>"Hand over this survey"</h2>
-      <Field label="The email your colleague signs in with" name="email" type="email" required autocomplete="off"/>
+      <Field
+        label="The email your colleague signs in with"
+        name="email"
+        type="email"
+        required
+        autocomplete="off"
+      />
       <p class="muted">
         "They become its researcher at once, and it keeps its link, question, plan and answers. You'll no longer run it, and can't take part in it."
       </p>

@@ -58,7 +58,9 @@ view SurveyButtons(id: Text, survey: SurveyPage) {
       <UnfrozenButtons survey={OwnSurvey { id, question: own.question }} is_draft={own.is_draft}/>
     }
     if survey.content is :results(found) { <DownloadButton results={found}/> }
-    if survey.may_close { <CloseButton id={id} progress={@own} is_early={survey.would_stop_early}/> }
+    if survey.may_close {
+      <CloseButton id={id} progress={@own} is_early={survey.would_stop_early}/>
+    }
   </div>
 }
 
