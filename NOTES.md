@@ -51,7 +51,7 @@ The ticket on handovers doesn't mention these two cases. In both, a participant 
 - The results are up within a minute of the deadline, or of the server's coming back.
 - The editor has a tip on each of three kinds of change, with its source: a loaded label, a gain or a loss, and an anchoring number.
 - An open survey's page hides the choices and introduction along with the wordings, from the moment that the draft is opened, in any tab. Its title, totals and buttons stay in view. Showing the question lasts in that tab, for that survey, until it's hidden again or the page is reloaded or left.
-- While the question is hidden, so is any typing that a notice would quote, and any reason for refusing an edit that mentions a choice or the main outcome.
+- While the question is hidden, so is any typing that a notice would quote, and any reason for refusing an edit that mentions a choice or the main outcome. They stay hidden on that page once the survey has been handed over.
 - On coming back to a draft's page or its tab, the question waits for the server to say that it's still a draft.
 - Unsaved work in the editor stays on the device until it's saved or discarded, or its researcher signs out.
 - The two wordings have to differ. A survey has two to eight choices, all different. Spacing and invisible marks don't count as a difference, and nor does a choice's case. The choices are hidden until Start, as the wording is, and both groups get them in the same order.

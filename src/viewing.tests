@@ -568,3 +568,27 @@ test "an editor that was left open saves nothing after a handover, until it's ha
     expect progress_shown(rita, id).question.wordings.b == "Charity?"
   })
 }
+
+test "a refused edit stays unquoted on the page of a survey that's then handed over" {
+  play(() => {
+    (rita, _) = (researcher("rita"), researcher("ravi"))
+    id = opened(rita)
+    tab = rita.open_tab("/surveys/{id}")
+    tab.click("Edit")
+    tab.type("Wording B", "Charity?")
+    joined("ann").send(Server.taking_part.start(id))
+    tab.set_network(:late_request(3s))
+    tab.click("Save")
+    tab.back()
+    scenarios.wait(10s)
+    tab.click("Hand over")
+    expect not tab.screen().contains("Charity")
+    tab.click("Cancel")
+    hand(rita, id, "ravi")
+    expect becomes_true(10s, () => tab.is_visible("Asked by ravi"))
+    expect not tab.screen().contains("Charity")
+    expect tab.screen().contains("Leave this page to read it.")
+    tab.click("My surveys")
+    expect tab.screen().contains("Charity")
+  })
+}

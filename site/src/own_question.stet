@@ -26,25 +26,29 @@ pub view OpenQuestion(question: Question) {
     </button>
     <span class="muted">"Keep it hidden while participants can see this screen."</span>
   </div>
-  if @is_shown { <WholeQuestion question={question}/> } else { <UnquotedNotices/> }
+  if @is_shown {
+    <WholeQuestion question={question}/>
+  } else {
+    <UnquotedNotices remedy="Show the question"/>
+  }
 }
 
 // Left to itself, Stet quotes typing that may not have been saved, which here would be a wording.
 // A late refusal from the editor could also tell the room about the main outcome, or a choice.
-view UnquotedNotices() {
+pub view UnquotedNotices(remedy: Str) {
   <Notices status class="alert">
-    view show(notice) { <UnquotedNotice notice={notice}/> }
+    view show(notice) { <UnquotedNotice notice={notice} remedy={remedy}/> }
   </Notices>
   <Notices class="alert danger">
-    view show(notice) { <UnquotedNotice notice={notice}/> }
+    view show(notice) { <UnquotedNotice notice={notice} remedy={remedy}/> }
   </Notices>
 }
 
-view UnquotedNotice(notice: notices.Notice) {
+view UnquotedNotice(notice: notices.Notice, remedy: Str) {
   if not notice.quote.is_empty() {
-    "Something that you typed may not have been saved. Show the question to read it. "
+    "Something that you typed may not have been saved. {remedy} to read it. "
   } else if notice.text.contains("main outcome") or notice.text.contains("is offered twice") {
-    "Your edit wasn't saved. Show the question to see why. "
+    "Your edit wasn't saved. {remedy} to see why. "
   } else {
     "{notice.text} "
   }

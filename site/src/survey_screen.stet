@@ -9,6 +9,7 @@ import ./ballot { BallotCard, Invitation }
 import ./download { DownloadButton }
 import ./handover { HandOverButton }
 import ./layout { Shell }
+import ./own_question { UnquotedNotices }
 import ./plan_facts { PlanFacts }
 import ./progress { CloseButton, DeleteButton, ProgressReport, UnfrozenButtons }
 import ./results { ResultsReport }
@@ -38,13 +39,19 @@ view SurveyScreen(id: Text) at "/surveys/{id}" in Shell {
       introduction={@survey.introduction}
       is_full={@survey.uptake?.is_full() == true}
     />
-    :handed_over => <p class="alert centered" role="status">
-      "You handed this survey over. You can't take part in one that has been yours, but its results will appear here when it closes."
-    </p>
+    :handed_over => <HandedOver/>
     :ballot(asked) => <BallotCard id={id} ballot={asked}/>
     :progress(so_far) => <ProgressReport id={id} progress={so_far}/>
     :results(found) => <ResultsReport results={found}/>
   }
+}
+
+// The giver's page may still be on a projector.
+view HandedOver() {
+  <p class="alert centered" role="status">
+    "You handed this survey over. You can't take part in one that has been yours, but its results will appear here when it closes."
+  </p>
+  <UnquotedNotices remedy="Leave this page"/>
 }
 
 view SurveyButtons(id: Text, survey: SurveyPage) {
