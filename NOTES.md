@@ -57,7 +57,7 @@ The ticket on handovers doesn't mention these two cases. In both, a participant 
 - The two wordings have to differ. A survey has two to eight choices, all different. Spacing and invisible marks don't count as a difference, and nor does a choice's case. The choices are hidden until Start, as the wording is, and both groups get them in the same order.
 - A participant isn't told whether theirs is wording A or B until the survey closes.
 - Someone who stops being a researcher can't write new surveys, but still runs those that they have, and may hand them over.
-- A handover takes the colleague's whole address, in any case, and needs no acceptance. Every address that isn't a colleague's gets the same refusal. The giver is taken to My surveys and told who has it. The colleague may hand it on, or back.
+- A handover takes the colleague's whole address, ignoring case, and needs no acceptance. Every address that isn't a colleague's gets the same refusal. The giver is taken to My surveys and told who has it. The colleague may hand it on, or back.
 - To someone who has handed it over, a draft doesn't exist. An open survey's page and card say that they handed it over, and offer no Start. It comes just before their own surveys in their list.
 - A choice's share is out of those in the group who answered, and the share that abandoned is out of those who started. A gap is worked out before rounding, so it can be a point away from the difference of the shares that are shown.
 - The chart leads with the main outcome, whose people are the sum of its choices'. Its range is at 95%, and isn't widened as the choices' are. Every chart has a numbered scale for its gaps, and prints each range's ends to one decimal, beside the gap's number.

@@ -6,6 +6,8 @@ A researcher writes two wordings and their shared choices, and passes the link r
 
 A survey can have a plan, which is fixed once anyone starts. Its three parts are optional: a *main outcome*, which adds up some of the choices and is then all that the finding rests on; a number of *places*; and a *deadline*, at which it closes by itself. The results state the plan, and say if the survey was stopped early.
 
+Until a survey closes, its researcher can hand it over to another researcher or admin who hasn't started it. It keeps its link, question, plan and answers. The giver knows both wordings, so they can never take part in it.
+
 ## Starting it
 
     ADMIN_EMAIL=you@example.com ADMIN_PASSWORD=… stet run --watch
@@ -26,13 +28,16 @@ The proofs trust Stet's store, which makes changes one at a time, and its sign-i
 - From a survey's deadline on, by the server's clock, nobody starts or answers it, and it isn't opened or, if it's open, edited. Its closing time is its deadline, unless it's closed sooner.
 - A survey's two wordings aren't identical, and no two of its choices have the same label or id.
 - People start only for themselves, and only in someone else's open survey. They answer only for themselves, after starting and before closing, with one of the survey's choices.
-- Only a researcher or an admin writes a new survey. Only its author changes it, except that an admin may close it, and so may the server once its deadline has come.
+- Only a researcher or an admin writes a new survey. Only its researcher changes it, except that an admin may close it, and so may the server once its deadline has come.
+- A survey has one researcher, and only they can hand it over. That leaves its stage, question and plan as they were, and can't be done once it has closed or is open past its deadline.
+- A survey is handed only to a researcher or an admin who isn't disabled or only invited, and who hasn't started it. Nobody who has ever handed it over starts it.
 - At closing, each choice's count in each group is the number who had that wording and gave that answer. The number who abandoned it is the number who had it and gave none.
 - A closed survey and its counts never change, though one that nobody started can be deleted.
 
 **What a request does** (src/taking_part.stet, research.stet, viewing.stet and people.stet).
 - A newcomer joins the smaller group. A tie is decided by one random draw from two values, one for each wording.
 - Whoever may start, give a first answer or close isn't refused. The answer that's saved is the one that they sent, and a new question is saved as it was written, with its plan. A main outcome loses just the choices that have been removed, and is never saved with none of them or all.
+- A handover succeeds just if those rules allow it, and the address isn't the giver's own. The survey then belongs to the account that Stet finds for that address, under the same link, and no assignment, answer or other survey changes. One that's refused changes nothing.
 - Someone who has started isn't refused for want of a place.
 - When the deadlines' job is given a survey, it closes it just if it's open and its deadline has come (src/closing.stet). That the job is given it in time is only tested.
 - A survey's page sends a participant the wording that they were assigned, its choices and their own answer. After closing it sends everyone both wordings, the plan and the saved counts.
@@ -50,16 +55,17 @@ The proofs trust Stet's store, which makes changes one at a time, and its sign-i
 
 ## What's checked
 - The compiler checks that only four functions can open a saved wording, main outcome or answer, that no index does, that none of the four lists reads a wording, and that the list of open surveys opens no main outcome. It also lets only three mutations and the rules seal one, since a sealed guess can be compared with what's saved (src/main.stet and listing.stet). It doesn't stop a new query from running a permitted one on an altered copy of the tables.
-- The compiler checks that a query outside src/state.stet can read only its caller's side. The table of sides is private to that file. Only closing and the rules may read all of it, and only starting and the rules may count a group (src/main.stet).
+- The compiler checks that a query outside src/state.stet can read only its caller's side. The table of sides is private to that file. Only closing and the rules may read all of it, only starting and the rules may count a group, and only a handover may ask whether someone else has started (src/main.stet).
 - The compiler checks that no other request disables or enables an account, or withdraws an invitation (src/main.stet).
 - Each join and invitation checks, before it's saved, that no other account has that mailbox.
 - Each closing checks, as it runs, that the counts add up to each group's size.
 
 ## What's only tested
 - That ties really fall evenly, over 1,000 of them.
-- Races, lost replies and crashes. test/crowd.py has 201 people start together on the built server, and then race for 100 places.
-- That the results are up within a minute of the deadline, or of the server's coming back, and that open pages follow. Also time zones, the places and deadline that an open survey shows, and "Stopped early".
-- That surveys which were saved before there were plans still open (test/old_surveys.py).
+- Races, lost replies and crashes. test/crowd.py has 201 people start together on the built server, and then race for 100 places. It also sends twenty handovers of one survey together.
+- That the results are up within a minute of the deadline, or of the server's coming back, and that open pages follow. Also time zones, the places and deadline that an open survey shows, and "Stopped early", with the warning of it before closing.
+- That surveys which were saved before there were plans still open (test/old_surveys.py), and that one from before handovers can be handed over (test/old_handover.py).
+- The words of a handover's refusals, including that every unsuitable address gets the same one. Also that the giver is told who has it, and that pages and lists come to name the colleague.
 - That a researcher succeeds in writing, editing, opening and deleting a survey. Also a question's limits, and refusing text that looks blank or repeated, such as two choices that differ only in case or spacing.
 - The lists of surveys, and the rest of a survey's page, such as its title and the question that its researcher is shown. src/main.tests compares the server with a plain model.
 - The secrets that the proofs leave out. src/access.tests changes a wording, a main outcome, an answer, a draft, or who got which wording, and compares what outsiders are sent. It tries the last of those both before and after closing. It finds new queries by itself, and tries them with people's ids.
