@@ -26,7 +26,7 @@ The proofs trust Stet's store, which makes changes one at a time, and its sign-i
 - Once anyone has started a survey, its wordings, choices, title, introduction and plan don't change, and it isn't deleted.
 - No start takes a survey past its places.
 - From a survey's deadline on, by the server's clock, nobody starts or answers it, and it isn't opened or, if it's open, edited. Its closing time is its deadline, unless it's closed sooner.
-- A survey's two wordings aren't identical, and no two of its choices have the same label or id.
+- A survey's two wordings aren't identical, and no two of its choices have the same label or id. They may still look the same.
 - People start only for themselves, and only in someone else's open survey. They answer only for themselves, after starting and before closing, with one of the survey's choices.
 - Only a researcher or an admin writes a new survey. Only its researcher changes it, except that an admin may close it, and so may the server once its deadline has come.
 - A survey has one researcher, and only they can hand it over. That leaves its stage, question and plan as they were, and can't be done once it has closed or is open past its deadline.
@@ -36,22 +36,27 @@ The proofs trust Stet's store, which makes changes one at a time, and its sign-i
 
 **What a request does** (src/taking_part.stet, research.stet, viewing.stet and people.stet).
 - A newcomer joins the smaller group. A tie is decided by one random draw from two values, one for each wording.
-- Whoever may start, give a first answer or close isn't refused. The answer that's saved is the one that they sent, and a new question is saved as it was written, with its plan. A main outcome loses just the choices that have been removed, and is never saved with none of them or all.
-- A handover succeeds just if those rules allow it, and the address isn't the giver's own. The survey then belongs to the account that Stet finds for that address, under the same link, and no assignment, answer or other survey changes. One that's refused changes nothing.
-- Someone who has started isn't refused for want of a place.
-- When the deadlines' job is given a survey, it closes it just if it's open and its deadline has come (src/closing.stet). That the job is given it in time is only tested.
-- A survey's page sends a participant the wording that they were assigned, its choices and their own answer. After closing it sends everyone both wordings, the plan and the saved counts.
+- Whoever may start or give a first answer isn't refused, and a full survey doesn't turn away someone who has already started. The answer that's saved is the one that they sent.
+- A new survey is saved as it was written, with its plan, except that its main outcome drops any choice that isn't offered. That an edit is saved as it was typed is only tested.
+- Neither a new survey nor an edit saves a main outcome that takes in none of the choices, or all of them.
+- A handover that the rules above allow succeeds, unless it's to the giver's own address. The survey then belongs to the account with that address, under the same link, and no assignment, answer or other survey changes. One that's refused changes nothing.
+- Its researcher or an admin can close an open survey. The job that watches deadlines closes one once its deadline has come, and never sooner (src/closing.stet). Either closing then has to pass a last check that its counts add up. That it passes, and that the job runs on time, are only tested.
+- On a survey's page, a participant is sent the wording that they were assigned, its choices and their own answer. After closing, everyone is sent both wordings, the plan and the saved counts.
 - A request to disable or enable an account, or to withdraw a disabled invitation, is refused unless it's an admin's.
 
-**What's hidden** (src/privacy.stet). These cover the replies and refusals of the seven queries that are listed there, which are all that read surveys today. They don't cover mutations' replies, or timing.
+**What's hidden** (src/privacy.stet). These cover the replies and refusals of the seven queries that are listed there, which are all that read surveys today. They don't cover mutations' replies, timing, or what a page shows of what it has been sent or what was typed in it.
 - No reply depends on which answer someone else gave, apart from the totals that are saved at closing.
 - Apart from those totals, no reply depends on which wording someone else got.
 - Until closing, a survey's page and its editor tell nobody but its researcher anything about a wording that they weren't given, or about the main outcome, even whether there is one. This leaves out the four lists of surveys.
 - The function that reads wordings never gives both to someone who could still answer (src/access.stet).
 
-**The chart's figures** (share/comparison.stet). A choice's share is out of those in the group who answered, and the share that abandoned is out of those who started. Each gap is B's share less A's, to the nearest point, and isn't called clear with fewer than ten people in a group. A main outcome's people are the sum of its choices', out of those who answered. If there is one, a finding that the wording moved something names it, gives its gap, and is made only if that gap is clear.
+**The chart's counts and gaps** (share/comparison.stet). The printed percentages, the likely ranges, which gaps are called clear and which wording a finding favors are only tested, apart from what's said here.
+- A choice's share is out of those in the group who answered, and the share that abandoned is out of those who started.
+- Each gap is B's share less A's, to the nearest point, and isn't called clear with fewer than ten people in a group.
+- A main outcome's people are the sum of its choices', out of those who answered.
+- In a survey that has a main outcome, the finding can say that the wording moved only that outcome, by its gap, and only if that gap is called clear.
 
-**The gap that a study would find** (share/plan.stet) is 280 over the square root of its places, rounded up. Showing it in the editor is only tested.
+**The editor's estimate of the gap that a study would find** (share/plan.stet) is 280 over the square root of its places, rounded up. The proof is of that arithmetic, and not of how often a study would find such a gap. Showing it is only tested.
 
 ## What's checked
 - The compiler checks that only four functions can open a saved wording, main outcome or answer, that no index does, that none of the four lists reads a wording, and that the list of open surveys opens no main outcome. It also lets only three mutations and the rules seal one, since a sealed guess can be compared with what's saved (src/main.stet and listing.stet). It doesn't stop a new query from running a permitted one on an altered copy of the tables.
