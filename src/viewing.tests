@@ -592,3 +592,74 @@ test "a refused edit stays unquoted on the page of a survey that's then handed o
     expect tab.screen().contains("Charity")
   })
 }
+
+// ## Typing that wasn't saved
+
+// Presses Edit on her open survey's page, and types both wordings.
+fn retype(rita: TestClient, id: Str) -> BrowserTab {
+  tab = rita.open_tab("/surveys/{id}")
+  tab.click("Edit")
+  tab.type("Wording A", "Too much on handouts?")
+  tab.type("Wording B", "Too much on charity?")
+  tab
+}
+
+// This covers fields as well as text.
+fn typed_words_shown(tab: BrowserTab) -> Int {
+  screen = tab.screen()
+  ["handouts", "charity"].count(word => screen.contains(word))
+}
+
+test "an edit that's saved offline and left by Back shows only when she asks" {
+  play(() => {
+    rita = researcher("rita")
+    tab = retype(rita, opened(rita))
+    tab.set_network(:offline)
+    tab.click("Save")
+    tab.back()
+    always(() => typed_words_shown(tab) == 0, () => scenarios.wait(40s))
+    expect tab.screen().contains("Something that you typed may not have been saved.")
+    if each(false, true) {
+      tab.click("Show what I typed")
+      expect typed_words_shown(tab) == 2
+      tab.click("Hide what I typed")
+    }
+
+    always(
+      () => typed_words_shown(tab) == 0,
+      () => {
+        scenarios.wait(50s)
+        tab.set_network(:ok)
+        expect becomes_true(30s, () => tab.is_visible("Show the question"))
+      },
+    )
+
+    tab.click("Edit")
+    expect tab.value("Wording A") == "Too much on handouts?"
+  })
+}
+
+test "a refused edit isn't quoted in the lists after its survey is handed over" {
+  play(() => {
+    (rita, _) = (researcher("rita"), researcher("ravi"))
+    id = opened(rita)
+    tab = retype(rita, id)
+    joined("ann").send(Server.taking_part.start(id))
+    tab.set_network(:late_request(3s))
+    tab.click("Save")
+    tab.back()
+    scenarios.wait(10s)
+    always(
+      () => typed_words_shown(tab) == 0,
+      () => {
+        fill_in_handover(tab, "ravi")
+        tab.click("Hand it over")
+        expect tab.address() == "/research" and tab.is_visible("ravi now has the survey.")
+        for link in ["Take part", "Results"] { tab.click(link) }
+      },
+    )
+
+    tab.click("Show what I typed")
+    expect typed_words_shown(tab) == 2
+  })
+}
