@@ -639,6 +639,19 @@ test "an edit that's saved offline and left by Back shows only when she asks" {
   })
 }
 
+test "her typing is there at once if she returns to the editor, even while it's being sent" {
+  play(() => {
+    rita = researcher("rita")
+    tab = retype(rita, opened(rita))
+    tab.set_network(:offline)
+    if each(false, true) { tab.click("Save") }
+    tab.click("Results")
+    expect typed_words_shown(tab) == 0
+    tab.back()
+    expect tab.value("Wording A") == "Too much on handouts?"
+  })
+}
+
 test "a refused edit isn't quoted in the lists after its survey is handed over" {
   play(() => {
     (rita, _) = (researcher("rita"), researcher("ravi"))
@@ -662,4 +675,169 @@ test "a refused edit isn't quoted in the lists after its survey is handed over" 
     tab.click("Show what I typed")
     expect typed_words_shown(tab) == 2
   })
+}
+
+test "an error that takes the editor's place lists her typing only when she asks" {
+  play(() => {
+    (rita, _) = (researcher("rita"), researcher("ravi"))
+    id = opened(rita)
+    tab = retype(rita, id)
+    tab.back()
+    hand(rita, id, "ravi")
+    scenarios.wait(2s)
+    tab.visit("/research/{id}/edit")
+    expect tab.has_text(css("h1"), "Only this survey's researcher") and typed_words_shown(tab) == 0
+    tab.click("Show what I typed")
+    expect typed_words_shown(tab) == 2
+    tab.fire_event(css(".shell"), "pagehide")
+    expect typed_words_shown(tab) == 0
+  })
+}
+
+test "what the editor has said about her typing doesn't follow her out of it" {
+  play(() => {
+    rita = researcher("rita")
+    id = opened(rita)
+    tab = retype(rita, id)
+    clashes = each(false, true)
+    if clashes {
+      _ = rita.send(Server.research.rewrite(id, rewording("Other charity?")))
+      scenarios.wait(2s)
+    } else {
+      for field in ["Choice 1", "Choice 2"] { tab.type(field, "handouts") }
+    }
+
+    tab.click("Save")
+    expect tab.has_text(css("form"), if clashes { "Other charity?" } else { "is offered twice" })
+    tab.set_network(:offline)
+    tab.back()
+    always(() => typed_words_shown(tab) == 0, () => scenarios.wait(40s))
+  })
+}
+
+type Connection = online | offline | slow
+
+type Wander =
+  | back
+  | forward
+  | follow_link
+  | other_editor
+  | reload
+  | open_dialog
+  | ask
+  | pause
+  | toggle_network
+  | lose_survey
+  | lose_session
+
+type Wanders = List<Wander> where it.size <= 6
+
+// `ahead` is how many times she can press Forward, and `behind` how many times Back.
+data Trip {
+  behind: Int,
+  ahead: Int = 0,
+  is_offline: Bool,
+  has_survey: Bool = true,
+  has_session: Bool = true,
+}
+
+fn is_offered(tab: BrowserTab, target: Str) -> Bool {
+  tab.screen().contains("[{target}]") and tab.count(target) == 1
+}
+
+fn Trip.follow(edit self, tab: BrowserTab, link: Str) {
+  if not is_offered(tab, link) { return }
+  from = tab.address()
+  tab.click(link)
+  if tab.address() != from { (@behind, @ahead) = (@behind + 1, 0) }
+}
+
+fn Trip.go(edit self, tab: BrowserTab, id: Str, wander: Wander) {
+  match wander {
+    :back => if @behind > 0 {
+      tab.back()
+      (@behind, @ahead) = (@behind - 1, @ahead + 1)
+    }
+    :forward => if @ahead > 0 {
+      tab.forward()
+      (@behind, @ahead) = (@behind + 1, @ahead - 1)
+    }
+    :follow_link => @follow(tab, "My surveys")
+    :ask => {}
+    :other_editor => for link in ["Edit", "New survey"] { @follow(tab, link) }
+    :reload => if not @is_offline { tab.reload() }
+    :open_dialog => if is_offered(tab, "Hand over") {
+      tab.click("Hand over")
+      scenarios.wait(5s)
+      tab.press("escape")
+    }
+    :pause => scenarios.wait(40s)
+    :toggle_network => {
+      @is_offline = not @is_offline
+      tab.set_network(if @is_offline { :offline } else { :ok })
+    }
+    :lose_survey => if @has_survey and @has_session {
+      hand(signed_in("rita"), id, "ravi")
+      @has_survey = false
+    }
+    :lose_session => if @has_session {
+      signed_in("rita").send(Server.account.change_password("a-password", "another-password"))
+      @has_session = false
+    }
+  }
+}
+
+// Her two choices are the same, so the edit is never saved, and its refusal quotes them. If it
+// clashes with one from another device, the editor quotes that one too.
+test "wherever she goes from either editor, whatever goes wrong, typing shows only if she asks" (
+  is_new: Bool,
+  clashes: Bool,
+  saves_while: Connection?,
+  wanders: Wanders,
+) {
+  set_time_limit(3m)
+  play(() => {
+    (rita, _) = (researcher("rita"), researcher("ravi"))
+    id = opened(rita)
+    tab = rita.open_tab("/surveys/{id}")
+    if is_new { tab.click("My surveys") }
+    tab.click(if is_new { "New survey" } else { "Edit" })
+    editor = tab.address()
+    for field in ["Title", "Wording A", "Choice 1", "Choice 2"] { tab.type(field, "handouts") }
+    tab.type("Wording B", "charity")
+    if clashes and not is_new {
+      _ = rita.send(Server.research.rewrite(id, rewording("Other charity?")))
+      scenarios.wait(2s)
+    }
+
+    var trip = Trip {
+      behind: if is_new { 2 } else { 1 },
+      is_offline: saves_while is some(:offline),
+    }
+
+    if trip.is_offline { tab.set_network(:offline) }
+    if saves_while is some(:slow) { tab.set_network(:late_request(3s), optional: true) }
+    if saves_while is not none {
+      tab.click(if is_new { "Save draft" } else { "Save" })
+    }
+
+    for wander in [Wander.back] + wanders + [:pause] {
+      // Asking lasts until she goes on.
+      if wander is :ask and is_offered(tab, "Show what I typed") {
+        tab.click("Show what I typed")
+        expect typed_words_shown(tab) == 2
+        if not is_offered(tab, "Take part") or tab.address() == "/" { return }
+        trip.follow(tab, "Take part")
+      }
+
+      always(
+        () => typed_words_shown(tab) == 0 or is_in_editor(tab, editor),
+        () => trip.go(tab, id, wander),
+      )
+    }
+  })
+}
+
+fn is_in_editor(tab: BrowserTab, address: Str) -> Bool {
+  tab.address() == address and tab.screen().contains("Wording A <")
 }
