@@ -29,6 +29,7 @@ The ticket on handovers doesn't mention these two cases. In both, a participant 
 21. A survey has exactly one researcher at any moment, even when two handovers are sent together. Wherever these rules say "its researcher", they mean the one that it has now.
 22. A handover leaves the survey's link, stage, question and plan as they were, and loses no answer. One that's refused changes nothing.
 23. A survey is handed only to another researcher or admin, whose account is neither disabled nor still only invited, and never once it has closed.
+24. Outside the editor, unsaved typing is never shown until its researcher asks, on any screen, even an error's.
 
 ## Who may do what
 | Who | May |
@@ -51,7 +52,8 @@ The ticket on handovers doesn't mention these two cases. In both, a participant 
 - The results are up within a minute of the deadline, or of the server's coming back.
 - The editor has a tip on each of three kinds of change, with its source: a loaded label, a gain or a loss, and an anchoring number.
 - An open survey's page hides the choices and introduction along with the wordings, from the moment that the draft is opened, in any tab. Its title, totals and buttons stay in view. Showing the question lasts in that tab, for that survey, until it's hidden again or the page is reloaded or left.
-- While the question is hidden, so is any typing that a notice would quote, and any reason for refusing an edit that mentions a choice or the main outcome. They stay hidden on that page once the survey has been handed over.
+- The editor goes out of view as soon as it's left, even if the next screen can't load. Once a save has failed, a notice says that the typing may not have been saved, with a button to show it. A reason for refusing the edit is hidden in the same way if it mentions a choice or the main outcome.
+- That button, or Show the question, shows the notices that are there then, until they're hidden again or the screen is left. Another survey's editor, or an error at the editor's address, counts as outside the editor.
 - On coming back to a draft's page or its tab, the question waits for the server to say that it's still a draft.
 - Unsaved work in the editor stays on the device until it's saved or discarded, or its researcher signs out.
 - The two wordings have to differ. A survey has two to eight choices, all different. Spacing and invisible marks don't count as a difference, and nor does a choice's case. The choices are hidden until Start, as the wording is, and both groups get them in the same order.

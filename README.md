@@ -78,6 +78,7 @@ The proofs trust Stet's store, which makes changes one at a time, and its sign-i
 - The likely ranges, and the finding that's drawn from them. The ranges are Newcombe's, and a choice's is widened for the number of choices. They're compared with published examples, and for two to eight choices, with their definitions and with simulated surveys. The finding's words are compared with the unrounded counts.
 - Which addresses are one mailbox. src/people.tests compares joining and inviting with a plain model.
 - That an open survey's page hides the question and the main outcome. A draft's page that's already in view hides it on hearing that the survey has opened, which it can't while it's cut off from the server.
+- That unsaved typing is hidden outside the editor until it's asked for. src/viewing.tests leaves either editor and wanders at random, through outages, refusals, handovers and the end of a session.
 - The rest of accounts, and everything else on the page.
 
 ## The code

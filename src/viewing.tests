@@ -587,8 +587,7 @@ test "a refused edit stays unquoted on the page of a survey that's then handed o
     hand(rita, id, "ravi")
     expect becomes_true(10s, () => tab.is_visible("Asked by ravi"))
     expect not tab.screen().contains("Charity")
-    expect tab.screen().contains("Leave this page to read it.")
-    tab.click("My surveys")
+    tab.click("Show what I typed")
     expect tab.screen().contains("Charity")
   })
 }

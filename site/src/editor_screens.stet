@@ -6,6 +6,7 @@ import ../../share/question { Question }
 import ../../src/research
 import ./layout { Shell }
 import ./question_fields { QuestionFields }
+import ./unsaved_typing { HiddenOnceLeft }
 
 view NewSurveyScreen() at "/research/new" in Shell {
   live _permission = await Server.research.check_may_write()
@@ -14,24 +15,27 @@ view NewSurveyScreen() at "/research/new" in Shell {
   })
 
   <title>"New survey"</title>
-  <h1>"New survey"</h1>
-  <form
-    class="editor"
-    edits={edit @draft}
-    key={1}
-    on.submit={
-      id = await Server.research.create(form)
-      form.reset()
-      router.push("/surveys/{id}")
-    }
-  >
-    <drafts.Autosave name="survey"/>
-    <QuestionFields draft={edit @draft}/>
-    <footer>
-      <button class="primary">"Save draft"</button>
-      <span class="muted">"Nobody else sees it until you open it."</span>
-    </footer>
-  </form>
+  <HiddenOnceLeft form_id="new-survey" is_saving={not Server.research.create.pending.is_empty()}>
+    <h1>"New survey"</h1>
+    <form
+      id="new-survey"
+      class="editor"
+      edits={edit @draft}
+      key={1}
+      on.submit={
+        id = await Server.research.create(form)
+        form.reset()
+        router.push("/surveys/{id}")
+      }
+    >
+      <drafts.Autosave name="survey"/>
+      <QuestionFields draft={edit @draft}/>
+      <footer>
+        <button class="primary">"Save draft"</button>
+        <span class="muted">"Nobody else sees it until you open it."</span>
+      </footer>
+    </form>
+  </HiddenOnceLeft>
 }
 
 view EditSurveyScreen(id: Text) at "/research/{id}/edit" in Shell {
@@ -39,29 +43,32 @@ view EditSurveyScreen(id: Text) at "/research/{id}/edit" in Shell {
   var draft = Draft.of(@saved)
 
   <title>"Edit survey"</title>
-  <h1>"Edit survey"</h1>
-  <form
-    class="editor"
-    edits={edit @draft}
-    key={id}
-    on.submit={
-      await Server.research.rewrite(id, form)
-      router.push("/surveys/{id}")
-    }
-  >
-    <drafts.Autosave name="survey"/>
-    <QuestionFields draft={edit @draft}/>
-    <footer>
-      <button class="primary">"Save"</button>
-      <button
-        type="button"
-        on.click={
-          form.reset()
-          router.push("/surveys/{id}")
-        }
-      >
-        "Cancel"
-      </button>
-    </footer>
-  </form>
+  <HiddenOnceLeft form_id="edit-{id}" is_saving={not Server.research.rewrite.pending.is_empty()}>
+    <h1>"Edit survey"</h1>
+    <form
+      id="edit-{id}"
+      class="editor"
+      edits={edit @draft}
+      key={id}
+      on.submit={
+        await Server.research.rewrite(id, form)
+        router.push("/surveys/{id}")
+      }
+    >
+      <drafts.Autosave name="survey"/>
+      <QuestionFields draft={edit @draft}/>
+      <footer>
+        <button class="primary">"Save"</button>
+        <button
+          type="button"
+          on.click={
+            form.reset()
+            router.push("/surveys/{id}")
+          }
+        >
+          "Cancel"
+        </button>
+      </footer>
+    </form>
+  </HiddenOnceLeft>
 }

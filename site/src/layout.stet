@@ -1,6 +1,5 @@
 // What the screens share.
 import avatar { Avatar }
-import drafts
 import icons { Icon }
 import router
 import widgets/dialog
@@ -9,11 +8,13 @@ import widgets/toasts
 import widgets/tooltips
 import ../../src/account
 import ./sign_in { SignInAgain }
+import ./unsaved_typing { TypingNotices, UnsavedDrafts }
 
 // Goes around every screen.
 pub view Layout(children: view()) {
   <title>"Two Ways to Ask"</title>
   if Server.session_ended { <SignInAgain/> }
+  <TypingNotices/>
 
   // An invisible screen keeps its typing and its scroll position.
   <div class.signed-out={Server.session_ended}>children()</div>
@@ -62,7 +63,7 @@ pub view Shell(children: view()) in Layout {
         </menus.Menu>
       </div>
     </header>
-    <main class="flow">children()<drafts.UnsavedDrafts/></main>
+    <main class="flow">children()<UnsavedDrafts/></main>
   </div>
 }
 

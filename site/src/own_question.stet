@@ -1,11 +1,11 @@
 // A researcher's own question, on its survey's page. That page may be on a projector, so once the
 // survey is open the question shows only if they ask.
 import icons { Icon }
-import notices { Notices }
 import tab
 import ../../share/question { Question }
 import ../../src/viewing
 import ./plan_facts { outcome_text }
+import ./unsaved_typing
 import ./wordings { Wordings }
 
 pub view OpenQuestion(question: Question) {
@@ -20,39 +20,18 @@ pub view OpenQuestion(question: Question) {
   }
 
   <div class="row">
-    <button on.click={@is_shown = not @is_shown}>
+    <button
+      on.click={
+        @is_shown = not @is_shown
+        unsaved_typing.set_shown(@is_shown)
+      }
+    >
       <Icon name={if @is_shown { icons.eye_off } else { icons.eye }}/>
       if @is_shown { "Hide the question" } else { "Show the question" }
     </button>
     <span class="muted">"Keep it hidden while participants can see this screen."</span>
   </div>
-  if @is_shown {
-    <WholeQuestion question={question}/>
-  } else {
-    <UnquotedNotices remedy="Show the question"/>
-  }
-}
-
-// Left to itself, Stet quotes typing that may not have been saved, which here would be a wording.
-// A late refusal from the editor could also tell the room about the main outcome, or a choice.
-pub view UnquotedNotices(remedy: Str) {
-  <Notices status class="alert">
-    view show(notice) { <UnquotedNotice notice={notice} remedy={remedy}/> }
-  </Notices>
-  <Notices class="alert danger">
-    view show(notice) { <UnquotedNotice notice={notice} remedy={remedy}/> }
-  </Notices>
-}
-
-view UnquotedNotice(notice: notices.Notice, remedy: Str) {
-  if not notice.quote.is_empty() {
-    "Something that you typed may not have been saved. {remedy} to read it. "
-  } else if notice.text.contains("main outcome") or notice.text.contains("is offered twice") {
-    "Your edit wasn't saved. {remedy} to see why. "
-  } else {
-    "{notice.text} "
-  }
-  <notices.Buttons notice={notice}/>
+  if @is_shown { <WholeQuestion question={question}/> }
 }
 
 var drafts_visited = Set<Text>()

@@ -9,7 +9,6 @@ import ./ballot { BallotCard, Invitation }
 import ./download { DownloadButton }
 import ./handover { HandOverButton }
 import ./layout { Shell }
-import ./own_question { UnquotedNotices }
 import ./plan_facts { PlanFacts }
 import ./progress { CloseButton, DeleteButton, ProgressReport, UnfrozenButtons }
 import ./results { ResultsReport }
@@ -46,12 +45,10 @@ view SurveyScreen(id: Text) at "/surveys/{id}" in Shell {
   }
 }
 
-// The giver's page may still be on a projector.
 view HandedOver() {
   <p class="alert centered" role="status">
     "You handed this survey over. You can't take part in one that has been yours, but its results will appear here when it closes."
   </p>
-  <UnquotedNotices remedy="Leave this page"/>
 }
 
 view SurveyButtons(id: Text, survey: SurveyPage) {
