@@ -45,6 +45,23 @@ def mailed_code(email):
     return wait_for_log(re.escape(email) + r".*?(\w{4}-\w{4}-\w{4})[^-\w]")[1]
 
 
+def joined(names):
+    """Their addresses are p0@example.com, p1@example.com and so on."""
+    accounts = [dict(name=name, email=f"p{n}@example.com", password=PASSWORD) for n, name in enumerate(names)]
+    people = [Person() for _ in accounts]
+    for person, account in zip(people, accounts):
+        person.call("account/join", **account)
+    for person, account in zip(people, accounts):
+        person.call("account/join", **account, code=mailed_code(account["email"]))
+    return people
+
+
+def opened(researcher, question):
+    survey = researcher.call("research/create", question=question)
+    researcher.call("research/open", seen={"id": survey, "question": question})
+    return survey
+
+
 @contextmanager
 def running_server():
     settings = dict(os.environ, SMTP="log", ADMIN_EMAIL="admin@example.com", ADMIN_PASSWORD=PASSWORD)

@@ -4,7 +4,7 @@ import threading
 from concurrent.futures import ThreadPoolExecutor
 from urllib.error import HTTPError
 
-from built_server import PASSWORD, Person, mailed_code, running_server, signed_in
+from built_server import joined, opened, running_server, signed_in
 
 CROWD = 201
 
@@ -20,22 +20,6 @@ QUESTION = {
         "deadline": "9999-12-31T23:59:00Z",
     },
 }
-
-
-def join_crowd():
-    accounts = [dict(name=f"P{n}", email=f"p{n}@example.com", password=PASSWORD) for n in range(CROWD)]
-    people = [Person() for _ in accounts]
-    for person, account in zip(people, accounts):
-        person.call("account/join", **account)
-    for person, account in zip(people, accounts):
-        person.call("account/join", **account, code=mailed_code(account["email"]))
-    return people
-
-
-def opened(admin, question):
-    survey = admin.call("research/create", question=question)
-    admin.call("research/open", seen={"id": survey, "question": question})
-    return survey
 
 
 def run_survey(admin, crowd):
@@ -112,7 +96,7 @@ def race_to_hand_over(admin, crowd):
 
 
 with running_server():
-    admin, crowd = signed_in("admin@example.com"), join_crowd()
+    admin, crowd = signed_in("admin@example.com"), joined([f"P{n}" for n in range(CROWD)])
     run_survey(admin, crowd)
     race_for_places(admin, crowd)
     race_to_hand_over(admin, crowd)
