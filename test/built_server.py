@@ -45,9 +45,9 @@ def mailed_code(email):
     return wait_for_log(re.escape(email) + r".*?(\w{4}-\w{4}-\w{4})[^-\w]")[1]
 
 
-def joined(names):
-    """Their addresses are p0@example.com, p1@example.com and so on."""
-    accounts = [dict(name=name, email=f"p{n}@example.com", password=PASSWORD) for n, name in enumerate(names)]
+def joined(names, first=0):
+    """Their addresses are numbered from `first`, as in p0@example.com."""
+    accounts = [dict(name=name, email=f"p{n}@example.com", password=PASSWORD) for n, name in enumerate(names, first)]
     people = [Person() for _ in accounts]
     for person, account in zip(people, accounts):
         person.call("account/join", **account)

@@ -6,13 +6,22 @@ import unicodedata
 from built_server import joined, opened, running_server, signed_in
 from chromium import open_tab
 
+# Pasted text can bring direction marks that it never closes, or never opened.
+PATTERNS = [
+    "{hebrew} {latin} סוף!",
+    "{latin} {hebrew} end!",
+    "{latin} {hebrew} end!\u202e",
+    "{hebrew} {latin} סוף!\u2067",
+    "\u2069{hebrew} {latin} סוף!",
+]
+
 # Returns each block's letters, in the order that they were written, with where each is drawn.
 LETTERS = """() => {
     const blocks = new Map(), walk = document.createTreeWalker(document.body, NodeFilter.SHOW_TEXT)
     while (walk.nextNode()) {
         const node = walk.currentNode, range = document.createRange()
         let block = node.parentElement
-        if (!block.checkVisibility() || block.closest('textarea, .sr-only')) continue
+        if (!block.checkVisibility() || block.closest('textarea, .sr-only, .avatar')) continue
         while (['inline', 'contents'].includes(getComputedStyle(block).display)) block = block.parentElement
         if (!blocks.has(block)) blocks.set(block, [])
         for (const letter of node.data.matchAll(/[^\\s\\p{Cf}]/gu)) {
@@ -43,16 +52,18 @@ def from_the_left(text):
     return sum(words[::-1] if is_hebrew(text) else words, [])
 
 
+typed_texts = {}  # by their letters, since an earlier check's may still be in a list
+
+
 def check_order(tab, *texts):
-    """Each of these has to be on the screen. Any other letter has to run from the left."""
-    by_letters, unseen = {letters_of(text): text for text in texts}, set(texts)
-    pieces = "|".join([*map(re.escape, sorted(by_letters, key=len, reverse=True)), "."])
+    """Each of these has to be on the screen. Whatever wasn't typed has to run from the left."""
+    typed_texts.update({letters_of(text): text for text in texts})
+    unseen = set(texts)
+    pieces = "|".join([*map(re.escape, sorted(typed_texts, key=len, reverse=True)), "."])
     for block in tab.run(LETTERS):
         written, expected = "".join(letter for letter, _, _ in block), []
-        if len(written) <= 2:  # an avatar's initials
-            continue
         for piece in re.finditer(pieces, written):
-            text = by_letters.get(piece[0])
+            text = typed_texts.get(piece[0])
             unseen.discard(text)
             expected += [block[piece.start() + at] for at in (from_the_left(text) if text else [0])]
         for _, _, line in expected:
@@ -101,28 +112,115 @@ def check_hebrew_survey(tab, admin, crowd):
     tab.visit(f"/surveys/{survey}", "Download CSV")
     check_order(tab, title, a, b, *choices)
     assert tab.run("() => [...document.querySelectorAll('mark')].map(it => it.innerText)") == ["Google", "גוגל"]
-    return title
 
 
-def check_hebrew_name(tab, sarah, crowd, other_title):
+def check_hebrew_name(tab, sarah, crowd):
     a, b = "Is גוגל any better?", "Is גוגל any worse?"
     survey = opened(sarah, question_of("Search", a, b, ["Yes", "No"]))
     for person in crowd[1:3]:
         person.call("taking_part/start", id=survey)
     tab.sign_in("p1@example.com")
     tab.wait_for("2 started")
-    check_order(tab, "שרה כהן", other_title)
+    check_order(tab, "שרה כהן")
     tab.visit(f"/surveys/{survey}", "Send my answer")
     check_order(tab, "שרה כהן", wording_of(crowd[1], survey))
 
 
+def check_every_screen(tab, admin, crowd, number, pattern):
+    """Goes through all that shows a typed text."""
+    name, title, introduction, a, b, yes, no, outcome = texts = [
+        pattern.format(hebrew=word, latin=latin + "abcde"[number])
+        for word, latin in zip("שם כותרת מבוא ראשון שני כן לא תוצאה".split(), "NTIABYXO")
+    ]
+    typed_texts.update({letters_of(text): text for text in texts})
+    [researcher] = joined([name], first=100 + number)
+    email = promote(admin, 100 + number)
+    question = question_of(title, a, b, [yes, no, "Maybe"], introduction=introduction)
+    planned = dict(question, plan=dict(outcome=dict(name=outcome, choice_ids=[0, 1])))
+    survey = opened(admin, planned)
+
+    tab.sign_in("admin@example.com")
+    tab.visit("/people", email)
+    check_order(tab, name)
+    tab.click("Invite someone", "Their name")
+    tab.type("[name=name]", name)
+    check_fields(tab, name)
+    tab.visit(f"/surveys/{survey}", "Started")
+    tab.click("Hand over", "colleague")
+    tab.type("[name=email]", email)
+    tab.click("Hand it over", "now has the survey")
+    check_order(tab, name)
+
+    tab.sign_in(email)
+    check_order(tab, name, title, introduction)
+    tab.visit("/research", "Written")
+    check_order(tab, title)
+    tab.visit(f"/surveys/{survey}", "Started")
+    tab.click("Show the question", "Both groups choose from")
+    check_order(tab, *texts)
+    tab.click("Delete", "Delete it")
+    check_order(tab, *texts)
+
+    tab.visit(f"/research/{survey}/edit", "Edit survey")
+    check_order(tab, a, b, yes, no)
+    check_fields(tab, *texts[1:])
+    tab.type("[aria-label='Choice 3']", yes)
+    tab.click("Save", "is offered twice")
+    check_order(tab, yes)
+    tab.type(".side-a textarea", outcome)
+    reworded = dict(planned, wordings=dict(a=title, b=b))
+    researcher.call("research/rewrite", id=survey, change=dict(was=planned, now=reworded))
+    tab.click("Save", "while you were editing")
+    check_order(tab, title, outcome)
+    researcher.call("research/rewrite", id=survey, change=dict(was=reworded, now=planned))
+
+    deleted = researcher.call("research/create", question=question)
+    tab.visit(f"/research/{deleted}/edit", "Edit survey")
+    tab.type(".side-a textarea", outcome)
+    researcher.call("research/delete", seen=dict(id=deleted, question=question))
+    tab.click("Show what I typed", "You typed this earlier")
+    check_order(tab, outcome)
+
+    unplanned = opened(researcher, question)
+    tab.sign_in("p1@example.com")
+    tab.visit(f"/surveys/{survey}", "There's one question")
+    check_order(tab, name, title, introduction)
+    tab.click("Start", "Send my answer")
+    check_order(tab, wording_of(crowd[1], survey), yes, no)
+    crowd[1].call("taking_part/answer", id=survey, choice_id=0)
+    tab.wait_for("You answered")
+    check_order(tab, yes)
+
+    for closed, named in [(survey, outcome), (unplanned, yes)]:
+        for person in crowd:
+            person.call("taking_part/start", id=closed)
+            if (person, closed) != (crowd[1], survey):
+                person.call("taking_part/answer", id=closed, choice_id=0 if wording_of(person, closed) == a else 2)
+        researcher.call("research/close", id=closed)
+        tab.visit(f"/surveys/{closed}", "The wording moved")
+        check_order(tab, name, title, a, b, yes, no, named)
+
+    tab.visit("/", "Latest results")
+    check_order(tab, name, title, outcome, yes)
+    tab.visit("/results", "Finding")
+    check_order(tab, name, title, outcome, yes)
+    tab.click("Researcher", "Researcher")
+    tab.run("name => document.querySelector(`input[aria-label='${name}']`).click()", name)
+    tab.wait_for("Reset")
+    check_order(tab, name)
+
+
 def promote(admin, number):
-    [account] = [it for it in admin.call("people/list") if it["email"] == f"p{number}@example.com"]
+    email = f"p{number}@example.com"
+    [account] = [it for it in admin.call("people/list") if it["email"] == email]
     admin.call("people/set_role", id=account["id"], role="researcher")
+    return email
 
 
 with open_tab() as tab, running_server():
-    admin, crowd = signed_in("admin@example.com"), joined(["שרה כהן", "Ann", "Bob"])
+    admin, crowd = signed_in("admin@example.com"), joined(["שרה כהן"] + [f"P{n}" for n in range(19)])
     promote(admin, 0)
-    title = check_hebrew_survey(tab, admin, crowd)
-    check_hebrew_name(tab, crowd[0], crowd, title)
+    check_hebrew_survey(tab, admin, crowd)
+    check_hebrew_name(tab, crowd[0], crowd)
+    for number, pattern in enumerate(PATTERNS):
+        check_every_screen(tab, admin, crowd, number, pattern)
