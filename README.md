@@ -8,6 +8,9 @@ A survey can have a plan, which is fixed once anyone starts. Its three parts are
 
 Until a survey closes, its researcher can hand it over to another researcher or admin who hasn't started it. It keeps its link, question, plan and answers. The giver knows both wordings, so they can never take part in it.
 
+## Limits on text
+Each title, introduction, wording, choice and name runs in the direction of its first letter, in all of its lines. So Hebrew that begins with a Latin word runs left to right. A direction mark such as U+200F counts as a letter for this.
+
 ## Starting it
 
     ADMIN_EMAIL=you@example.com ADMIN_PASSWORD=… stet run --watch
@@ -79,6 +82,7 @@ The proofs trust Stet's store, which makes changes one at a time, and its sign-i
 - Which addresses are one mailbox. src/people.tests compares joining and inviting with a plain model.
 - That an open survey's page hides the question and the main outcome. A draft's page that's already in view hides it on hearing that the survey has opened, which it can't while it's cut off from the server.
 - That unsaved typing is hidden outside the editor until it's asked for. src/viewing.tests leaves either editor and wanders at random, through outages, refusals, handovers and the end of a session.
+- The direction of typed text. test/direction.py measures where Chromium draws each letter, on every screen that shows one. For a field, it only asks which way the text runs.
 - The rest of accounts, and everything else on the page.
 
 ## The code

@@ -1,5 +1,6 @@
 // What a researcher writes. A form shows the message that follows each `where`.
 import unicode
+import ./direction { isolated }
 import ./plan { MainOutcome, Plan }
 import ./sides { Pair }
 
@@ -63,7 +64,7 @@ pub fn Question.problem(self) -> Text? {
 
     label = unicode.lower(as_read(choice.label))
     if labels.has(label) or ids.has(choice.id) {
-      return "“{choice.label}” is offered twice. Make each choice different."
+      return "“{isolated(choice.label)}” is offered twice. Make each choice different."
     }
 
     labels.add(label)

@@ -19,6 +19,11 @@ h2 { font-size: 1.3rem }
 .own-name { max-width: 12rem; overflow: hidden; text-overflow: ellipsis; white-space: nowrap }
 .small-form { max-width: 28rem }
 
+/* A browser would give each line of a textarea its own direction, but a wording has just one. */
+textarea[dir=auto] { unicode-bidi: isolate }
+/* Stet draws these, so they can't say dir="auto". */
+input[type=search], .table-choices span, dd { unicode-bidi: plaintext }
+
 .brand { display: flex; align-items: center; gap: .5rem; color: inherit; text-decoration: none; font: 700 1.1rem var(--font-heading) }
 .brand svg { width: 1.9rem; height: 1.9rem }
 .brand path { fill: var(--side) }

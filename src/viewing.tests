@@ -638,6 +638,20 @@ test "an edit that's saved offline and left by Back shows only when she asks" {
   })
 }
 
+test "each right-to-left wording that a notice quotes is kept apart from the words round it" {
+  play(() => {
+    rita = researcher("rita")
+    tab = retype(rita, opened(rita))
+    tab.type("Wording B", "האם Google טובה?")
+    tab.set_network(:offline)
+    tab.click("Save")
+    tab.back()
+    scenarios.wait(40s)
+    tab.click("Show what I typed")
+    expect tab.screen().contains("“Too much on handouts? \u{2068}האם Google טובה?\u{2069}”")
+  })
+}
+
 test "her typing is there at once if she returns to the editor, even while it's being sent" {
   play(() => {
     rita = researcher("rita")

@@ -7,6 +7,7 @@ import ../../share/sides
 import ../../src/listing { ClosedSurvey }
 import ./findings
 import ./layout { Shell }
+import ./typed { Typed }
 
 data ArchiveRow {
   id: Text,
@@ -49,7 +50,8 @@ view ArchiveScreen() at "/results" in Shell {
   <DataTable table={@table} label="Results" empty="No survey has closed yet.">
     view cell(row, field) {
       match field {
-        "title" => <a class="row-link" href="/surveys/{row.id}">{row.title}</a>
+        "title" => <a class="row-link" href="/surveys/{row.id}"><Typed text={row.title}/></a>
+        "researcher" => <Typed text={row.researcher}/>
         "closed_at" => "{locale.moment_date(row.closed_at)}"
         else => "{@table.cell_text(row, field)}"
       }

@@ -3,10 +3,11 @@
 import icons { Icon }
 import ../../src/taking_part
 import ../../src/viewing { Ballot }
+import ./typed { Typed }
 
 pub view Invitation(id: Text, introduction: Text, is_full: Bool) {
   <div class="card stack ballot">
-    if not introduction.is_blank() { <p class="introduction">{introduction}</p> }
+    if not introduction.is_blank() { <p class="introduction" dir="auto">{introduction}</p> }
     if is_full {
       <p class="alert" role="status">
         "This survey is full, so you can't start it. Its results will appear here when it closes."
@@ -43,11 +44,11 @@ pub view BallotCard(id: Text, ballot: Ballot) {
   live chosen = ballot.choices.first_where(choice => ballot.chosen_id == choice.id)
 
   <div class="card stack ballot">
-    <h2 id="wording" tabindex="-1" autofocus>{ballot.wording}</h2>
+    <h2 id="wording" dir="auto" tabindex="-1" autofocus>{ballot.wording}</h2>
     if @chosen is some(choice) {
       <p class="choice given" role="status">
         <Icon name={icons.circle_check}/>
-        <span>"You answered " <strong>{choice.label}</strong></span>
+        <span>"You answered " <strong><Typed text={choice.label}/></strong></span>
       </p>
       <p class="sealed">
         <Icon name={icons.lock}/>
@@ -65,7 +66,7 @@ view AnswerForm(id: Text, ballot: Ballot) {
       for choice in ballot.choices {
         <label class="choice">
           <input type="radio" name="choice_id" value={choice.id} required/>
-          <span>{choice.label}</span>
+          <span dir="auto">{choice.label}</span>
         </label>
       }
     </div>

@@ -4,6 +4,7 @@ import ../../share/plan { MainOutcome }
 import ../../share/sides { Pair, Side }
 import ../../share/tally { Tally }
 import ./plan_facts { either_of }
+import ./typed { Typed }
 import ./wordings { SideLabel }
 
 // `chosen_id` is the reader's own answer.
@@ -68,7 +69,7 @@ view Scale(extent: F64) {
 view Line(contrast: Contrast, extent: F64, is_main: Bool = false, children: view() = view() {}) {
   <li class="line" class.main={is_main}>
     <div class="label">
-      <span class="name">{contrast.label}</span>
+      <span class="name"><Typed text={contrast.label}/></span>
       children()
     </div>
     for side in Side.all key side { <Bar share={contrast.shares.at(side)} side={side}/> }

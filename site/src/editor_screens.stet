@@ -1,7 +1,9 @@
 // Where a researcher writes a survey, or rewrites one that nobody has started.
 import drafts
 import editing { Draft }
+import notices { Notices }
 import router
+import ../../share/direction { can_reorder, isolated }
 import ../../share/question { Question }
 import ../../src/research
 import ./layout { Shell }
@@ -69,6 +71,31 @@ view EditSurveyScreen(id: Text) at "/research/{id}/edit" in Shell {
           "Cancel"
         </button>
       </footer>
+      <ClashNotices/>
     </form>
   </HiddenOnceLeft>
 }
+
+// Stet quotes someone else's change beside its field, in a way that would garble one that runs
+// right to left. So those are drawn here.
+view ClashNotices() {
+  <Notices class="alert danger">
+    view show(notice) {
+      if notice.kind is :changed_elsewhere and quote_isolated(notice.text) is some(text) {
+        "{text} " <notices.Buttons notice={notice}/>
+      }
+    }
+  </Notices>
+}
+
+// This is none if the sentence is right as it stands.
+fn quote_isolated(sentence: Str) -> Text? {
+  (before, rest) = sentence.cut_text("“")
+  parts = (try rest).split_text("”").list()
+  quote = parts[..parts.size - 1].join("”")
+  if not can_reorder(quote) { return none }
+  "{before}“{isolated(quote)}”{try parts.last()}"
+}
+
+expect quote_isolated("Now “a “כן” b” here.") == "Now “\u{2068}a “כן” b\u{2069}” here."
+expect quote_isolated("Now “Yes” here.") is none and quote_isolated("It changed.") is none

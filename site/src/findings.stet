@@ -1,5 +1,6 @@
 // What a survey found, in words.
 import ../../share/comparison { Finding, min_group_size }
+import ../../share/direction { isolated }
 
 pub fn headline(finding: Finding) -> Text {
   match finding {
@@ -7,8 +8,8 @@ pub fn headline(finding: Finding) -> Text {
     :too_few => "Too few answers to tell"
     :alike | :unclear(_, _) => "No clear sign that the wording mattered"
     :outcome_level(label) | :outcome_unclear(label, _) =>
-      "No clear sign that the wording moved “{label}”"
-    :clear(label, points, _) => "The wording moved “{label}” by {size_of(points)}"
+      "No clear sign that the wording moved “{isolated(label)}”"
+    :clear(label, points, _) => "The wording moved “{isolated(label)}” by {size_of(points)}"
   }
 }
 
@@ -18,7 +19,7 @@ pub fn explanation(finding: Finding) -> Text {
     :too_few =>
       "It takes at least {min_group_size} answers to each wording to tell a gap from chance."
     :alike => "The two groups answered alike."
-    :unclear(label, points) => "The largest gap is {size_of(points)}, for “{label}”. With groups of this size, that could be chance."
+    :unclear(label, points) => "The largest gap is {size_of(points)}, for “{isolated(label)}”. With groups of this size, that could be chance."
     :outcome_level(_) => "It's the main outcome, and its share was the same with both wordings."
     :outcome_unclear(_, points) => "It's the main outcome, and its gap is {size_of(points)}. With groups of this size, that could be chance."
     :clear(_, _, more_with) => "It was chosen more often with wording {more_with.letter}, and a gap that large is unlikely to be chance."

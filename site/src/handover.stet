@@ -2,6 +2,7 @@
 import router
 import widgets/dialog
 import widgets/toasts
+import ../../share/direction { isolated }
 import ../../src/research
 import ./layout { Field }
 
@@ -18,7 +19,7 @@ view HandOverDialog(id: Text, on.close) {
       on.submit={
         colleague = await Server.research.hand_over(id, form)
         router.replace("/research")
-        toasts.show("{colleague} now has the survey.", kind: :success)
+        toasts.show("{isolated(colleague)} now has the survey.", kind: :success)
       }
     >
       <h2>"Hand over this survey"</h2>

@@ -9,6 +9,7 @@ import ../../src/listing { ClosedSurvey, OpenSurvey, Standing }
 import ./findings
 import ./layout { Shell }
 import ./plan_facts { PlanFacts }
+import ./typed { Typed }
 
 view HomeScreen() at "/" in Shell {
   live me = await Server.account.me()
@@ -45,10 +46,10 @@ view HomeScreen() at "/" in Shell {
 
 view OpenCard(survey: OpenSurvey) {
   <li class="card">
-    <h3><a href="/surveys/{survey.id}">{survey.title}</a></h3>
-    <p class="summary">{survey.introduction}</p>
+    <h3><a href="/surveys/{survey.id}"><Typed text={survey.title}/></a></h3>
+    <p class="summary" dir="auto">{survey.introduction}</p>
     <small>
-      {survey.researcher}
+      <Typed text={survey.researcher}/>
       if survey.uptake is none { " · {survey.started.with_commas()} started" }
     </small>
     <PlanFacts uptake={survey.uptake} deadline={survey.deadline}/>
@@ -69,11 +70,13 @@ view StandingBadge(standing: Standing) {
 
 view ClosedCard(survey: ClosedSurvey) {
   <li class="card">
-    <h3><a href="/surveys/{survey.id}">{survey.title}</a></h3>
+    <h3><a href="/surveys/{survey.id}"><Typed text={survey.title}/></a></h3>
     <Thumbnail counts={survey.tally}/>
     <p class="summary">{findings.headline(comparison.finding(survey.tally, survey.outcome))}</p>
     <small>
-      "{survey.researcher} · Closed " <RelativeTime at={survey.closed_at} is_past={true}/>
+      <Typed text={survey.researcher}/>
+      " · Closed "
+      <RelativeTime at={survey.closed_at} is_past={true}/>
     </small>
     if survey.took_part { <span class="badge success">"You took part"</span> }
   </li>

@@ -56,7 +56,7 @@ pub view Shell(children: view()) in Layout {
       <div class="row">
         <menus.Menu class="ghost" aria-label="Account menu">
           view label() {
-            <Avatar name={@me.name}/> <span class="wide-only own-name">{@me.name}</span>
+            <Avatar name={@me.name}/> <span class="wide-only own-name" dir="auto">{@me.name}</span>
           }
           <menus.MenuLink href="/account">"Your account"</menus.MenuLink>
           <menus.MenuItem on.click={Server.sign_out("/")}>"Sign out"</menus.MenuItem>

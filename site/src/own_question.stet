@@ -5,6 +5,7 @@ import tab
 import ../../share/question { Question }
 import ../../src/viewing
 import ./plan_facts { outcome_text }
+import ./typed { Typed }
 import ./unsaved_typing
 import ./wordings { Wordings }
 
@@ -66,7 +67,7 @@ view WholeQuestion(question: Question) {
     <div>
       <h2>"Both groups choose from"</h2>
       <ol>
-        for choice in question.choices { <li>{choice.label}</li> }
+        for choice in question.choices { <li><Typed text={choice.label}/></li> }
       </ol>
     </div>
     if question.plan.outcome is some(outcome) {
@@ -81,7 +82,9 @@ view WholeQuestion(question: Question) {
       </div>
     }
     if not question.introduction.is_blank() {
-      <div><h2>"Everyone reads this before Start"</h2><p>{question.introduction}</p></div>
+      <div>
+        <h2>"Everyone reads this before Start"</h2><p dir="auto">{question.introduction}</p>
+      </div>
     }
   </div>
 }

@@ -5,6 +5,7 @@ import extra/data_table { DataTable }
 import ../../src/account
 import ../../src/listing
 import ./layout { Shell }
+import ./typed { Typed }
 
 view OwnSurveysScreen() at "/research" in Shell {
   live me = await Server.account.me()
@@ -31,7 +32,7 @@ view OwnSurveysScreen() at "/research" in Shell {
   <DataTable table={@table} label="My surveys" empty="You have no surveys.">
     view cell(row, field) {
       match field {
-        "title" => <a class="row-link" href="/surveys/{row.id}">{row.title}</a>
+        "title" => <a class="row-link" href="/surveys/{row.id}"><Typed text={row.title}/></a>
         "status" => <span
           class="badge"
           class.success={row.status is :open}

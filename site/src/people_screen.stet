@@ -8,6 +8,7 @@ import ../../src/account
 import ../../src/people { Person }
 import ../../src/roles { Role }
 import ./layout { Field, Shell }
+import ./typed { Typed }
 
 view PeopleScreen() at "/people" in Shell {
   live everyone = await Server.people.list()
@@ -34,6 +35,7 @@ view PeopleScreen() at "/people" in Shell {
     view cell(person, field) {
       match field {
         "actions" => if person.may_change or person.may_withdraw { <PersonMenu person={person}/> }
+        "name" => <Typed text={person.name}/>
         "role" => {
           "{@table.cell_text(person, field)} "
           if person.is_invited { <span class="badge">"Invited"</span> }
@@ -81,7 +83,7 @@ view InviteDialog(is_admin: Bool, on.close) {
       }
     >
       <h2>"Invite someone"</h2>
-      <Field label="Their name" name="name" required autocomplete="off"/>
+      <Field label="Their name" name="name" dir="auto" required autocomplete="off"/>
       <Field label="Their email" name="email" type="email" required autocomplete="off"/>
       <label>
         "Their role"

@@ -1,6 +1,7 @@
 // The parts of a survey's plan, for reading.
 import icons { Icon }
 import locale
+import ../../share/direction { isolated }
 import ../../share/plan { Uptake }
 
 pub view PlanFacts(uptake: Uptake?, deadline: Moment?) {
@@ -19,6 +20,8 @@ pub view Fact(icon: icons.Drawing, children: view()) { <p><Icon name={icon}/>chi
 
 pub fn own_zone() -> Text { locale.zone_name() else "this device's time" }
 
-pub fn outcome_text(name: Str, labels: [Text]) -> Text { "{name} ({either_of(labels)})" }
+pub fn outcome_text(name: Str, labels: [Text]) -> Text { "{isolated(name)} ({either_of(labels)})" }
 
-pub fn either_of(labels: [Text]) -> Text { locale.list(labels.map(it => "“{it}”"), :disjunction) }
+pub fn either_of(labels: [Text]) -> Text {
+  locale.list(labels.map(it => "“{isolated(it)}”"), :disjunction)
+}

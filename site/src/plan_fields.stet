@@ -5,6 +5,7 @@ import ../../share/question { Question }
 import ./layout { Field }
 import ./plan_facts { own_zone }
 import ./question_fields { id_of }
+import ./typed { Typed }
 
 pub view PlanFields(edit draft: Draft<Question>) {
   <div>
@@ -37,7 +38,7 @@ pub view PlanFields(edit draft: Draft<Question>) {
 
 view OutcomeFields(edit draft: Draft<Question>) {
   <div class="card stack outcome">
-    <Field label="Main outcome's name" value={edit @draft.plan.outcome.name} required/>
+    <Field label="Main outcome's name" dir="auto" value={edit @draft.plan.outcome.name} required/>
     <fieldset>
       <legend>"The choices that it takes in"</legend>
       for i, choice in @draft.choices key id_of(choice) {
@@ -51,7 +52,7 @@ view OutcomeFields(edit draft: Draft<Question>) {
             if choice.label.text().is_blank() {
               "Choice {i + 1} (blank)"
             } else {
-              {choice.label.text()}
+              <Typed text={choice.label.text()}/>
             }
           </span>
         </label>

@@ -4,6 +4,7 @@ import icons { Icon }
 import router
 import widgets/dialog
 import widgets/toasts
+import ../../share/direction { isolated }
 import ../../src/research { OwnSurvey }
 import ../../src/viewing { Progress }
 import ./own_question { DraftQuestion, OpenQuestion }
@@ -60,7 +61,7 @@ pub view DeleteButton(survey: OwnSurvey) {
     class="ghost"
     on.click={
       if await dialog.confirm(
-        "Delete “{survey.question.title}”?",
+        "Delete “{isolated(survey.question.title)}”?",
         accept: "Delete it",
         is_destructive: true,
       ) {

@@ -12,10 +12,12 @@ pub view QuestionFields(edit draft: Draft<Question>) {
     title="Before Start"
     hint="Everyone sees this, so keep it neutral, and don't hint at either wording."
   >
-    <div class="measure"><label>"Title" <input value={edit @draft.title} required/></label></div>
+    <div class="measure">
+      <label>"Title" <input dir="auto" value={edit @draft.title} required/></label>
+    </div>
     <div class="measure">
       <label>
-        "Introduction (optional)" <textarea value={edit @draft.introduction}></textarea>
+        "Introduction (optional)" <textarea dir="auto" value={edit @draft.introduction}></textarea>
       </label>
     </div>
   </Part>
@@ -49,7 +51,7 @@ view Part(title: Str, hint: Str, children: view()) {
 
 view WordingField(side: Side, draft: Draft<Question>, ...textarea) {
   <div class="wording side-{side.name}">
-    <div><label><SideLabel side={side}/> <textarea required ...></textarea></label></div>
+    <div><label><SideLabel side={side}/> <textarea dir="auto" required ...></textarea></label></div>
     if draft.wordings.value() is some(both) { <MarkedWording wordings={both} side={side}/> }
   </div>
 }
@@ -101,6 +103,7 @@ view ChoiceFields(edit draft: Draft<Question>) {
             <input
               aria-label={choice.name}
               placeholder={choice.name}
+              dir="auto"
               value={edit @draft.choices[choice.position].label}
               required
             />

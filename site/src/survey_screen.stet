@@ -12,6 +12,7 @@ import ./layout { Shell }
 import ./plan_facts { PlanFacts }
 import ./progress { CloseButton, DeleteButton, ProgressReport, UnfrozenButtons }
 import ./results { ResultsReport }
+import ./typed { Typed }
 
 view SurveyScreen(id: Text) at "/surveys/{id}" in Shell {
   live survey = await Server.viewing.survey_page(id)
@@ -19,9 +20,9 @@ view SurveyScreen(id: Text) at "/surveys/{id}" in Shell {
   <title>{@survey.title}</title>
   <header class.centered={@survey.content is :invitation | :handed_over | :ballot(_)}>
     <hgroup>
-      <h1>{@survey.title}</h1>
+      <h1><Typed text={@survey.title}/></h1>
       <p>
-        "Asked by {@survey.researcher}"
+        "Asked by " <Typed text={@survey.researcher}/>
         if @survey.content is :results(found) {
           " · Closed on {locale.moment_date(found.closed_at)}"
         }

@@ -3,6 +3,7 @@
 import drafts
 import notices { Notice, Notices }
 import router
+import ../../share/direction { isolated }
 
 // ## The editor
 
@@ -78,7 +79,13 @@ view TypingNotice(notice: Notice) {
 
   if notice.form is not none and notice.form == @editor_in_view { return }
   if not notice.quote.is_empty() {
-    if @is_shown { "{notice.text} " } else { "{may_be_unsaved} " }
+    // The quote has a line for each field.
+    quote = notice.quote.split('\n').list().map(line => isolated(line)).join("\n")
+    if @is_shown {
+      "{notice.text.replace("“{notice.quote}”", "“{quote}”")} "
+    } else {
+      "{may_be_unsaved} "
+    }
     <ShowButton is_shown={@is_shown}/>
   } else if notice.text.contains("main outcome") or notice.text.contains("is offered twice") {
     // A late refusal from the editor could tell the room about the main outcome, or a choice.

@@ -21,7 +21,7 @@ pub view SideLabel(side: Side) {
 }
 
 pub view MarkedWording(wordings: Pair<Wording>, side: Side) {
-  <blockquote>
+  <blockquote dir="auto">
     for i, phrase in phrases(wordings, side) key i {
       if phrase.is_shared { {phrase.text} } else { <mark>{phrase.text}</mark> }
     }
