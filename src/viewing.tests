@@ -728,6 +728,27 @@ test "what the editor has said about her typing doesn't follow her out of it" {
   })
 }
 
+test "an edit that clashes after she has left the editor shows neither version" {
+  play(() => {
+    rita = researcher("rita")
+    id = opened(rita)
+    tab = retype(rita, id)
+    tab.set_network(:offline)
+    tab.click("Save")
+    tab.back()
+    _ = signed_in("rita").send(Server.research.rewrite(id, rewording("Other charity?")))
+    always(
+      () => typed_words_shown(tab) == 0,
+      () => {
+        tab.set_network(:ok)
+        scenarios.wait(20s)
+      },
+    )
+
+    expect tab.is_visible("Show the question") and tab.is_visible("Show what I typed")
+  })
+}
+
 type Connection = online | offline | slow
 
 type Wander =
