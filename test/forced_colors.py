@@ -66,6 +66,28 @@ def read_bars(picture):
     return lengths
 
 
+def check_drawing_matches_words(picture):
+    def texts(selector):
+        return picture.tab.run("it => [...document.querySelectorAll(it)].map(it => it.ariaLabel ?? it.innerText)", selector)
+
+    assert read_gaps(picture) == [verdict.startswith("Unlikely") for verdict in texts(".plot")]
+    assert read_bars(picture) == [5 * round(int(percent[:-1]) / 5) for percent in texts(".percent")]
+    for number in picture.boxes(".scale span"):
+        (x, _), y = middle(number), number["bottom"] - 2
+        assert any(picture.differ((x + by, y), (x + 4, y)) for by in (-1, 0, 1)), "no tick"
+    for word in picture.boxes("mark"):
+        assert any(
+            picture.differ((middle(word)[0], word["bottom"] + by), (middle(word)[0], word["bottom"] + 8)) for by in (-1, 0, 1)
+        ), "no marked word"
+
+
+def check_thumbnails(picture):
+    columns = [box for box in picture.boxes(".thumbnail span") if box["height"] > 0]
+    assert len(columns) == 10, columns
+    for column in columns:
+        assert picture.differ(middle(column), (middle(column)[0], column["y"] - 3)), "no column"
+
+
 with open_tab() as tab, running_server():
     admin, crowd = signed_in("admin@example.com"), joined([f"P{n}" for n in range(40)])
     tab.sign_in("admin@example.com")
@@ -75,3 +97,14 @@ with open_tab() as tab, running_server():
         picture = Picture(tab, scheme, "active")
         assert read_gaps(picture) == [True, True, False]
         assert read_bars(picture) == [20, 85, 80, 15, 0, 0], read_bars(picture)
+
+    # This has every kind of line, and gaps that are clear each way, unclear and zero.
+    choices = [dict(id=number, label=label) for number, label in enumerate(["Yes", "Maybe", "No", "Never"])]
+    planned = dict(QUESTION, choices=choices, plan=dict(outcome=dict(name="For", choice_ids=[0, 1])))
+    answers = dict(a=[0] + [1] + [2] * 8 + [None] * 10, b=[0] * 15 + [1] * 4 + [2])
+    survey = closed_survey(admin, crowd, planned, answers)
+    for path, showing, check in [(f"/surveys/{survey}", "Gap", check_drawing_matches_words), ("/", "For", check_thumbnails)]:
+        tab.visit(path, showing)
+        for forced in ["none", "active"]:
+            for scheme in ["light", "dark"]:
+                check(Picture(tab, scheme, forced))
