@@ -31,6 +31,7 @@ The ticket on handovers doesn't mention these two cases. In both, a participant 
 23. A survey is handed only to another researcher or admin, whose account is neither disabled nor still only invited, and never once it has closed.
 24. Outside the editor, unsaved typing is never shown until its researcher asks, on any screen, even an error's.
 25. People read a typed text in the order that it was written. It runs in the direction of its first letter, and never reorders the app's words around it.
+26. The chart tells the same story in any colors. In forced colors too, every bar, range and zero mark is drawn, and just the clear gaps' dots are filled.
 
 ## Who may do what
 | Who | May |

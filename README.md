@@ -83,6 +83,7 @@ The proofs trust Stet's store, which makes changes one at a time, and its sign-i
 - That an open survey's page hides the question and the main outcome. A draft's page that's already in view hides it on hearing that the survey has opened, which it can't while it's cut off from the server.
 - That unsaved typing is hidden outside the editor until it's asked for. src/viewing.tests leaves either editor and wanders at random, through outages, refusals, handovers and the end of a session.
 - The direction of typed text. test/direction.py measures where Chromium draws each letter, on every screen that shows one. For a field, it only asks which way the text runs.
+- That the chart tells the same story in light, dark and forced colors. test/forced_colors.py reads it from Chromium's pixels, with the forced colors emulated.
 - The rest of accounts, and everything else on the page.
 
 ## The code

@@ -29,6 +29,12 @@ small { color: var(--muted-foreground) }
 .dot { position: absolute; top: 50%; width: .9rem; height: .9rem; translate: -50% -50%; border: 2px solid var(--mark); border-radius: 50%; background: var(--card) }
 .clear .dot { background: var(--mark) }
 
+/* Forced colors would wipe out every background, and the chart is drawn with those. */
+@media (forced-colors: active) {
+  .track, .plot, .scale { forced-color-adjust: none; color: CanvasText; --side: CanvasText; --input: CanvasText; --side-soft: Canvas; --secondary: Canvas; --card: Canvas }
+  .track { outline: 1px solid CanvasText }
+}
+
 @media (width < 52rem) {
   .line { grid-template-columns: 1fr 1fr; column-gap: 1rem }
   .label, .gap { grid-column: 1 / -1 }

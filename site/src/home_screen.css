@@ -11,3 +11,8 @@ small { color: var(--muted-foreground) }
 .thumbnail { display: flex; justify-content: space-around; gap: .5rem; width: 100%; height: 5.5rem; border-bottom: 1px solid var(--input) }
 .thumbnail div { display: flex; flex: 0 1 4.5rem; align-items: end; gap: 2px }
 .thumbnail span { flex: 1; border-radius: 3px 3px 0 0; background: var(--side) }
+
+@media (forced-colors: active) {
+  .thumbnail span { forced-color-adjust: none; background: CanvasText }
+  .thumbnail .side-b { background: LinkText }
+}
