@@ -104,6 +104,46 @@ test "a survey is refused if its wordings or choices only look the same, or one 
   })
 }
 
+test "an invisible mark isn't a difference or a title, in a new survey or an edit" {
+  play(() => {
+    rita = researcher("rita")
+    id = opened(rita)
+    for mark in "\u{202a}\u{202c}\u{2066}\u{2069}\u{61c}\u{2063}\u{34f}\u{3164}".chars {
+      var wordings = spending(), choices = spending()
+      wordings.wordings = Pair { a: "Is it fair?", b: "Is it fair?{mark}" }
+      choices.choices = [Choice { id: 1, label: "Yes" }, Choice { id: 2, label: "Yes{mark}" }]
+      expect_refused(rita, id, wordings, "The two wordings are the same.")
+      expect_refused(rita, id, choices, "is offered twice")
+      expect_refused(rita, id, Question { ..spending(), title: "{mark}" }, "The title looks blank.")
+    }
+
+    expect_refused(rita, id, Question { ..spending(), title: "\u{fe0f}" }, "The title looks blank.")
+  })
+}
+
+fn expect_refused(owner: TestClient, id: Str, question: Question, reason: Str) {
+  expect owner.post_call(Server.research.create(question)).contains(reason)
+  expect owner.post_call(Server.research.rewrite(id, Edit.of(spending(), question)))
+    .contains(reason)
+}
+
+test "a joiner tells two emoji apart, and a wording is saved with its marks" {
+  play(() => {
+    (rita, question) = (
+      researcher("rita"),
+      Question {
+        ..spending(),
+        wordings: Pair { a: "\u{202a}Is it fair?\u{202c}", b: "Is it just?" },
+        choices: [
+          Choice { id: 1, label: "\u{1f469}\u{200d}\u{1f4bb}" },
+          Choice { id: 2, label: "\u{1f469}\u{1f4bb}" },
+        ],
+      },
+    )
+    expect progress_shown(rita, opened(rita, question)).question == question
+  })
+}
+
 test "nobody else can read or change a survey, or tell that a draft exists" {
   play(() => {
     rita = researcher("rita")
