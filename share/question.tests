@@ -101,6 +101,59 @@ test "a title is accepted just if it has words" (words: Words, typing: Typing) {
   expect is_accepted == not words.is_empty()
 }
 
+// These are Default_Ignorable_Code_Point, from Unicode's DerivedCoreProperties.txt. The last part
+// says whether they can change a word or an emoji.
+const ignorable_ranges: List<(u32, u32, Bool)> = [
+  (0xad, 0xad, false), (0x34f, 0x34f, false), (0x61c, 0x61c, false), (0x115f, 0x1160, false),
+  (0x17b4, 0x17b5, false), (0x180b, 0x180d, true), (0x180e, 0x180e, false), (0x180f, 0x180f, true),
+  (0x200b, 0x200b, false), (0x200c, 0x200d, true), (0x200e, 0x200f, false), (0x202a, 0x202e, false),
+  (0x2060, 0x206f, false), (0x3164, 0x3164, false), (0xfe00, 0xfe0f, true), (0xfeff, 0xfeff, false),
+  (0xffa0, 0xffa0, false), (0xfff0, 0xfff8, false), (0x1bca0, 0x1bca3, false),
+  (0x1d173, 0x1d17a, false), (0xe0000, 0xe0000, false), (0xe0001, 0xe0001, true),
+  (0xe0002, 0xe001f, false), (0xe0020, 0xe007f, true), (0xe0080, 0xe00ff, false),
+  (0xe0100, 0xe01ef, true), (0xe01f0, 0xe0fff, false),
+]
+
+fn char_at(code: u32) -> Char { Char.of(code) else panic("that's a character") }
+
+test "no ignorable character is a difference, unless it can change a word or an emoji" {
+  as_wordings = each(true, false)
+  for (first, last, can_change) in ignorable_ranges {
+    for code in first..=last {
+      mark = char_at(code)
+      for marked in ["{mark}Ye s", "Y{mark}e s", "Ye {mark} s", "Ye s{mark}"] {
+        expect are_accepted("Ye s", marked, as_wordings) == can_change
+      }
+
+      expect are_accepted("\u{e9}", "e{mark}\u{301}", as_wordings) == can_change
+    }
+  }
+}
+
+test "any text of just ignorable characters and spaces is blank, in every field" {
+  for (first, last, _) in ignorable_ranges {
+    for code in first..=last {
+      blank: Text = "{char_at(code)}\u{a0}\u{200d} {char_at(code)}"
+      outcome = MainOutcome {
+        name: plan.OutcomeName.of(blank) else panic("it fits"),
+        choice_ids: [1],
+      }
+
+      title = Title.of(blank) else panic("it fits")
+      expect Question { ..speeches(), title }.problem() is not none
+      expect Question { ..speeches(), plan: Plan { outcome } }.problem() is not none
+      expect not are_accepted(blank, "Yes", true) and not are_accepted("Yes", blank, false)
+    }
+  }
+}
+
+test "any other character is a difference, unless it's a space" (code: u16) {
+  other = Char.of(u32(code)) else return
+  is_ignorable = ignorable_ranges.any(((first, last, _)) => first <= u32(code) <= last)
+  if is_ignorable or other.is_space() { return }
+  expect are_accepted("Yes", "Yes{other}", true) and are_accepted("Yes", "{other}", true)
+}
+
 // ## The main outcome
 
 test "a main outcome's name is held to a choice's limits" {

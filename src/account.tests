@@ -99,6 +99,21 @@ test "a newcomer is offered only a participant's screens, and can sign out"
   })
 }
 
+test "nobody joins or is invited under a name that looks blank" with scenarios {
+  play(() => {
+    admin = signed_in("admin")
+    for name in ["\u{3164}", "\u{200d}\u{a0}\u{fe0f}", "\u{202c} "] {
+      arguments: Text = `{"name":"` + name + `","email":"ann@example.com",`
+      for reply in [
+        anonymous().post("/_calls/account/join", arguments + `"password":"a-password"}`),
+        admin.post("/_calls/people/invite", arguments + `"role":"participant"}`),
+      ] {
+        expect reply.contains("Enter a name")
+      }
+    }
+  })
+}
+
 // ## One account for each mailbox
 
 pub const mailbox_refusal = "That mailbox already has an account"

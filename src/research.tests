@@ -227,6 +227,20 @@ test "a researcher writes a survey, and is told of their mistakes" with test_tab
   })
 }
 
+test "an introduction or a choice of just invisible marks is shown as blank" with test_tabs {
+  play(() => {
+    rita = researcher("rita")
+    id = opened(rita, Question { ..five_point(), introduction: "\u{202c} \u{fe0f}" })
+    expect joined("ann").open_tab("/surveys/{id}").count(css(".introduction")) == 0
+    tab = rita.open_tab("/surveys/{id}")
+    tab.click("Show the question")
+    expect tab.texts(css(".details h2")) == ["Both groups choose from", "Main outcome"]
+    tab.click("Edit")
+    tab.type("Choice 3", "\u{3164}")
+    expect tab.is_visible("Choice 3 (blank)")
+  })
+}
+
 test "a researcher who takes a colleague's survey doesn't find its other wording in the editor"
     with test_tabs {
   play(() => {

@@ -40,3 +40,13 @@ fn phrases(wordings: Pair<Wording>, side: Side) -> List<Phrase> {
 test "marking a wording doesn't change it" (wordings: Pair<Wording>, side: Side) {
   expect phrases(wordings, side).map(phrase => phrase.text).join("") == wordings.at(side)
 }
+
+test "an invisible mark doesn't change which words are marked" (side: Side, at: u8) {
+  plain = Pair<Wording> { a: "Is it fair to them?", b: "Is it just to them?" }
+  (place, mark) =
+    (Int(at) % (plain.a.size + 1), each("\u{200b}", "\u{202a}", "\u{34f}", "\u{3164}"))
+  pasted = Pair<Wording> { ..plain, a: "{plain.a[..place]}{mark}{plain.a[place..]}" }
+  marked = phrases(pasted, side).filter(it => not it.is_shared).map(it => it.text.replace(mark, ""))
+  expect marked == [if side is :a { "fair" } else { "just" }]
+  expect phrases(pasted, side).map(phrase => phrase.text).join("") == pasted.at(side)
+}
