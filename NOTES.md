@@ -58,7 +58,9 @@ The ticket on handovers doesn't mention these two cases. In both, a participant 
 - That button, or Show the question, shows the notices that are there then, until they're hidden again or the screen is left. Another survey's editor, or an error at the editor's address, counts as outside the editor.
 - On coming back to a draft's page or its tab, the question waits for the server to say that it's still a draft.
 - Unsaved work in the editor stays on the device until it's saved or discarded, or its researcher signs out.
-- The two wordings have to differ. A survey has two to eight choices, all different. Spacing and invisible marks don't count as a difference, and nor does a choice's case. The choices are hidden until Start, as the wording is, and both groups get them in the same order.
+- The two wordings have to differ. A survey has two to eight choices, all different. Spacing and invisible marks don't count as a difference, within the limit that README.md gives, and nor does a choice's case. The choices are hidden until Start, as the wording is, and both groups get them in the same order.
+- A title, a wording, a choice, a main outcome's name or a new account's name is refused if it looks blank. An introduction that looks blank isn't shown. Invisible marks are never highlighted as a difference between the wordings.
+- Text is checked when it's saved, so an older survey or name that would now be refused goes on working.
 - A participant isn't told whether theirs is wording A or B until the survey closes.
 - Someone who stops being a researcher can't write new surveys, but still runs those that they have, and may hand them over.
 - A handover takes the colleague's whole address, ignoring case, and needs no acceptance. Every address that isn't a colleague's gets the same refusal. The giver is taken to My surveys and told who has it. The colleague may hand it on, or back.

@@ -11,6 +11,8 @@ Until a survey closes, its researcher can hand it over to another researcher or 
 ## Limits on text
 Each title, introduction, wording, choice and name runs in the direction of its first letter, in all of its lines. So Hebrew that begins with a Latin word runs left to right. A direction mark such as U+200F counts as a letter for this.
 
+The two wordings have to differ, and so do the choices. No character that Unicode calls default-ignorable counts as a difference, except U+200C, U+200D, variation selectors and tag characters, which can change a word or an emoji. So two texts that differ only by one of those are accepted, even if they look the same. Text with only ignorable characters and spaces is blank, with no exception. Accepted text keeps its marks.
+
 ## Starting it
 
     ADMIN_EMAIL=you@example.com ADMIN_PASSWORD=… stet run --watch
@@ -74,7 +76,7 @@ The proofs trust Stet's store, which makes changes one at a time, and its sign-i
 - That the results are up within a minute of the deadline, or of the server's coming back, and that open pages follow. Also time zones, the places and deadline that an open survey shows, and "Stopped early", with the warning of it before closing.
 - That surveys which were saved before there were plans still open (test/old_surveys.py), and that one from before handovers can be handed over (test/old_handover.py).
 - The words of a handover's refusals, including that every unsuitable address gets the same one. Also that the giver is told who has it, and that pages and lists come to name the colleague.
-- That a researcher succeeds in writing, editing, opening and deleting a survey. Also a question's limits, and refusing text that looks blank or repeated, such as two choices that differ only in case or spacing.
+- That a researcher succeeds in writing, editing, opening and deleting a survey. Also a question's limits, and refusing text that looks blank or repeated, such as two choices that differ only in case, spacing or invisible marks. Every default-ignorable character is tried, and test/old_text.py checks that what was saved before goes on.
 - The lists of surveys, and the rest of a survey's page, such as its title and the question that its researcher is shown. src/main.tests compares the server with a plain model.
 - The secrets that the proofs leave out. src/access.tests changes a wording, a main outcome, an answer, a draft, or who got which wording, and compares what outsiders are sent. It tries the last of those both before and after closing. It finds new queries by itself, and tries them with people's ids.
 - That the app has no question of its own to give away. One test calls every route with no arguments, and another presses the editor's buttons.

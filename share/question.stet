@@ -2,6 +2,7 @@
 import unicode
 import ./direction { isolated }
 import ./plan { MainOutcome, Plan }
+import ./reading { as_read, looks_blank }
 import ./sides { Pair }
 
 pub const min_choices = 2
@@ -105,17 +106,3 @@ pub fn Question.without_removed_choices(self) -> Question {
   kept = MainOutcome { ..outcome, choice_ids: outcome.choices_among(@choices).map(it => it.id) }
   Question { ..self, plan: Plan { ..@plan, outcome: kept } }
 }
-
-// These come with pasted text. Other invisible characters are kept, since they can change a word's
-// shape or an emoji.
-const unseen_marks: [Str] = ["\u{ad}", "\u{200b}", "\u{200e}", "\u{200f}", "\u{2060}", "\u{feff}"]
-
-// Texts that read the same give the same result.
-fn as_read(text: Str) -> Text {
-  var seen = Text(text)
-  for mark in unseen_marks { seen = seen.replace(mark, "") }
-
-  unicode.words(unicode.nfc(seen)).join(" ")
-}
-
-fn looks_blank(text: Str) -> Bool { as_read(text).is_blank() }

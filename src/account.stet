@@ -2,11 +2,14 @@
 import calls
 import server/backend { Password, Session, User }
 import ../share/joining { anyone_may_join }
+import ../share/reading { looks_blank }
 import ./access
 import ./account_mail
 import ./state { database, State }
 
-pub type UserName = state.UserName
+// This is stricter than a saved name's type, since names that are already saved have to fit that.
+pub type UserName = Text
+  where not looks_blank(it) and it.char_count() <= 100, "Enter a name of up to 100 characters."
 
 pub fn name_of(db: State, user_id: Str) -> Text { db.names.get(user_id) else "" }
 

@@ -1,13 +1,14 @@
 // What a participant sees while a survey is open. Both groups get the same colors and layout, so
 // that only the words differ.
 import icons { Icon }
+import ../../share/reading { looks_blank }
 import ../../src/taking_part
 import ../../src/viewing { Ballot }
 import ./typed { Typed }
 
 pub view Invitation(id: Text, introduction: Text, is_full: Bool) {
   <div class="card stack ballot">
-    if not introduction.is_blank() { <p class="introduction" dir="auto">{introduction}</p> }
+    if not looks_blank(introduction) { <p class="introduction" dir="auto">{introduction}</p> }
     if is_full {
       <p class="alert" role="status">
         "This survey is full, so you can't start it. Its results will appear here when it closes."

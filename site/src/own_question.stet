@@ -3,6 +3,7 @@
 import icons { Icon }
 import tab
 import ../../share/question { Question }
+import ../../share/reading { looks_blank }
 import ../../src/viewing
 import ./plan_facts { outcome_text }
 import ./typed { Typed }
@@ -81,7 +82,7 @@ view WholeQuestion(question: Question) {
         </p>
       </div>
     }
-    if not question.introduction.is_blank() {
+    if not looks_blank(question.introduction) {
       <div>
         <h2>"Everyone reads this before Start"</h2><p dir="auto">{question.introduction}</p>
       </div>

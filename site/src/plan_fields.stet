@@ -2,6 +2,7 @@
 import editing { Draft }
 import ../../share/plan { findable_gap }
 import ../../share/question { Question }
+import ../../share/reading { looks_blank }
 import ./layout { Field }
 import ./plan_facts { own_zone }
 import ./question_fields { id_of }
@@ -49,7 +50,7 @@ view OutcomeFields(edit draft: Draft<Question>) {
             checked={edit @draft.plan.outcome.choice_ids}
           />
           <span>
-            if choice.label.text().is_blank() {
+            if looks_blank(choice.label.text()) {
               "Choice {i + 1} (blank)"
             } else {
               <Typed text={choice.label.text()}/>

@@ -1,6 +1,7 @@
 // The two wordings, with the words that differ marked.
 import diff
 import ../../share/question { Wording }
+import ../../share/reading { is_unseen_mark, without_marks }
 import ../../share/sides { Pair, Side }
 
 // `footer` draws what goes under each wording.
@@ -30,11 +31,30 @@ pub view MarkedWording(wordings: Pair<Wording>, side: Side) {
 
 data Phrase { text: Text, is_shared: Bool }
 
+// Invisible marks aren't compared, but they're still drawn, since they can set a text's direction.
 fn phrases(wordings: Pair<Wording>, side: Side) -> List<Phrase> {
   only_in_other: diff.ChangeKind = if side is :a { :added } else { :removed }
-  diff.words(wordings.a, wordings.b)
-    .filter(segment => segment.kind != only_in_other)
-    .map(segment => Phrase { text: segment.text, is_shared: segment.kind is :same })
+  var rest: Str = wordings.at(side), found = List<Phrase>()
+  for segment in diff.words(without_marks(wordings.a), without_marks(wordings.b)) {
+    if segment.kind == only_in_other { continue }
+    size = size_with_marks(rest, segment.text.size)
+    found.push(Phrase { text: rest[..size], is_shared: segment.kind is :same })
+    rest = rest[size..]
+  }
+
+  found + [Phrase { text: rest, is_shared: true }]
+}
+
+// How many bytes it takes, from the start of `text`, to get `seen` that aren't marks.
+fn size_with_marks(text: Str, seen: Int) -> Int {
+  var size = 0, left = seen
+  for c in text.chars {
+    if left == 0 { break }
+    size += c.utf8_size()
+    if not is_unseen_mark(c) { left -= c.utf8_size() }
+  }
+
+  size
 }
 
 test "marking a wording doesn't change it" (wordings: Pair<Wording>, side: Side) {
