@@ -114,6 +114,34 @@ test "nobody joins or is invited under a name that looks blank" with scenarios {
   })
 }
 
+// ## Addresses that a browser can sign in with
+
+// These go straight to the server, as no form would send them.
+fn post_newcomer(sender: TestClient, export_name: Str, email: Str) -> Reply {
+  rest = if export_name == "account/join" {
+    `"password":"a-password"`
+  } else {
+    `"role":"participant"`
+  }
+
+  sender.post("/_calls/{export_name}", `{"name":"Eva","email":"` + email + `",` + rest + "}")
+}
+
+test "an address with an accent can't join or be invited, and gets no mail" with scenarios {
+  play(() => {
+    (admin, since) = (signed_in("admin"), checkpoint())
+    for email in ["éva@example.com", "eva@müller.example"] {
+      expect post_newcomer(anonymous(), "account/join", email).contains("ASCII")
+      expect post_newcomer(admin, "people/invite", email).contains("ASCII")
+    }
+
+    scenarios.wait(1m)
+    expect since.outgoing_calls("MAIL").is_empty() and admin.send(Server.people.list()).size == 1
+    expect post_newcomer(admin, "people/invite", "eva@xn--mller-kva.example").status() == 200
+    expect becomes_true(20s, () => since.outgoing_calls("MAIL").size == 1)
+  })
+}
+
 // ## One account for each mailbox
 
 pub const mailbox_refusal = "That mailbox already has an account"

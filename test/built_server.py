@@ -62,11 +62,14 @@ def opened(researcher, question):
     return survey
 
 
+def settings_with(admin_email):
+    return dict(os.environ, SMTP="log", ADMIN_EMAIL=admin_email, ADMIN_PASSWORD=PASSWORD)
+
+
 @contextmanager
-def running_server():
-    settings = dict(os.environ, SMTP="log", ADMIN_EMAIL="admin@example.com", ADMIN_PASSWORD=PASSWORD)
+def running_server(admin_email="admin@example.com"):
     with LOG.open("w") as log:
-        server = subprocess.Popen([os.environ["PROGRAM"]], env=settings, stdout=log, stderr=log)
+        server = subprocess.Popen([os.environ["PROGRAM"]], env=settings_with(admin_email), stdout=log, stderr=log)
     try:
         wait_for_log(r"ready \d")
         yield
