@@ -25,6 +25,13 @@ pub fn mailboxes_are_free(before: State, after: State, tx: Tx) -> Bool {
   })
 }
 
+// A browser's email field refuses or rewrites any other address, so its owner couldn't sign in.
+pub fn new_addresses_are_ascii(before: State, after: State, tx: Tx) -> Bool {
+  after.names.all_changes(before.names, (id, was, _) => {
+    was is not none or tx.members.get(id)?.name.is_ascii() != false
+  })
+}
+
 // ## Surveys
 
 pub fn researchers_write(before: State, after: State, tx: Tx) -> Bool {

@@ -189,6 +189,11 @@ pub State is saved_state.Stored {
       message: "That mailbox already has an account. Addresses count as one mailbox if they differ only in capitals, or from a + up to the @.",
     )
 
+    tx.guard_rule(
+      "a new account's address is ASCII",
+      rules.new_addresses_are_ascii(before, after, tx),
+    )
+
     kept_author = tx.keeps_rule(
       "only a researcher writes a survey, in their own name",
       rules.researchers_write(before, after, tx),

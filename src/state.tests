@@ -75,6 +75,25 @@ test "only staff can set someone else's name" {
   expect is_allowed("bo", :researcher, db => db.names.put("ann", "Ann"))
 }
 
+test "a new account's address is ASCII, though an older one's needn't be" {
+  (email, is_ascii) = each(
+    ("eva@xn--mller-kva.example", true),
+    ("éva@example.com", false),
+    ("eva@müller.example", false),
+  )
+  var tx = saved_state.fake_tx("sam", Moment.epoch(), Role.admin.rank())
+  var before = State {}, id = ""
+  with Fs, Disk, FileInfo, FileControl = system.FakeDisk.new() {
+    with saved_state.Store = database.open(store_options) {
+      id = members.add_account(edit tx, email, members.no_password(), database).id
+    }
+  }
+
+  is_older = each(false, true)
+  if is_older { before.names.put(id, "E") }
+  expect is_allowed_from(before, tx, db => db.names.put(id, "Eva")) == (is_ascii or is_older)
+}
+
 test "only a researcher writes a survey, in their own name" {
   expect is_allowed("rita", :researcher, db => db.surveys.put("new", survey_by("rita")))
   expect not is_allowed("ann", :participant, db => db.surveys.put("new", survey_by("ann")))
