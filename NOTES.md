@@ -32,6 +32,7 @@ The ticket on handovers doesn't mention these two cases. In both, a participant 
 24. Outside the editor, unsaved typing is never shown until its researcher asks, on any screen, even an error's.
 25. People read a typed text in the order that it was written. It runs in the direction of its first letter, and never reorders the app's words around it.
 26. The chart tells the same story in any colors. In forced colors too, every bar, range and zero mark is drawn, and just the clear gaps' dots are filled.
+27. A new account's address is ASCII. Older accounts stay, whatever their addresses.
 
 ## Who may do what
 | Who | May |
@@ -44,6 +45,7 @@ The ticket on handovers doesn't mention these two cases. In both, a participant 
 ## Other rules that people will notice
 - Someone who is joining is told that their mailbox has an account only once they've brought the mailed code.
 - Mail and signing in use an account's whole address. Older accounts that share a mailbox all work, and ADMIN_EMAIL may share one too.
+- An address that isn't ASCII is refused before any mail goes, even if it already has an invitation.
 - An invitation can be sent again to the same address. It holds its mailbox until it's withdrawn. Once it has been disabled, only an admin can withdraw it, since inviting them afresh would undo the disabling.
 - A survey begins as a draft, which only its researcher can see. After it opens they can still edit or delete it, until someone starts.
 - A survey's plan has three parts, each optional: a main outcome, places and a deadline.

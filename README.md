@@ -68,6 +68,7 @@ The proofs trust Stet's store, which makes changes one at a time, and its sign-i
 - The compiler checks that a query outside src/state.stet can read only its caller's side. The table of sides is private to that file. Only closing and the rules may read all of it, only starting and the rules may count a group, and only a handover may ask whether someone else has started (src/main.stet).
 - The compiler checks that no other request disables or enables an account, or withdraws an invitation (src/main.stet).
 - Each join and invitation checks, before it's saved, that no other account has that mailbox.
+- Each new account is checked, before it's saved, to have an ASCII address. That the refusal comes before any mail, and that such an ADMIN_EMAIL stops the server, are only tested.
 - Each closing checks, as it runs, that the counts add up to each group's size.
 
 ## What's only tested
@@ -104,6 +105,8 @@ For a hosting service, run `stet release --verify --target x86_64-linux-gnu` and
 - DATA is the folder that it saves in, which has to be on a disk that lasts. After the first start, set DATA_THERE=1, so that it won't start empty if that disk is missing. Back it up with `out/backup --from FOLDER --to NEW_FOLDER`, and never with cp.
 - ADMIN_EMAIL and ADMIN_PASSWORD add an admin. Use an address that's yours, since its mail can reset the password. If no admin can sign in, a new address adds another. Only admins disable people, and they can demote or disable each other.
 - SMTP is the mail relay's HOST:PORT, and SMTP_LOGIN is user:password@HOST if it needs a login. MAIL_FROM is the sender's address, and SITE_URL is where a mail's links lead.
+
+A new account's address has to be ASCII, since a browser can't sign in with any other. Joining and inviting refuse the rest, and with such an ADMIN_EMAIL the server adds nobody and won't start. For an accented domain, use its xn-- form, such as admin@xn--mller-kva.example for admin@müller.example. Existing accounts stay.
 
 Anyone can join, once for each mailbox. Two addresses are one mailbox if they match after ignoring case, and everything from the first "+" up to the "@". Any other second address still gets through, even an alias or a spelling with dots that reaches the same inbox. Its owner then has two accounts, and may see both wordings. If that matters to your study, turn off `anyone_may_join` in share/joining.stet, and invite your participants.
 

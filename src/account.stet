@@ -11,6 +11,10 @@ import ./state { database, State }
 pub type UserName = Text
   where not looks_blank(it) and it.char_count() <= 100, "Enter a name of up to 100 characters."
 
+pub type NewAddress = Text
+  where it.is_ascii(),
+    "An address has to be ASCII, or a browser can't sign in with it. For an accented domain, use its xn-- form."
+
 pub fn name_of(db: State, user_id: Str) -> Text { db.names.get(user_id) else "" }
 
 // Who is signed in, and which parts of the app to offer them.
@@ -32,7 +36,7 @@ export query me(user: User, db: State) -> Me {
 export mutation join(
   edit session: Session,
   name: UserName,
-  email: Text,
+  email: NewAddress,
   password: Password,
   code: Text?,
 ) by anyone {

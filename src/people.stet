@@ -6,15 +6,25 @@
 // read what's private to them. People choose their own passwords, by a link that's mailed to them.
 import calls
 import fields
+import settings
 import server/backend { After, Staff, Tx }
 import server/members
 import server/password_reset
 import ./account
-import ./account { UserName }
+import ./account { NewAddress, UserName }
 import ./account_mail
 import ./roles
 import ./roles { Role }
 import ./state { database, State }
+
+pub fn check_admin_address() {
+  if settings.text("ADMIN_EMAIL") is some(email) and not email.is_ascii() {
+    fail settings.invalid(
+      "ADMIN_EMAIL",
+      "has to be ASCII, or a browser can't sign in with it. For an accented domain, use its xn-- form",
+    )
+  }
+}
 
 // If the role went to whoever joined first, a stranger could take over a new server. If no admin
 // can sign in, a new ADMIN_EMAIL adds another, who can then disable the old ones.
@@ -60,12 +70,17 @@ export query list(staff: Staff) -> List<Person> {
 // Adds a member, and mails them a link. Until they've used it, inviting them again sends a new one.
 // Checking the mail settings needs a port, which a transaction can't use. So this returns `After`,
 // and Invitation's `save` is the transaction.
-export mutation invite(_: Staff, name: UserName, email: Text, role: Role) -> After<Invitation, ()> {
+export mutation invite(
+  _: Staff,
+  name: UserName,
+  email: NewAddress,
+  role: Role,
+) -> After<Invitation, ()> {
   account_mail.check_can_send()
   After(Invitation { name, email, role })
 }
 
-data Invitation { name: UserName, email: Text, role: Role }
+data Invitation { name: UserName, email: NewAddress, role: Role }
 
 Invitation is backend.Change {
   fn save(self, staff: Staff, edit db: State, edit tx: Tx) {
