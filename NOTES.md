@@ -1,9 +1,8 @@
 # Notes
 
 ## Open questions
-The ticket on handovers doesn't mention these two cases. In both, a participant would know both wordings before closing, which SPEC.md rules out.
-- May a survey go to a colleague who has started it? For now that's refused. The refusal says why, so the giver learns that they've started, though not their wording or whether they've answered.
-- May someone take part in a survey that they've handed over? For now they never can, even if it was a draft and has since been reworded.
+- Should a draft that was saved with look-alike wordings or choices be refused when it's opened? For now it opens, since text is checked only when it's saved.
+- Should the server start if ADMIN_EMAIL isn't ASCII, but already has its account? For now it won't, until that setting is changed or removed. The account stays.
 
 ## Rules that always hold
 1. A participant keeps the same wording on every visit.
@@ -59,13 +58,15 @@ The ticket on handovers doesn't mention these two cases. In both, a participant 
 - The editor goes out of view as soon as it's left, even if the next screen can't load. Once a save has failed, a notice says that the typing may not have been saved, with a button to show it. A reason for refusing the edit is hidden in the same way if it mentions a choice or the main outcome.
 - That button, or Show the question, shows the notices that are there then, until they're hidden again or the screen is left. Another survey's editor, or an error at the editor's address, counts as outside the editor.
 - On coming back to a draft's page or its tab, the question waits for the server to say that it's still a draft.
-- Unsaved work in the editor stays on the device until it's saved or discarded, or its researcher signs out.
+- Unsaved work in the editor stays on the device until it's saved or discarded, or its researcher signs out. It may also be erased once their session has ended, since the device may be shared.
 - The two wordings have to differ. A survey has two to eight choices, all different. Spacing and invisible marks don't count as a difference, within the limit that README.md gives, and nor does a choice's case. The choices are hidden until Start, as the wording is, and both groups get them in the same order.
 - A title, a wording, a choice, a main outcome's name or a new account's name is refused if it looks blank. An introduction that looks blank isn't shown. Invisible marks are never highlighted as a difference between the wordings.
 - Text is checked when it's saved, so an older survey or name that would now be refused goes on working.
 - A participant isn't told whether theirs is wording A or B until the survey closes.
 - Someone who stops being a researcher can't write new surveys, but still runs those that they have, and may hand them over.
 - A handover takes the colleague's whole address, ignoring case, and needs no acceptance. Every address that isn't a colleague's gets the same refusal. The giver is taken to My surveys and told who has it. The colleague may hand it on, or back.
+- A handover to a colleague who has started the survey is refused, and the giver is told why. So they learn that the colleague has started, though not their wording or whether they've answered.
+- A giver never takes part, even if they handed over a draft and it has since been reworded.
 - To someone who has handed it over, a draft doesn't exist. An open survey's page and card say that they handed it over, and offer no Start. It comes just before their own surveys in their list.
 - A choice's share is out of those in the group who answered, and the share that abandoned is out of those who started. A gap is worked out before rounding, so it can be a point away from the difference of the shares that are shown.
 - The chart leads with the main outcome, whose people are the sum of its choices'. Its range is at 95%, and isn't widened as the choices' are. Every chart has a numbered scale for its gaps, and prints each range's ends to one decimal, beside the gap's number.
