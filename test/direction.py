@@ -178,7 +178,7 @@ def check_every_screen(tab, admin, crowd, number, pattern):
     tab.visit(f"/research/{deleted}/edit", "Edit survey")
     tab.type(".side-a textarea", outcome)
     researcher.call("research/delete", seen=dict(id=deleted, question=question))
-    tab.click("Show what I typed", "You typed this earlier")
+    tab.click("Show what I typed", "Discard")
     check_order(tab, outcome)
 
     unplanned = opened(researcher, question)
