@@ -55,12 +55,12 @@
 - The results are up within a minute of the deadline, or of the server's coming back.
 - The editor has a tip on each of three kinds of change, with its source: a loaded label, a gain or a loss, and an anchoring number.
 - An open survey's page hides the choices and introduction along with the wordings, from the moment that the draft is opened, in any tab. Its title, totals and buttons stay in view. Showing the question lasts in that tab, for that survey, until it's hidden again or the page is reloaded or left.
-- The editor goes out of view as soon as it's left, even if the next screen can't load. Once a save has failed, a notice says that the typing may not have been saved, with a button to show it. A reason for refusing the edit is hidden in the same way if it mentions a choice or the main outcome.
+- The editor goes out of view as soon as it's left, even if the next screen can't load. If its save then fails, a notice says that the typing may not have been saved, with a button to show it. A reason for refusing the edit is hidden in the same way if it mentions a choice or the main outcome.
 - That button, or Show the question, shows the notices that are there then, until they're hidden again or the screen is left. Another survey's editor, or an error at the editor's address, counts as outside the editor.
 - On coming back to a draft's page or its tab, the question waits for the server to say that it's still a draft.
 - Unsaved work in the editor stays on the device until it's saved or discarded, or its researcher signs out. It may also be erased once their session has ended, since the device may be shared.
 - The two wordings have to differ. A survey has two to eight choices, all different. Spacing and invisible marks don't count as a difference, within the limit that README.md gives, and nor does a choice's case. The choices are hidden until Start, as the wording is, and both groups get them in the same order.
-- A title, a wording, a choice, a main outcome's name or a new account's name is refused if it looks blank. An introduction that looks blank isn't shown. Invisible marks are never highlighted as a difference between the wordings.
+- A title, a wording, a choice, a main outcome's name or a new account's name is refused if it looks blank. An introduction that looks blank isn't shown. A mark that doesn't count as a difference isn't highlighted as one.
 - Text is checked when it's saved, so an older survey or name that would now be refused goes on working.
 - A participant isn't told whether theirs is wording A or B until the survey closes.
 - Someone who stops being a researcher can't write new surveys, but still runs those that they have, and may hand them over.
