@@ -723,6 +723,8 @@ test "what the editor has said about her typing doesn't follow her out of it" {
     tab.click("Save")
     expect tab.has_text(css("form"), if clashes { "Other charity?" } else { "is offered twice" })
     tab.set_network(:offline)
+    scenarios.wait(1s)
+    if each(false, true) { tab.click("Save") }
     tab.back()
     always(() => typed_words_shown(tab) == 0, () => scenarios.wait(40s))
   })
